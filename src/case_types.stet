@@ -1,8 +1,9 @@
 // The routes for the types of case that the court hears. Each has a deck of its own.
 import error
 import json { Json }
-import server/http { Request, Response, SignedIn, Staff }
+import server/http { Request, Response, SignedIn }
 import server/verbs { Verbs }
+import ./access { Registrar }
 import ./state { database, CaseType, Slug, Title }
 
 const max_case_types = 200
@@ -26,8 +27,8 @@ fn list(_: SignedIn<Text>, request: Request) -> CaseTypeList {
 
 data CaseTypeForm is Json { title: Title }
 
-fn save(admin: Staff<Text>, request: Request, id: Slug, form: CaseTypeForm) -> Response {
-  database.write(request, admin, (state, _) => {
+fn save(registrar: Registrar, request: Request, id: Slug, form: CaseTypeForm) -> Response {
+  database.write(request, registrar.caller, (state, _) => {
     state.case_types.put(id, CaseType { title: form.title })
     if state.case_types.size() > max_case_types { fail error.conflict(code: "too_many_case_types") }
     http.json_of(200, CaseTypeView { id, title: form.title })

@@ -8,6 +8,7 @@ import server/config
 import server/http
 import server/members
 import server/saved_state
+import ./access { Role }
 import ./accounts
 import ./case_types
 import ./state { database }
@@ -22,16 +23,16 @@ fn sign_in(request: http.SignInRequest) -> auth.SignIn<Text> {
   members.identify_caller(request, database.members())
 }
 
-fn main() {
+pub fn main() {
   system.private_file_modes()  // The data has sealed filings, and the order of each deck.
   host = settings.host("HOST") else "127.0.0.1"
   port = settings.port("PORT") else 8080
-  http_config = http.Config { max_body: 65_536, staff_role: 1, logged_params: ["id"] }
+  http_config = http.Config { max_body: 65_536, staff_role: Role.admin.rank, logged_params: ["id"] }
 
   // Check the settings first, since opening the data may upgrade it, and that can't be undone.
   http_config.validate(host)
   with saved_state.Store = database.open() {
-    members.add_admin_from_env("ADMIN_NAME", "ADMIN_PASSWORD", database)
+    members.add_admin_from_env("ADMIN_NAME", "ADMIN_PASSWORD", database, role: Role.admin.rank)
     cores.each(config.core_count(port), _ => {
       http.serve(
         host,

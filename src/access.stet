@@ -1,0 +1,31 @@
+// Who may do what. A handler's first parameter is one of the types here, or `Staff` for the admin.
+import error
+import server/http { SignedIn }
+import server/verbs { NoDatabase }
+
+// The server library keeps each member's `rank`. The roles are separate jobs, so a higher rank
+// doesn't include a lower one. It only lets the admin manage the others' accounts.
+pub table Role | rank: Int {
+  typist       | 1
+  auditor      | 2
+  registrar    | 3
+  admin        | 4
+}
+
+pub fn role_with_rank(rank: Int) -> Role? { Role.all.first_where(role => role.rank == rank) }
+
+fn permit(caller: SignedIn<Text>, roles: [Role]) {
+  claim succeeds == roles.any(role => role.rank == caller.role)
+
+  if not roles.any(role => role.rank == caller.role) { fail error.forbidden(code: "not_your_job") }
+}
+
+pub check Registrar { pub caller: SignedIn<Text> }
+
+pub Registrar is verbs.Caller<Text> {
+  checks = ["registrar"]
+  fn admit(take by: SignedIn<Text>, _given: (), edit _tx: NoDatabase) -> Registrar {
+    permit(by, [:registrar])
+    Registrar { caller: by }
+  }
+}
