@@ -29,3 +29,14 @@ pub Registrar is verbs.Caller<Text> {
     Registrar { caller: by }
   }
 }
+
+// The registrar or an auditor, who may read the court's records.
+pub check Overseer {}
+
+pub Overseer is verbs.Caller<Text> {
+  checks = ["registrar or auditor"]
+  fn admit(take by: SignedIn<Text>, _given: (), edit _tx: NoDatabase) -> Overseer {
+    permit(by, [:registrar, :auditor])
+    Overseer {}
+  }
+}

@@ -11,11 +11,13 @@ import server/saved_state
 import ./access { Role }
 import ./accounts
 import ./case_types
+import ./roster
 import ./state { database }
 
 fn add_routes(edit router: http.Router<Text>) {
   accounts.add_routes(edit router)
   case_types.add_routes(edit router)
+  roster.add_routes(edit router)
   router.health("/healthz", () => true)
 }
 
@@ -27,7 +29,11 @@ pub fn main() {
   system.private_file_modes()  // The data has sealed filings, and the order of each deck.
   host = settings.host("HOST") else "127.0.0.1"
   port = settings.port("PORT") else 8080
-  http_config = http.Config { max_body: 65_536, staff_role: Role.admin.rank, logged_params: ["id"] }
+  http_config = http.Config {
+    max_body: 262_144,
+    staff_role: Role.admin.rank,
+    logged_params: ["id"],
+  }
 
   // Check the settings first, since opening the data may upgrade it, and that can't be undone.
   http_config.validate(host)

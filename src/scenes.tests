@@ -24,3 +24,7 @@ pub fn hire(name: Str, role: Str) -> TestClient {
   expect logged_in("admin").post("/staff", staff_form(name, role)).status() == 201
   logged_in(name)
 }
+
+pub fn judge_form(id: Str, duty: Str, conflicts: [Str] = []) -> Text {
+  json.object().put("name", "Judge {id}").put("duty", duty).put("conflicts", conflicts).finish()
+}

@@ -1,0 +1,6 @@
+test "a judge is eligible unless they have a conflict or have retired" {
+  judge = Judge("Alvarez", each(Duty.full, Duty.quarter, Duty.on_leave), ["Acme, Inc."])
+  expect judge.is_eligible(names.keys(["Ann", "Acme Bakers"]))
+  expect not judge.is_eligible(names.keys(["Ann", "ACME"]))
+  expect not Judge("Baker", :retired, []).is_eligible(names.keys(["Ann"]))
+}

@@ -1,0 +1,43 @@
+// The names of people and companies. Names are compared by their keys, so that retyping one another
+// way doesn't hide a conflict or a refiling.
+import unicode
+
+pub type Name = Text
+  where it.size <= 200 and not key(it).is_empty(),
+    "must have a letter or a digit, and at most 200 bytes"
+
+const filler_words: List<Text> = ["and", "co", "corp", "inc", "llc", "llp", "ltd", "the"]
+
+// Ignores case, accents, punctuation, invisible characters, filler words and the order of words.
+pub fn key(name: Str) -> Text {
+  var plain = ""
+  for c in unicode.nfkd(unicode.fold_full(unicode.nfkd(name))).chars {
+    if is_ignored(c) { continue }
+    plain.push_char(if is_in_word(c) { c } else { ' ' })
+  }
+
+  words = plain.words().list().sorted()
+  telling = words.filter(word => not filler_words.any(filler => filler == word))
+  if telling.is_empty() { words.join(" ") } else { telling.join(" ") }
+}
+
+// Returns the names' keys in order, each once.
+pub fn keys(names: [Name]) -> List<Text> {
+  var all = names.map(name => key(name))
+  all.sort()
+  all.dedup()
+  all
+}
+
+// These don't end a word, so "A.C.M.E." is "Acme" and "O'Neil" is "ONeil". The range is the
+// accents.
+fn is_ignored(c: Char) -> Bool {
+  c is '.' | '\'' | '’' | 'ʼ' | '\u{300}'..='\u{36f}' or unicode.is_default_ignorable(c)
+}
+
+// Many scripts write their vowels as marks.
+fn is_in_word(c: Char) -> Bool {
+  unicode.is_letter(c)
+    or unicode.is_digit(c)
+    or unicode.category(c) is :nonspacing_mark | :spacing_mark
+}

@@ -1,0 +1,25 @@
+test "retyping a name doesn't change its key" {
+  expect key(
+    each("José O'Neil", "ONEIL, Jose", " jose\u{a0}o’neil. ", "Jo\u{200b}se\u{301} ＯNeil")
+  ) == "jose oneil"
+  expect key(each("Acme", "The A.C.M.E. Co.", "ACME, Inc.", "Acme L.L.C.")) == "acme"
+  expect key("Smith-Jones & Sons") == key("Smith Jones and Sons")
+}
+
+test "different names keep different keys" {
+  expect key("Amy Lee") != key("May Lee")
+  expect key("Unit 1") != key("Unit 2")
+  expect key("राम") != key("रमा")
+  expect key("The Co") == "co the"
+}
+
+test "a name needs a letter or a digit" {
+  expect Name.of(each("", " ", "...", "\u{200b}", "a".repeat(201))) is none
+  expect Name.of(each("李", "3", "a".repeat(200))) is not none
+}
+
+test "the order of two words never matters" (a: Text, b: Text) {
+  expect key("{a} {b}") == key("{b}, {a}")
+}
+
+expect keys(["Lee, Bo", "Ann", "bo lee"]) == ["ann", "bo lee"]
