@@ -1,0 +1,139 @@
+// Deals one type of case, from deck after deck, and keeps count of the turns that each judge is
+// owed. A judge's count only goes down when they get a case. So a card that's skipped, or left in
+// a finished deck, is still owed, and goes into the next deck.
+import server/store
+import ./deck { Deck, Draw, FinishedDeck }
+
+// How many turns a judge is given in each round.
+pub type Share = Int where 2 <= it <= 8
+
+// `shares` is what the deck was made for. A count in `turns` is below 0 if its judge is ahead.
+pub type Dealer {
+  turns: Map<Text, Int> = Map(),
+  shares: Map<Text, Share> = Map(),
+  deck: Deck? = none,
+}
+
+pub Dealer is store.Row
+
+pub fn Dealer.new() -> Dealer { Dealer {} }
+
+// This is private, since it tells which cards are left in the deck.
+fn Dealer.owed(self, judge: Str) -> Int { @turns.get(judge) else 0 }
+
+// Counts a case against a judge's turns, whether it was drawn or followed an earlier one.
+pub fn Dealer.charge(edit self, judge: Str) {
+  claim every each: Text { @owed(each) == (old self).owed(each) - Int(each == judge) }
+
+  @turns.get_or_insert(judge, 0) -= 1
+}
+
+// Gives back the turn that a withdrawn case took.
+pub fn Dealer.refund(edit self, judge: Str) {
+  claim every each: Text { @owed(each) == (old self).owed(each) + Int(each == judge) }
+
+  @turns.get_or_insert(judge, 0) += 1
+}
+
+// All that may be shown of the deck that's in use.
+pub data OpenDeck { number: Int, commitment: Text }
+
+pub fn Dealer.open_deck(self) -> OpenDeck? {
+  @deck.map(it => OpenDeck { number: it.number, commitment: it.commitment })
+}
+
+// `deck` is the number of the deck that was drawn from, and `finished` the one that it replaced.
+pub data Dealt { deck: Int, draw: Draw, finished: FinishedDeck? }
+
+// Draws a judge for a case. `shares` has the judges who take new cases, and `barred` those of them
+// who aren't eligible for this one. `fresh_seed` is used if a new deck is needed.
+pub fn Dealer.deal(
+  edit self,
+  case: Int,
+  shares: Map<Text, Share>,
+  barred: Set<Text>,
+  fresh_seed: Str,
+) -> Dealt? {
+  claim (result is none) == every judge, _ in shares { barred.has(judge) }
+  claim if result is some(dealt) { not barred.has(dealt.draw.judge) }
+
+  // Nobody loses a turn without getting the case, and the judge who gets it loses just one.
+  claim every each: Text {
+    @owed(each) >= (old self).owed(each) - Int(result is some(dealt) and dealt.draw.judge == each)
+  }
+
+  // If two judges could take the case, the deck held a card for a second one.
+  claim if result is some(dealt) and shares.count((judge, _) => not barred.has(judge)) >= 2 {
+    @deck is some(left)
+      and any card in left.cards() { card != dealt.draw.judge and not barred.has(card) }
+  }
+
+  choices = min(shares.count((judge, _) => not barred.has(judge)), 2)
+  if choices == 0 { return none }
+
+  // Going on with a deck that had one possible answer would let a card counter pick the judge.
+  is_usable = @deck is some(current)
+    and @shares == shares
+    and not current.is_spent()
+    and current.can_reach(choices, barred)
+  finished: FinishedDeck? = if is_usable { none } else { @replace_deck(shares, fresh_seed) }
+
+  edit in_use = @deck else panic("there's a deck by now")
+  dealt = Dealt { deck: in_use.number, draw: in_use.draw(case, barred), finished }
+  @charge(dealt.draw.judge)
+  dealt
+}
+
+fn Dealer.replace_deck(edit self, shares: Map<Text, Share>, seed: Str) -> FinishedDeck? {
+  // Either everyone gets their share of new turns, or nobody does.
+  claim every each: Text {
+    @owed(each)
+      == (old self).owed(each)
+        + if (old self).needs_round(shares) { shares.get(each) else 0 } else { 0 }
+  }
+
+  // Each judge who takes cases has a card for every turn that they're owed, up to twice their
+  // share.
+  claim @deck is some(fresh) and every judge, share in shares {
+    max(1, min(@owed(judge), 2 * share)) <= fresh.cards_left(judge) <= 2 * share
+  }
+
+  if @needs_round(shares) { @add_round(shares) }
+  next = Deck((@deck?.number else 0) + 1, seed, @card_counts(shares))
+  @shares = shares
+  previous = try replace(edit @deck, next)
+  previous.finish()
+}
+
+fn Dealer.add_round(edit self, shares: Map<Text, Share>) {
+  claim every each: Text {
+    @owed(each) == (old self).owed(each) + (shares.get(each) else 0)
+  }
+
+  for judge, share in shares {
+    invariant every each: Text {
+      @owed(each)
+        == (old self).owed(each) + if _rest.has(each) { 0 } else { shares.get(each) else 0 }
+    }
+
+    @turns.get_or_insert(judge, 0) += share
+  }
+}
+
+// Decks are often finished early. If each brought a new round, the turns that are owed would pile
+// up, until every judge had their most cards and none could catch up with another.
+fn Dealer.needs_round(self, shares: Map<Text, Share>) -> Bool {
+  shares.any((judge, share) => @owed(judge) < share)
+}
+
+// A large debt is settled over several decks, so that a flood of sham filings can't stack one.
+fn Dealer.card_counts(self, shares: Map<Text, Share>) -> Map<Text, Size> {
+  claim every judge, share in shares {
+    result.get(judge) is some(count) and count == max(share / 2, min(@owed(judge), 2 * share))
+  }
+
+  var counts = Map<Text, Size>()
+  for judge, share in shares { counts[judge] = @owed(judge).clamp(share / 2, 2 * share) }
+
+  counts
+}

@@ -1,0 +1,84 @@
+fn bench(shares: [(Text, Share)]) -> Map<Text, Share> { Map.of_pairs(shares) }
+
+// Deals cases until the dealer has done `count`, and returns what it dealt.
+fn deal_many(
+  edit dealer: Dealer,
+  count: Int,
+  shares: Map<Text, Share>,
+  barred: [Text],
+  seed: Str,
+) -> List<Dealt> {
+  var all = List<Dealt>()
+  for case in 0..count {
+    all.push(
+      dealer.deal(case, shares, Set.of(barred), "{seed} {case}") else panic("someone can take it")
+    )
+  }
+
+  all
+}
+
+fn cases_of(judge: Str, all: [Dealt]) -> Int { all.count(dealt => dealt.draw.judge == judge) }
+
+test "the first deck has fewer cards for judges on reduced duty" {
+  var dealer = Dealer()
+  all = deal_many(edit dealer, 20, bench([("a", 8), ("b", 4), ("c", 2)]), [], "seed")
+  first = all.filter_map(dealt => dealt.finished)[0]
+  expect first.number == 1 and first.counts == Map.of_pairs([("a", Size(8)), ("b", 4), ("c", 2)])
+}
+
+// A draw with no memory would often be off by 25 or more.
+test "workloads follow the judges' shares" {
+  var dealer = Dealer()
+  all = deal_many(edit dealer, 2_800, bench([("a", 8), ("b", 4), ("c", 2)]), [], "{each(0..5)}")
+  expect (cases_of("a", all) - 1_600).abs() <= 8
+  expect (cases_of("b", all) - 800).abs() <= 8
+  expect (cases_of("c", all) - 400).abs() <= 8
+}
+
+test "a judge who was skipped catches up afterward" {
+  (shares, seed) = (bench([("a", 8), ("b", 8), ("c", 8)]), "{each(0..5)}")
+  var dealer = Dealer()
+  conflicted = deal_many(edit dealer, 100, shares, ["a"], seed)
+  expect cases_of("a", conflicted) == 0 and conflicted.any(dealt => dealt.draw.skipped.has("a"))
+
+  later = deal_many(edit dealer, 500, shares, [], "later {seed}")
+  expect (cases_of("a", later) - 200).abs() <= 8
+}
+
+test "a judge who followed many related cases gets fewer from the draw" {
+  var dealer = Dealer()
+  for _ in 0..60 { dealer.charge("a") }
+  all = deal_many(edit dealer, 540, bench([("a", 8), ("b", 8), ("c", 8)]), [], "{each(0..5)}")
+  expect (60 + cases_of("a", all) - 200).abs() <= 8
+}
+
+test "a change of duty starts a new deck at once" {
+  var dealer = Dealer()
+  _ = deal_many(edit dealer, 1, bench([("a", 8), ("b", 8), ("c", 8)]), [], "seed")
+  all = deal_many(edit dealer, 50, bench([("b", 8), ("d", 8)]), [], "next")
+  expect all[0].deck == 2 and all[0].finished?.number == 1
+  expect cases_of("b", all) + cases_of("d", all) == 50 and cases_of("d", all) > 0
+}
+
+test "with nobody to take a case, nothing changes" {
+  var dealer = Dealer()
+  expect dealer.deal(1, bench([]), Set(), "seed") is none
+  expect dealer.deal(1, bench([("a", 8)]), Set.of(["a"]), "seed") is none
+  expect dealer == Dealer()
+}
+
+type Seat = a | b | c
+data Turn { barred: List<Seat> }
+
+// Someone who has counted every card must still be in doubt about each draw.
+test "no draw is certain while two judges could take the case" (turns: List<Turn>, seed: u8) {
+  shares = bench([("a", 2), ("b", 2), ("c", 8)])
+  var dealer = Dealer()
+  for case, turn in turns {
+    barred: Set<Text> = Set.of(turn.barred.map(seat => "{seat.name}"))
+    dealt = dealer.deal(case, shares, barred, "{seed} {case}") else continue
+    left = dealer.deck else panic("it has dealt")
+    expect left.can_reach(1, barred.union(Set.of([dealt.draw.judge]))) == (barred.size < 2)
+  }
+}
