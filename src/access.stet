@@ -2,6 +2,8 @@
 import error
 import server/http { SignedIn }
 import server/verbs { NoDatabase }
+import ./cases { Case }
+import ./state { State }
 
 // The server library keeps each member's `rank`. The roles are separate jobs, so a higher rank
 // doesn't include a lower one. It only lets the admin manage the others' accounts.
@@ -18,6 +20,16 @@ fn permit(caller: SignedIn<Text>, roles: [Role]) {
   claim succeeds == roles.any(role => role.rank == caller.role)
 
   if not roles.any(role => role.rank == caller.role) { fail error.forbidden(code: "not_your_job") }
+}
+
+pub check Typist { pub caller: SignedIn<Text> }
+
+pub Typist is verbs.Caller<Text> {
+  checks = ["typist"]
+  fn admit(take by: SignedIn<Text>, _given: (), edit _tx: NoDatabase) -> Typist {
+    permit(by, [:typist])
+    Typist { caller: by }
+  }
 }
 
 pub check Registrar { pub caller: SignedIn<Text> }
@@ -39,4 +51,18 @@ pub Overseer is verbs.Caller<Text> {
     permit(by, [:registrar, :auditor])
     Overseer {}
   }
+}
+
+// A case that the caller may not see gets 404, as if it didn't exist.
+pub fn case_to_read(state: State, caller: SignedIn<Text>, number: Int) -> Case {
+  claim if succeeds { result.typist_id == caller.id }
+
+  case = error.found(state.cases.get(number))
+  if case.typist_id != caller.id { fail error.not_found() }
+  case
+}
+
+pub fn case_to_withdraw(state: State, caller: SignedIn<Text>, number: Int) -> Case {
+  permit(caller, [:typist, :registrar])
+  case_to_read(state, caller, number)
 }

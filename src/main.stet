@@ -11,12 +11,15 @@ import server/saved_state
 import ./access { Role }
 import ./accounts
 import ./case_types
+import ./filings
 import ./roster
+import ./schedule
 import ./state { database }
 
 fn add_routes(edit router: http.Router<Text>) {
   accounts.add_routes(edit router)
   case_types.add_routes(edit router)
+  filings.add_routes(edit router)
   roster.add_routes(edit router)
   router.health("/healthz", () => true)
 }
@@ -32,12 +35,14 @@ pub fn main() {
   http_config = http.Config {
     max_body: 262_144,
     staff_role: Role.admin.rank,
-    logged_params: ["id"],
+    logged_params: ["id", "number"],
   }
+
+  court_hours = schedule.from_settings()
 
   // Check the settings first, since opening the data may upgrade it, and that can't be undone.
   http_config.validate(host)
-  with saved_state.Store = database.open() {
+  with saved_state.Store = database.open(), settings.Given = settings.give(court_hours) {
     members.add_admin_from_env("ADMIN_NAME", "ADMIN_PASSWORD", database, role: Role.admin.rank)
     cores.each(config.core_count(port), _ => {
       http.serve(

@@ -1,6 +1,6 @@
 // Helpers for the tests that run the real server on a simulated network, disk and clock.
 import json
-import server/scenarios { TestClient, anonymous, as_user }
+import server/scenarios { Reply, TestClient, anonymous, as_user }
 import ./main
 
 pub fn with_server(scene: fn()) {
@@ -27,4 +27,43 @@ pub fn hire(name: Str, role: Str) -> TestClient {
 
 pub fn judge_form(id: Str, duty: Str, conflicts: [Str] = []) -> Text {
   json.object().put("name", "Judge {id}").put("duty", duty).put("conflicts", conflicts).finish()
+}
+
+pub data Court { registrar: TestClient, typist: TestClient, auditor: TestClient }
+
+// Sets up a court with two case types, civil and criminal, and these judges on full duty.
+pub fn open_court(judges: [Str]) -> Court {
+  registrar = hire("reg", "registrar")
+  for id in ["civil", "criminal"] {
+    expect registrar.put("/case-types/{id}", `{"title":"A title"}`).status() == 200
+  }
+
+  court = Court { registrar, typist: hire("tia", "typist"), auditor: hire("aud", "auditor") }
+  for id in judges { court.set_judge(id, "full") }
+
+  court
+}
+
+pub fn Court.set_judge(self, id: Str, duty: Str, conflicts: [Str] = []) {
+  expect @registrar.put("/judges/{id}", judge_form(id, duty, conflicts)).status() == 200
+}
+
+// Turns a caption such as "Ann & Bo v Cy" into the body of a filing.
+pub fn filing_form(caption: Str, case_type: Str = "civil", lawyers: [Str] = []) -> Text {
+  (plaintiffs, defendants) = caption.cut_text(" v ")
+  json.object()
+    .put("case_type", case_type)
+    .put("plaintiffs", plaintiffs.split_text(" & ").list())
+    .put("defendants", if defendants is some(side) { side.split_text(" & ").list() } else { [] })
+    .put("lawyers", lawyers)
+    .finish()
+}
+
+// Enters a case, and returns its number.
+pub fn Court.file(self, caption: Str, case_type: Str = "civil", lawyers: [Str] = []) -> Int {
+  @typist.post("/cases", filing_form(caption, case_type, lawyers)).int_at("number")
+}
+
+pub fn Court.withdraw(self, number: Int) {
+  expect @typist.post("/cases/{number}/withdraw", "").status() == 200
 }

@@ -2,6 +2,7 @@
 // would notice if a rule were weakened or removed.
 
 const signed = Stamp { by: "reg", at: Moment.epoch() }
+const today = Date { year: 1970, month: 1, day: 1 }
 
 fn put_judge(edit state: State, id: Str, judge: Judge) {
   state.judges.put(id, judge)
@@ -13,7 +14,19 @@ fn sample_court() -> State {
   state.case_types.put("civil", CaseType { title: "Civil" })
   put_judge(edit state, "a", Judge("A", :full, []))
   put_judge(edit state, "b", Judge("B", :full, ["Ann"]))
+  state.days.insert(today, Day { closes_at: Moment.epoch() })
+  state.cases.insert(1, sample_case())
+  state.cases.insert(2, Case { ..sample_case(), withdrawn: signed })
   state
+}
+
+fn sample_case() -> Case {
+  filing = cases.Filing { case_type: "civil", plaintiffs: ["Ann"], defendants: ["Bo"], lawyers: [] }
+  Case { filing, typist_id: "tia", entered: signed, day: today }
+}
+
+fn edit_case(edit state: State, number: Int, change: fn(edit Case)) {
+  expect state.cases.update(number, change)
 }
 
 // Returns the name of the rule that the edit breaks, or "".
@@ -34,4 +47,13 @@ test "the roster can't be changed without a record" {
   expect broken_by(state => state.roster_edits.remove(1))
     == "the record of the roster's edits never changes"
   expect broken_by(state => state.case_types.remove("civil")) == "a case type is never removed"
+}
+
+test "a filing is never changed or removed" {
+  rule = "a filing or a withdrawal is never changed or removed"
+  expect broken_by(state => edit_case(edit state, 1, case => case.withdrawn = signed)) == ""
+  expect broken_by(state => edit_case(edit state, 1, case => case.filing.lawyers.push("Lu")))
+    == rule
+  expect broken_by(state => edit_case(edit state, 2, case => case.withdrawn = none)) == rule
+  expect broken_by(state => state.cases.remove(1)) == rule
 }

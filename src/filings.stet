@@ -1,0 +1,82 @@
+// The routes for entering, reading and withdrawing a case.
+import error
+import json { Json }
+import settings
+import time { Date }
+import server/http { Created, Reply, Request, Response, SignedIn }
+import server/verbs { Verbs }
+import ./access { Typist }
+import ./cases { Case, Filing }
+import ./names { Name }
+import ./schedule { Schedule }
+import ./stamp { Stamp }
+import ./state { database, Slug }
+
+const max_daily_filings_per_typist = 5_000
+
+pub fn add_routes(edit router: http.Router<Text>) {
+  router.write("POST /cases", enter)
+  router.read("GET /cases/:number", show)
+  router.write("POST /cases/:number/withdraw", withdraw)
+}
+
+type Status = sealed | withdrawn
+
+data CaseView is Json {
+  number: Int,
+  status: Status,
+  day: Date,
+  filing: Filing,
+  entered: Stamp,
+  withdrawn: Stamp?,
+}
+
+fn case_view(number: Int, case: Case) -> CaseView {
+  Case { filing, entered, day, withdrawn, .. } = case
+  status: Status = if withdrawn is none { :sealed } else { :withdrawn }
+  CaseView { number, status, day, filing, entered, withdrawn }
+}
+
+type Names = List<Name> where it.size <= 200, "must have at most 200 names"
+type SomeNames = Names where not it.is_empty(), "must have a name"
+
+data FilingForm is Json {
+  case_type: Slug,
+  plaintiffs: SomeNames,
+  defendants: Names = [],
+  lawyers: Names = [],
+}
+
+fn enter(typist: Typist, request: Request, form: FilingForm) -> Response {
+  FilingForm { case_type, plaintiffs, defendants, lawyers } = form
+  filing = Filing { case_type, plaintiffs, defendants, lawyers }
+  database.write(request, typist.caller, (state, tx) => {
+    if not state.case_types.has(case_type) { fail error.bad_request(code: "unknown_case_type") }
+
+    day = state.book_next_closing(settings.Given<Schedule>.get(), tx.now)
+    if state.cases.count_by(it => it.entered_by, (tx.user_id, day))
+        >= max_daily_filings_per_typist {
+      fail error.conflict(code: "too_many_filings")
+    }
+
+    number = state.cases.size() + 1
+    case = Case { filing, typist_id: tx.user_id, entered: Stamp(tx), day }
+    state.cases.insert(number, case)
+    Created(case_view(number, case)).respond()
+  })
+}
+
+fn show(caller: SignedIn<Text>, request: Request, number: Int) -> CaseView {
+  database.read(request, state => case_view(number, access.case_to_read(state, caller, number)))
+}
+
+fn withdraw(caller: SignedIn<Text>, request: Request, number: Int) -> Response {
+  database.write(request, caller, (state, tx) => {
+    var case = access.case_to_withdraw(state, caller, number)
+    if case.withdrawn is not none { fail error.conflict(code: "already_withdrawn") }
+
+    case.withdrawn = Stamp(tx)
+    state.cases.put(number, case)
+    http.json_of(200, case_view(number, case))
+  })
+}
