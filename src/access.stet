@@ -53,12 +53,18 @@ pub Overseer is verbs.Caller<Text> {
   }
 }
 
+pub fn is_overseer(caller: SignedIn<Text>) -> Bool {
+  caller.role == Role.registrar.rank or caller.role == Role.auditor.rank
+}
+
 // A case that the caller may not see gets 404, as if it didn't exist.
 pub fn case_to_read(state: State, caller: SignedIn<Text>, number: Int) -> Case {
-  claim if succeeds { result.typist_id == caller.id }
+  // Until it's been dealt, a filing is shown only to its typist.
+  claim if succeeds and result.typist_id != caller.id { not result.is_sealed() }
 
   case = error.found(state.cases.get(number))
-  if case.typist_id != caller.id { fail error.not_found() }
+  may_see = case.typist_id == caller.id or (is_overseer(caller) and not case.is_sealed())
+  if not may_see { fail error.not_found() }
   case
 }
 

@@ -1,6 +1,7 @@
 // A case, from its filing to its outcome.
 import json { Json }
 import time { Date }
+import ./names
 import ./stamp { Stamp }
 
 // What a typist enters. It never changes. A matter with only one side has no defendants.
@@ -13,11 +14,36 @@ pub data Filing {
 
 pub Filing is Json
 
-// `day` is the day at whose closing it's dealt.
+// Returns the key of each party and lawyer.
+pub fn Filing.involved(self) -> List<Text> { names.keys(@plaintiffs + @defendants + @lawyers) }
+
+// What a closing did with a case. `withdrawn` is for one that was withdrawn before it was dealt.
+pub type Outcome = drawn(Drawn) | referred(Referral) | withdrawn
+pub Outcome is Json { tag = :member("kind") }
+
+// `skipped` is the cards that came up first, for judges who have a conflict.
+pub data Drawn { judge: Text, deck: Int, skipped: List<Text> }
+
+pub type Reason = no_eligible_judge
+pub data Referral { reason: Reason }
+
+pub fn Outcome.judge(self) -> Text? {
+  match self {
+    :drawn(drawn) => drawn.judge
+    :referred(_) | :withdrawn => none
+  }
+}
+
+// `day` is the day at whose closing it's dealt, and `outcome` is none until then.
 pub data Case {
   filing: Filing,
   typist_id: Text,
   entered: Stamp,
   day: Date,
+  outcome: Outcome? = none,
   withdrawn: Stamp? = none,
 }
+
+pub fn Case.judge(self) -> Text? { (try @outcome).judge() }
+
+pub fn Case.is_sealed(self) -> Bool { @outcome is none }

@@ -20,21 +20,28 @@ pub fn add_routes(edit router: http.Router<Text>) {
   router.write("POST /cases/:number/withdraw", withdraw)
 }
 
-type Status = sealed | withdrawn
+type Status = waiting | assigned | referred | withdrawn
 
 data CaseView is Json {
   number: Int,
   status: Status,
+  judge: Text?,
   day: Date,
   filing: Filing,
   entered: Stamp,
   withdrawn: Stamp?,
 }
 
+// This leaves out how the judge was chosen, which would tell a typist about the judges' conflicts.
 fn case_view(number: Int, case: Case) -> CaseView {
   Case { filing, entered, day, withdrawn, .. } = case
-  status: Status = if withdrawn is none { :sealed } else { :withdrawn }
-  CaseView { number, status, day, filing, entered, withdrawn }
+  CaseView { number, status: status_of(case), judge: case.judge(), day, filing, entered, withdrawn }
+}
+
+fn status_of(case: Case) -> Status {
+  if case.withdrawn is not none { return :withdrawn }
+  if case.outcome is none { return :waiting }
+  if case.judge() is none { :referred } else { :assigned }
 }
 
 type Names = List<Name> where it.size <= 200, "must have at most 200 names"
@@ -77,6 +84,10 @@ fn withdraw(caller: SignedIn<Text>, request: Request, number: Int) -> Response {
 
     case.withdrawn = Stamp(tx)
     state.cases.put(number, case)
+    if case.judge() is some(judge) {
+      state.edit_dealer(case.filing.case_type, it => it.refund(judge))
+    }
+
     http.json_of(200, case_view(number, case))
   })
 }

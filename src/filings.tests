@@ -15,7 +15,7 @@ test "only its typist can see or withdraw a sealed filing" {
       expect other.post("/cases/{number}/withdraw", "").status() == refusal
     }
 
-    expect court.typist.get("/cases/{number}").text_at("status") == "sealed"
+    expect court.typist.get("/cases/{number}").text_at("status") == "waiting"
     expect court.typist.post("/cases/{number}/withdraw", "").text_at("status") == "withdrawn"
     expect court.typist.post("/cases/{number}/withdraw", "").status() == 409
   })

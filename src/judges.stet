@@ -23,5 +23,9 @@ pub fn Judge.new(name: Str, duty: Duty, conflicts: [Name]) -> Judge {
 pub fn Judge.is_eligible(self, involved: [Text]) -> Bool {
   claim result == (@duty is not :retired and every key in involved { not @conflicts.has(key) })
 
-  @duty is not :retired and not involved.any(key => @conflicts.has(key))
+  @duty is not :retired and not @has_conflict(involved)
+}
+
+pub fn Judge.has_conflict(self, involved: [Text]) -> Bool {
+  involved.any(key => @conflicts.has(key))
 }

@@ -11,6 +11,7 @@ import server/saved_state
 import ./access { Role }
 import ./accounts
 import ./case_types
+import ./closing
 import ./filings
 import ./roster
 import ./schedule
@@ -21,6 +22,7 @@ fn add_routes(edit router: http.Router<Text>) {
   case_types.add_routes(edit router)
   filings.add_routes(edit router)
   roster.add_routes(edit router)
+  closing.add_job(edit router)
   router.health("/healthz", () => true)
 }
 

@@ -22,7 +22,7 @@ pub fn key(name: Str) -> Text {
 }
 
 // Returns the names' keys in order, each once.
-pub fn keys(names: [Name]) -> List<Text> {
+pub fn keys(names: [Text]) -> List<Text> {
   var all = names.map(name => key(name))
   all.sort()
   all.dedup()

@@ -1,6 +1,6 @@
 // Helpers for the tests that run the real server on a simulated network, disk and clock.
 import json
-import server/scenarios { Reply, TestClient, anonymous, as_user }
+import server/scenarios { Reply, TestClient, anonymous, as_user, move_clock, wait }
 import ./main
 
 pub fn with_server(scene: fn()) {
@@ -66,4 +66,16 @@ pub fn Court.file(self, caption: Str, case_type: Str = "civil", lawyers: [Str] =
 
 pub fn Court.withdraw(self, number: Int) {
   expect @typist.post("/cases/{number}/withdraw", "").status() == 200
+}
+
+// Goes on to the same time tomorrow, and lets the closing that was missed run.
+pub fn pass_a_day() {
+  move_clock(24h)
+  wait(10s)
+}
+
+// Returns the case's judge, or else its status.
+pub fn Court.judge_of(self, number: Int) -> Text {
+  case = @typist.get("/cases/{number}")
+  if case.contains(`"judge":`) { case.text_at("judge") } else { case.text_at("status") }
 }

@@ -2,7 +2,9 @@
 import time { Date }
 import server/saved_state { Tx }
 import server/store
-import ./cases { Case }
+import ./cases { Case, Outcome }
+import ./dealer { Dealer }
+import ./deck { FinishedDeck }
 import ./judges { Judge }
 import ./schedule { Schedule }
 import ./stamp { Stamp }
@@ -21,21 +23,41 @@ pub data CaseType { title: Title }
 // A judge's entry, as an edit left it.
 pub data RosterEdit { id: Text, judge: Judge, made: Stamp }
 
-pub data CaseIndexes { entered_by: store.Index<(Text, Date)> }
+pub data CaseIndexes { entered_by: store.Index<(Text, Date)>, waiting: store.Index<Date> }
 
 pub CaseIndexes is store.Indexes<Int, Case> {
-  fn add_keys(edit self, _number: Int, case: Case) { @entered_by.add((case.typist_id, case.day)) }
+  fn add_keys(edit self, _number: Int, case: Case) {
+    @entered_by.add((case.typist_id, case.day))
+    if case.outcome is none { @waiting.add(case.day) }
+  }
 }
 
-// A day that has cases. Its closing time is saved, so a new setting doesn't move it.
-pub data Day { closes_at: Moment }
+// A day that has cases. Its closing time is saved, so a new setting doesn't move it. `due` is when
+// its next cases are to be dealt, and is none once they all have been.
+pub data Day { closes_at: Moment, due: Moment? }
+
+pub fn Day.new(closes_at: Moment) -> Day { Day { closes_at, due: closes_at } }
+
+pub fn Day.is_dealt(self) -> Bool { @due is none }
+
+pub data DayIndexes { due: store.Due }
+
+pub DayIndexes is store.Indexes<Date, Day> {
+  fn add_keys(edit self, _date: Date, day: Day) { @due.add(day.due) }
+}
+
+// A line of a day's list. `conflicted` is the judges who had a conflict with the case.
+pub data Entry { outcome: Outcome, conflicted: List<Text> }
 
 pub type State {
   pub case_types: store.Table<Text, CaseType> = store.Table(),
   pub judges: store.Table<Text, Judge> = store.Table(),
   pub roster_edits: store.Table<Int, RosterEdit> = store.Table(),  // numbered from 1
   pub cases: store.Table<Int, Case, store.InMemory, CaseIndexes> = store.Table(),  // the same
-  pub days: store.Table<Date, Day> = store.Table(),
+  pub days: store.Table<Date, Day, store.InMemory, DayIndexes> = store.Table(),
+  pub lists: store.Table<(Date, Int), Entry> = store.Table(),                  // by day and case
+  pub dealers: store.Table<Text, Dealer> = store.Table(),                      // by case type
+  pub finished_decks: store.Table<(Text, Int), FinishedDeck> = store.Table(),  // by type and number
 }
 
 pub State is store.Tables
@@ -46,8 +68,10 @@ pub const database = saved_state.Database<State>.new()
 pub fn State.book_next_closing(edit self, hours: Schedule, now: Moment) -> Date {
   var date = hours.date_at(now)
   loop {
-    day = @days.get(date) else Day { closes_at: hours.closing_on(date) }
-    if now < day.closes_at {
+    day = @days.get(date) else Day(hours.closing_on(date))
+
+    // A day that's been dealt stays closed, even if the clock is set back.
+    if now < day.closes_at and not day.is_dealt() {
       if not @days.has(date) { @days.insert(date, day) }
       return date
     }
@@ -56,16 +80,32 @@ pub fn State.book_next_closing(edit self, hours: Schedule, now: Moment) -> Date 
   }
 }
 
+pub fn State.edit_dealer<T: Owned>(edit self, case_type: Str, change: fn(edit Dealer) -> T) -> T {
+  if not @dealers.has(case_type) { @dealers.insert(case_type, Dealer()) }
+  edit found = @dealers.get_to_edit(case_type) else panic("it's there by now")
+  change(edit found)
+}
+
 pub State is saved_state.Stored {
   keeps_members = true
 
   // This runs after every change. If a rule is broken, nothing is saved.
   fn rules(before: State, after: State, edit tx: Tx) {
     // A new table won't compile until it's listed here. Give it a rule too.
-    State { case_types: _, judges: _, roster_edits: _, cases: _, days: _ } = after
+    State {
+      case_types: _,
+      judges: _,
+      roster_edits: _,
+      cases: _,
+      days: _,
+      lists: _,
+      dealers: _,
+      finished_decks: _,
+    } = after
 
     guard_roster(before, after, edit tx)
     guard_cases(before, after, edit tx)
+    guard_closing(before, after, edit tx)
   }
 }
 
@@ -95,4 +135,40 @@ fn guard_cases(before: State, after: State, edit tx: Tx) {
   })
 
   tx.guard_rule("a filing or a withdrawal is never changed or removed", filings_stay)
+}
+
+fn guard_closing(before: State, after: State, edit tx: Tx) {
+  judges_stay = after.cases.all_changes(before.cases, (_, was, now) => {
+    was?.judge() is none or now?.outcome == was?.outcome
+  })
+
+  tx.guard_rule("a case's judge never changes", judges_stay)
+
+  is_eligible = after.cases.all_changes(before.cases, (_, was, now) => {
+    case = now else return true
+    id = case.judge() else return true
+    was?.judge() is not none
+      or (tx.user_id == ""
+        and after.judges.get(id) is some(judge)
+        and judge.is_eligible(case.filing.involved()))
+  })
+
+  tx.guard_rule("only a closing assigns a case, and only to an eligible judge", is_eligible)
+
+  days_are_whole = after.days.all_changes(before.days, (date, _, _) => after.will_deal_all_of(date))
+    and after.cases.all_new_values(
+      before.cases,
+      case => case.day,
+      date => after.will_deal_all_of(date),
+    )
+  tx.guard_rule("a day isn't over until each of its cases has an outcome", days_are_whole)
+
+  records_stay = after.lists.all_old_rows(before.lists, _ => false)
+    and after.finished_decks.all_old_rows(before.finished_decks, _ => false)
+  tx.guard_rule("a list or a finished deck never changes", records_stay)
+}
+
+fn State.will_deal_all_of(self, date: Date) -> Bool {
+  @days.get(date) is some(day)
+    and (not day.is_dealt() or @cases.count_by(it => it.waiting, date) == 0)
 }

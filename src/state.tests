@@ -14,9 +14,12 @@ fn sample_court() -> State {
   state.case_types.put("civil", CaseType { title: "Civil" })
   put_judge(edit state, "a", Judge("A", :full, []))
   put_judge(edit state, "b", Judge("B", :full, ["Ann"]))
-  state.days.insert(today, Day { closes_at: Moment.epoch() })
+  state.days.insert(today, Day(Moment.epoch()))
   state.cases.insert(1, sample_case())
   state.cases.insert(2, Case { ..sample_case(), withdrawn: signed })
+  state.cases.insert(3, Case { ..sample_case(), outcome: drawn_to("a") })
+  state.lists.insert((today, 3), Entry { outcome: drawn_to("a"), conflicted: ["b"] })
+  state.finished_decks.insert(("civil", 1), deck.Deck(1, "seed", Map()).finish())
   state
 }
 
@@ -24,6 +27,8 @@ fn sample_case() -> Case {
   filing = cases.Filing { case_type: "civil", plaintiffs: ["Ann"], defendants: ["Bo"], lawyers: [] }
   Case { filing, typist_id: "tia", entered: signed, day: today }
 }
+
+fn drawn_to(judge: Str) -> Outcome { :drawn(cases.Drawn { judge, deck: 1, skipped: [] }) }
 
 fn edit_case(edit state: State, number: Int, change: fn(edit Case)) {
   expect state.cases.update(number, change)
@@ -56,4 +61,32 @@ test "a filing is never changed or removed" {
     == rule
   expect broken_by(state => edit_case(edit state, 2, case => case.withdrawn = none)) == rule
   expect broken_by(state => state.cases.remove(1)) == rule
+}
+
+fn assign(edit state: State, number: Int, judge: Str) {
+  edit_case(edit state, number, case => case.outcome = drawn_to(judge))
+}
+
+test "only a closing assigns a case, once, and to an eligible judge" {
+  rule = "only a closing assigns a case, and only to an eligible judge"
+  expect broken_by(state => assign(edit state, 1, "a")) == ""
+  expect broken_by(state => assign(edit state, 1, "a"), user_id: "reg") == rule
+  expect broken_by(state => assign(edit state, 1, "b")) == rule
+  expect broken_by(state => assign(edit state, 1, "nobody")) == rule
+  expect broken_by(state => assign(edit state, 3, "b")) == "a case's judge never changes"
+}
+
+test "no case is left out of a closing" {
+  rule = "a day isn't over until each of its cases has an outcome"
+  expect broken_by(state => state.days.put(today, Day { closes_at: Moment.epoch(), due: none }))
+    == rule
+  expect broken_by(state => state.days.remove(today)) == rule
+  expect broken_by(state => state.cases.insert(4, Case { ..sample_case(), day: today.with_day(2) }))
+    == rule
+}
+
+test "a list or a finished deck never changes" {
+  rule = "a list or a finished deck never changes"
+  expect broken_by(state => state.lists.remove((today, 3))) == rule
+  expect broken_by(state => state.finished_decks.remove(("civil", 1))) == rule
 }

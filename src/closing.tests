@@ -1,0 +1,71 @@
+import server/scenarios { move_clock, power_loss, start, wait }
+import ./scenes { filing_form, hire, open_court, pass_a_day, with_server }
+
+with scenarios
+
+test "at closing, and not before, each case gets a judge and is unsealed" {
+  with_server(() => {
+    court = open_court(["a", "b"])
+    for i in 1..=45 { expect court.file("Ann v Firm {i}") == i }
+
+    move_clock(7h + 58m)
+    wait(10s)
+    expect court.judge_of(1) == "waiting" and court.registrar.get("/cases/1").status() == 404
+
+    wait(3m)
+    for number in 1..=45 { expect court.judge_of(number) is "a" | "b" }
+
+    expect court.auditor.get("/cases/1").text_at("status") == "assigned"
+    expect hire("tom", "typist").get("/cases/1").status() == 404
+  })
+}
+
+test "a judge gets no case while they're on leave or retired, or have a conflict with anyone in it" {
+  with_server(() => {
+    court = open_court(["a"])
+    court.set_judge("b", "on_leave")
+    court.set_judge("c", "retired")
+    court.set_judge("d", "full", ["Acme, Inc.", "Lu Wong"])
+    for i in 0..6 {
+      _ = court.file("ACME v {i}")
+      _ = court.file("Firm {i} v The Acme Co.")
+      _ = court.file("Ann v {i}", lawyers: ["Wong, Lu"])
+    }
+
+    pass_a_day()
+    for number in 1..=18 { expect court.judge_of(number) == "a" }
+  })
+}
+
+test "a case that no judge can take is referred, and one that was withdrawn isn't dealt" {
+  with_server(() => {
+    court = open_court([])
+    court.set_judge("a", "full", ["Acme"])
+    (conflicted, withdrawn) = (court.file("Ann v Acme"), court.file("Ann v Bo"))
+    court.withdraw(withdrawn)
+    pass_a_day()
+    expect court.judge_of(conflicted) == "referred" and court.judge_of(withdrawn) == "withdrawn"
+  })
+}
+
+test "a closing that was missed while the server was down is made when it starts" {
+  with_server(() => {
+    court = open_court(["a"])
+    number = court.file("Ann v Bo")
+    power_loss()
+    move_clock(72h)
+    start([])
+    wait(10s)
+    expect court.judge_of(number) == "a"
+  })
+}
+
+test "setting the clock back doesn't reopen a day" {
+  with_server(() => {
+    court = open_court(["a"])
+    _ = court.file("Ann v Bo")
+    pass_a_day()
+    move_clock(-24h)
+    expect court.typist.post("/cases", filing_form("Cy v Di")).text_at("day") == "2027-03-02"
+  })
+}
