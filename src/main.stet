@@ -13,6 +13,7 @@ import ./accounts
 import ./case_types
 import ./closing
 import ./filings
+import ./lists
 import ./roster
 import ./schedule
 import ./state { database }
@@ -21,6 +22,7 @@ fn add_routes(edit router: http.Router<Text>) {
   accounts.add_routes(edit router)
   case_types.add_routes(edit router)
   filings.add_routes(edit router)
+  lists.add_routes(edit router)
   roster.add_routes(edit router)
   closing.add_job(edit router)
   router.health("/healthz", () => true)
