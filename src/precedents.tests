@@ -1,0 +1,30 @@
+fn refiled(case: Int, judge: Str) -> Precedent {
+  Precedent { case, judge, is_withdrawn: true, is_exact: true }
+}
+
+fn duplicate(case: Int, judge: Str) -> Precedent {
+  Precedent { ..refiled(case, judge), is_withdrawn: false }
+}
+
+fn overlapping(case: Int, judge: Str) -> Precedent {
+  Precedent { ..refiled(case, judge), is_exact: false }
+}
+
+fn only(judges: [Text]) -> Set<Text> { Set.of(judges) }
+
+test "a refiled case goes to the first of its judges who is eligible" {
+  earlier = [refiled(5, "b"), duplicate(1, "c"), refiled(3, "a"), overlapping(2, "d")]
+  expect route(earlier, only(["a", "b", "c", "d"])) == :follow(refiled(3, "a"))
+  expect route(earlier, only(["b", "c", "d"])) == :follow(refiled(5, "b"))
+  expect route(earlier, only(["c", "d"])) == :follow(duplicate(1, "c"))
+  expect route(earlier, only(["d"])) == :follow(overlapping(2, "d"))
+  expect route(earlier, only(["e"])) == :draw
+}
+
+test "a case that joins two judges' disputes is put to the registrar" {
+  earlier = [overlapping(4, "a"), overlapping(2, "b"), overlapping(1, "a")]
+  expect route(earlier, only(["a", "b"])) == :ask([1, 2])
+  expect route(earlier, only(["a"])) == :follow(overlapping(1, "a"))
+}
+
+expect route([], only(["a"])) == :draw
