@@ -18,18 +18,29 @@ pub Filing is Json
 pub fn Filing.involved(self) -> List<Text> { names.keys(@plaintiffs + @defendants + @lawyers) }
 
 // What a closing did with a case. `withdrawn` is for one that was withdrawn before it was dealt.
-pub type Outcome = drawn(Drawn) | referred(Referral) | withdrawn
+pub type Outcome =
+  | drawn(Drawn)
+  | refiled(Followed)
+  | related(Followed)
+  | referred(Referral)
+  | withdrawn
+
 pub Outcome is Json { tag = :member("kind") }
 
 // `skipped` is the cards that came up first, for judges who have a conflict.
 pub data Drawn { judge: Text, deck: Int, skipped: List<Text> }
 
-pub type Reason = no_eligible_judge
-pub data Referral { reason: Reason }
+pub data Followed { judge: Text, earlier_case: Int }
+
+pub type Reason = no_eligible_judge | several_earlier_judges
+
+// `earlier_cases` is those that the case might follow.
+pub data Referral { reason: Reason, earlier_cases: List<Int> = [] }
 
 pub fn Outcome.judge(self) -> Text? {
   match self {
     :drawn(drawn) => drawn.judge
+    :refiled(followed) | :related(followed) => followed.judge
     :referred(_) | :withdrawn => none
   }
 }

@@ -5,9 +5,11 @@ import time { Date }
 import server/http
 import server/jobs
 import server/saved_state { Tx }
-import ./cases { Case, Drawn, Outcome, Referral }
-import ./dealer { Share }
-import ./judges { Judge }
+import ./cases { Case, Drawn, Followed, Outcome, Referral }
+import ./disputes
+import ./judges { Bench, Judge }
+import ./parties { Parties }
+import ./precedents { Precedent }
 import ./state { database, Entry, State }
 
 // Other writers wait for a change, so a day is dealt in several.
@@ -33,37 +35,37 @@ fn deal_some(edit state: State, edit _tx: Tx, date: Date) {
 
 fn deal_case(edit state: State, roster: Map<Text, Judge>, number: Int) {
   var case = state.cases.get(number) else panic("a case that's waiting is there")
-  involved = case.filing.involved()
-  outcome = if case.withdrawn is none {
-    draw(edit state, roster, number, case, involved)
-  } else {
-    :withdrawn
-  }
-
-  conflicted =
-    roster.filter_map((id, judge) => if judge.has_conflict(involved) { copy id } else { none })
-  state.lists.insert((case.day, number), Entry { outcome, conflicted })
+  bench = Bench(roster, case.filing.involved())
+  outcome = decide(edit state, bench, number, case)
   case.outcome = outcome
+  if outcome.judge() is some(judge) { disputes.record(edit state, number, case, judge) }
+  state.lists.insert((case.day, number), Entry { outcome, conflicted: bench.conflicted })
   state.cases.put(number, case)
 }
 
-fn draw(
-  edit state: State,
-  roster: Map<Text, Judge>,
-  number: Int,
-  case: Case,
-  involved: [Text],
-) -> Outcome {
-  var shares = Map<Text, Share>(), barred = Set<Text>()
-  for id, judge in roster {
-    shares[id] = Share.of(judge.duty.share) else continue  // They're on leave, or have retired.
-    if not judge.is_eligible(involved) { barred.add(id) }
-  }
+fn decide(edit state: State, bench: Bench, number: Int, case: Case) -> Outcome {
+  if case.withdrawn is not none { return :withdrawn }
 
+  match precedents.route(disputes.precedents_for(state, Parties(case.filing)), bench.eligible) {
+    :follow(earlier) => follow(edit state, case, earlier)
+    :ask(earlier_cases) => :referred(Referral { reason: :several_earlier_judges, earlier_cases })
+    :draw => draw(edit state, bench, number, case)
+  }
+}
+
+fn follow(edit state: State, case: Case, earlier: Precedent) -> Outcome {
+  state.edit_dealer(case.filing.case_type, it => it.charge(earlier.judge))
+  followed = Followed { judge: earlier.judge, earlier_case: earlier.case }
+  if earlier.is_withdrawn { :refiled(followed) } else { :related(followed) }
+}
+
+fn draw(edit state: State, bench: Bench, number: Int, case: Case) -> Outcome {
   case_type = case.filing.case_type
   fresh_seed = codec.hex(Random.bytes(32))
-  dealt = state.edit_dealer(case_type, it => it.deal(number, shares, barred, fresh_seed))
-    else return :referred(Referral { reason: :no_eligible_judge })
+  dealt = state.edit_dealer(
+    case_type,
+    it => it.deal(number, bench.shares, bench.barred, fresh_seed),
+  ) else return :referred(Referral { reason: :no_eligible_judge })
   if dealt.finished is some(deck) { state.finished_decks.insert((case_type, deck.number), deck) }
 
   :drawn(Drawn { judge: dealt.draw.judge, deck: dealt.deck, skipped: dealt.draw.skipped })

@@ -7,6 +7,7 @@ import server/http { Created, Reply, Request, Response, SignedIn }
 import server/verbs { Verbs }
 import ./access { Typist }
 import ./cases { Case, Filing }
+import ./disputes
 import ./names { Name }
 import ./schedule { Schedule }
 import ./stamp { Stamp }
@@ -86,6 +87,7 @@ fn withdraw(caller: SignedIn<Text>, request: Request, number: Int) -> Response {
     state.cases.put(number, case)
     if case.judge() is some(judge) {
       state.edit_dealer(case.filing.case_type, it => it.refund(judge))
+      disputes.record(edit state, number, case, judge)
     }
 
     http.json_of(200, case_view(number, case))

@@ -1,4 +1,5 @@
 // The judges, and which cases each may hear.
+import ./dealer { Share }
 import ./names { Name }
 
 // `share` is how many cards the judge adds to a deck. A judge on leave is dealt nothing new, but
@@ -23,9 +24,37 @@ pub fn Judge.new(name: Str, duty: Duty, conflicts: [Name]) -> Judge {
 pub fn Judge.is_eligible(self, involved: [Text]) -> Bool {
   claim result == (@duty is not :retired and every key in involved { not @conflicts.has(key) })
 
-  @duty is not :retired and not @has_conflict(involved)
+  @duty is not :retired and not involved.any(key => @conflicts.has(key))
 }
 
-pub fn Judge.has_conflict(self, involved: [Text]) -> Bool {
-  involved.any(key => @conflicts.has(key))
+// How the judges stand toward one case. `shares` has those who are in the decks, and `barred` those
+// of them who aren't eligible.
+pub data Bench {
+  eligible: Set<Text> = Set(),
+  conflicted: List<Text> = [],
+  shares: Map<Text, Share> = Map(),
+  barred: Set<Text> = Set(),
+}
+
+pub fn Bench.new(roster: Map<Text, Judge>, involved: [Text]) -> Bench {
+  claim every id: Text {
+    result.eligible.has(id) == (roster.get(id) is some(judge) and judge.is_eligible(involved))
+  }
+
+  claim every id, _ in result.shares { result.barred.has(id) != result.eligible.has(id) }
+
+  var bench = Bench {}
+  for id, judge in roster {
+    is_eligible = judge.is_eligible(involved)
+    if is_eligible {
+      bench.eligible.add(id)
+    } else if judge.duty is not :retired {
+      bench.conflicted.push(id)
+    }
+
+    bench.shares[id] = Share.of(judge.duty.share) else continue  // They're on leave, or retired.
+    if not is_eligible { bench.barred.add(id) }
+  }
+
+  bench
 }

@@ -11,7 +11,9 @@ pub data Parties { id: Text, one_side: Set<Text>, other_side: Set<Text> }
 
 pub fn Parties.new(filing: Filing) -> Parties {
   plaintiffs = names.keys(filing.plaintiffs)
-  defendants = if filing.defendants.is_empty() { plaintiffs } else { names.keys(filing.defendants) }
+  defendants = names.keys(
+    if filing.defendants.is_empty() { filing.plaintiffs[..] } else { filing.defendants[..] }
+  )
   sides: List<List<Text>> = [plaintiffs, defendants]
   Parties {
     id: codec.hex(sha256.sha256(json.encode(sides.sorted()))),

@@ -79,3 +79,18 @@ pub fn Court.judge_of(self, number: Int) -> Text {
   case = @typist.get("/cases/{number}")
   if case.contains(`"judge":`) { case.text_at("judge") } else { case.text_at("status") }
 }
+
+// Returns what the last closing did with a case, such as "drawn", "refiled 1" or "referred [1,2]".
+pub fn Court.outcome_of(self, number: Int) -> Text {
+  day = @auditor.get("/cases/{number}").text_at("day")
+  list = json.parse(@auditor.get("/lists/{day}").body)
+  for entry in list.at("items").items() {
+    if entry.at("number").int() != number { continue }
+    outcome = entry.at("outcome")
+    kind = outcome.at("kind").text()
+    if outcome.at("earlier_case").opt_int() is some(earlier) { return "{kind} {earlier}" }
+    return if kind == "referred" { "{kind} {outcome.at("earlier_cases").json()}" } else { kind }
+  }
+
+  panic("the case is on its day's list")
+}

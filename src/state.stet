@@ -6,6 +6,7 @@ import ./cases { Case, Outcome }
 import ./dealer { Dealer }
 import ./deck { FinishedDeck }
 import ./judges { Judge }
+import ./parties { Parties }
 import ./schedule { Schedule }
 import ./stamp { Stamp }
 
@@ -49,13 +50,27 @@ pub DayIndexes is store.Indexes<Date, Day> {
 // A line of a day's list. `conflicted` is the judges who had a conflict with the case.
 pub data Entry { outcome: Outcome, conflicted: List<Text> }
 
+// Stands for all of one judge's cases that have these parties. `case` is the first that was
+// withdrawn, or else the first of all.
+pub data Dispute { parties: Parties, case: Int, is_withdrawn: Bool }
+
+pub data DisputeIndexes { party: store.Index<Text> }
+
+pub DisputeIndexes is store.Indexes<(Text, Text), Dispute> {
+  fn add_keys(edit self, _key: (Text, Text), dispute: Dispute) {
+    for party in dispute.parties.everyone() { @party.add(party) }
+  }
+}
+
 pub type State {
   pub case_types: store.Table<Text, CaseType> = store.Table(),
   pub judges: store.Table<Text, Judge> = store.Table(),
   pub roster_edits: store.Table<Int, RosterEdit> = store.Table(),  // numbered from 1
   pub cases: store.Table<Int, Case, store.InMemory, CaseIndexes> = store.Table(),  // the same
   pub days: store.Table<Date, Day, store.InMemory, DayIndexes> = store.Table(),
-  pub lists: store.Table<(Date, Int), Entry> = store.Table(),                  // by day and case
+  pub lists: store.Table<(Date, Int), Entry> = store.Table(),  // by day and case
+  // by the parties' id and the judge
+  pub disputes: store.Table<(Text, Text), Dispute, store.InMemory, DisputeIndexes> = store.Table(),
   pub dealers: store.Table<Text, Dealer> = store.Table(),                      // by case type
   pub finished_decks: store.Table<(Text, Int), FinishedDeck> = store.Table(),  // by type and number
 }
@@ -99,6 +114,7 @@ pub State is saved_state.Stored {
       cases: _,
       days: _,
       lists: _,
+      disputes: _,
       dealers: _,
       finished_decks: _,
     } = after
@@ -135,6 +151,19 @@ fn guard_cases(before: State, after: State, edit tx: Tx) {
   })
 
   tx.guard_rule("a filing or a withdrawal is never changed or removed", filings_stay)
+
+  // Otherwise a refiling wouldn't be recognized.
+  are_remembered = after.disputes.all_changes(before.disputes, (_, was, now) => {
+    now is some(dispute) and (dispute.is_withdrawn or was?.is_withdrawn != true)
+  })
+    and after.cases.all_changes(before.cases, (_, _, now) => {
+      case = now else return true
+      judge = case.judge() else return true
+      after.disputes.get((Parties(case.filing).id, judge)) is some(dispute)
+        and (dispute.is_withdrawn or case.withdrawn is none)
+    })
+
+  tx.guard_rule("the judge of a case's parties is never forgotten", are_remembered)
 }
 
 fn guard_closing(before: State, after: State, edit tx: Tx) {

@@ -1,5 +1,6 @@
 // These tests break each rule in `State.rules` on purpose. The routes never do, so nothing else
 // would notice if a rule were weakened or removed.
+import ./disputes
 
 const signed = Stamp { by: "reg", at: Moment.epoch() }
 const today = Date { year: 1970, month: 1, day: 1 }
@@ -17,7 +18,8 @@ fn sample_court() -> State {
   state.days.insert(today, Day(Moment.epoch()))
   state.cases.insert(1, sample_case())
   state.cases.insert(2, Case { ..sample_case(), withdrawn: signed })
-  state.cases.insert(3, Case { ..sample_case(), outcome: drawn_to("a") })
+  state.cases.insert(3, sample_case())
+  assign(edit state, 3, "a")
   state.lists.insert((today, 3), Entry { outcome: drawn_to("a"), conflicted: ["b"] })
   state.finished_decks.insert(("civil", 1), deck.Deck(1, "seed", Map()).finish())
   state
@@ -65,6 +67,7 @@ test "a filing is never changed or removed" {
 
 fn assign(edit state: State, number: Int, judge: Str) {
   edit_case(edit state, number, case => case.outcome = drawn_to(judge))
+  disputes.record(edit state, number, sample_case(), judge)
 }
 
 test "only a closing assigns a case, once, and to an eligible judge" {
@@ -89,4 +92,10 @@ test "a list or a finished deck never changes" {
   rule = "a list or a finished deck never changes"
   expect broken_by(state => state.lists.remove((today, 3))) == rule
   expect broken_by(state => state.finished_decks.remove(("civil", 1))) == rule
+}
+
+test "the judge of a case's parties is never forgotten" {
+  rule = "the judge of a case's parties is never forgotten"
+  expect broken_by(state => state.disputes.clear()) == rule
+  expect broken_by(state => edit_case(edit state, 3, case => case.withdrawn = signed)) == rule
 }

@@ -1,0 +1,44 @@
+// Remembers which judges have had which parties' cases, for as long as the court runs.
+import ./cases { Case }
+import ./parties { Parties }
+import ./precedents { Precedent }
+import ./state { Dispute, State }
+
+// Call this when a case gets its judge, and again when it's withdrawn.
+pub fn record(edit state: State, number: Int, case: Case, judge: Str) {
+  sides = Parties(case.filing)
+  key = (sides.id, copy judge)
+  new = Dispute { parties: sides, case: number, is_withdrawn: case.withdrawn is not none }
+  if state.disputes.get(key) is some(known) and not outranks(new, known) { return }
+  state.disputes.put(key, new)
+}
+
+fn outranks(new: Dispute, known: Dispute) -> Bool {
+  if new.is_withdrawn == known.is_withdrawn { new.case < known.case } else { new.is_withdrawn }
+}
+
+// Returns the earlier cases that share a dispute with these parties.
+pub fn precedents_for(state: State, sides: Parties) -> List<Precedent> {
+  // Each has someone from both sides, so search by the side that's been in court less often.
+  is_first_rarer = appearances(state, sides.one_side) <= appearances(state, sides.other_side)
+  var keys = Set<(Text, Text)>()
+  for party in if is_first_rarer { sides.one_side } else { sides.other_side } {
+    keys.extend(state.disputes.all_with_key(it => it.party, party).keys())
+  }
+
+  var found = List<Precedent>()
+  for (id, judge) in keys {
+    _ = state.disputes.read((id, judge), dispute => {
+      if dispute.parties.share_a_dispute(sides) {
+        Dispute { case, is_withdrawn, .. } = dispute
+        found.push(Precedent { case, judge, is_withdrawn, is_exact: id == sides.id })
+      }
+    })
+  }
+
+  found
+}
+
+fn appearances(state: State, side: Set<Text>) -> Int {
+  side.map(party => state.disputes.count_by(it => it.party, party)).sum()
+}
