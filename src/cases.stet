@@ -36,6 +36,23 @@ pub type Reason = no_eligible_judge | several_earlier_judges
 
 // `earlier_cases` is those that the case might follow.
 pub data Referral { reason: Reason, earlier_cases: List<Int> = [] }
+pub Referral is Json
+
+// Whether the registrar may answer that the case follows this earlier one, or none.
+pub fn Referral.allows(self, follows: Int?) -> Bool {
+  claim if result and follows is some(earlier) { @earlier_cases.has(earlier) }
+
+  // A fresh draw is just what someone who refiles is hoping for.
+  if follows is some(earlier) {
+    @earlier_cases.has(earlier)
+  } else {
+    @reason is not :several_earlier_judges
+  }
+}
+
+// The registrar's answer to a referral, which sends the case to the next closing.
+pub data Ruling { referral: Referral, follows: Int?, made: Stamp }
+pub Ruling is Json
 
 pub fn Outcome.judge(self) -> Text? {
   match self {
@@ -52,9 +69,14 @@ pub data Case {
   entered: Stamp,
   day: Date,
   outcome: Outcome? = none,
+  rulings: List<Ruling> = [],
   withdrawn: Stamp? = none,
 }
 
 pub fn Case.judge(self) -> Text? { (try @outcome).judge() }
 
-pub fn Case.is_sealed(self) -> Bool { @outcome is none }
+pub fn Case.is_sealed(self) -> Bool { @outcome is none and @rulings.is_empty() }
+
+pub fn Case.open_referral(self) -> Referral? {
+  if @withdrawn is none and @outcome is some(:referred(referral)) { referral } else { none }
+}

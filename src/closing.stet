@@ -39,14 +39,16 @@ fn deal_case(edit state: State, roster: Map<Text, Judge>, number: Int) {
   outcome = decide(edit state, bench, number, case)
   case.outcome = outcome
   if outcome.judge() is some(judge) { disputes.record(edit state, number, case, judge) }
-  state.lists.insert((case.day, number), Entry { outcome, conflicted: bench.conflicted })
+  entry = Entry { outcome, conflicted: bench.conflicted, ruling: case.rulings.last() }
+  state.lists.insert((case.day, number), entry)
   state.cases.put(number, case)
 }
 
 fn decide(edit state: State, bench: Bench, number: Int, case: Case) -> Outcome {
   if case.withdrawn is not none { return :withdrawn }
 
-  match precedents.route(disputes.precedents_for(state, Parties(case.filing)), bench.eligible) {
+  found = disputes.precedents_for(state, Parties(case.filing))
+  match precedents.route(found, bench.eligible, chosen: case.rulings.last()?.follows) {
     :follow(earlier) => follow(edit state, case, earlier)
     :ask(earlier_cases) => :referred(Referral { reason: :several_earlier_judges, earlier_cases })
     :draw => draw(edit state, bench, number, case)

@@ -5,7 +5,7 @@ import time { Date }
 import server/http { Request }
 import server/verbs { Verbs }
 import ./access { Overseer }
-import ./cases { Filing, Outcome }
+import ./cases { Filing, Outcome, Ruling }
 import ./paging { Page, PageQuery }
 import ./stamp { Stamp }
 import ./state { database, Entry, State }
@@ -30,14 +30,15 @@ data EntryView is Json {
   number: Int,
   outcome: Outcome,
   conflicted: List<Text>,
+  ruling: Ruling?,
   filing: Filing,
   entered: Stamp,
 }
 
 fn entry_view(state: State, number: Int, entry: Entry) -> EntryView {
   case = state.cases.get(number) else panic("a case is never removed")
-  Entry { outcome, conflicted } = entry
-  EntryView { number, outcome, conflicted, filing: case.filing, entered: case.entered }
+  Entry { outcome, conflicted, ruling } = entry
+  EntryView { number, outcome, conflicted, ruling, filing: case.filing, entered: case.entered }
 }
 
 fn show_day(_: Overseer, request: Request, date: Date, query: PageQuery) -> Page<EntryView> {

@@ -14,6 +14,7 @@ import ./case_types
 import ./closing
 import ./filings
 import ./lists
+import ./referrals
 import ./roster
 import ./schedule
 import ./state { database }
@@ -23,6 +24,7 @@ fn add_routes(edit router: http.Router<Text>) {
   case_types.add_routes(edit router)
   filings.add_routes(edit router)
   lists.add_routes(edit router)
+  referrals.add_routes(edit router)
   roster.add_routes(edit router)
   closing.add_job(edit router)
   router.health("/healthz", () => true)

@@ -7,7 +7,8 @@ pub data Precedent { case: Int, judge: Text, is_withdrawn: Bool, is_exact: Bool 
 // `ask` has an earlier case for each of the judges that the registrar has to choose between.
 pub type Route = follow(Precedent) | ask(List<Int>) | draw
 
-pub fn route(earlier: [Precedent], eligible: Set<Text>) -> Route {
+// `chosen` is the earlier case that the registrar picked, if they've been asked.
+pub fn route(earlier: [Precedent], eligible: Set<Text>, chosen: Int? = none) -> Route {
   claim if result is :follow(followed) { earlier.has(followed) and eligible.has(followed.judge) }
 
   // A refiled case goes to the first of its judges who isn't disqualified.
@@ -24,7 +25,7 @@ pub fn route(earlier: [Precedent], eligible: Set<Text>) -> Route {
   claim (result is :draw) == every each in earlier { not eligible.has(each.judge) }
 
   // Adding or dropping parties never takes a case from one earlier judge to another by itself.
-  claim if result is :follow(followed) and not followed.is_exact {
+  claim if result is :follow(followed) and not followed.is_exact and chosen != followed.case {
     every each in earlier { each.judge == followed.judge or not eligible.has(each.judge) }
   }
 
@@ -40,6 +41,7 @@ pub fn route(earlier: [Precedent], eligible: Set<Text>) -> Route {
   open = earlier.filter(each => eligible.has(each.judge))
   closest = open.min_by(each => each.distance()) else return :draw
   if closest.is_exact or open.all(each => each.judge == closest.judge) { return :follow(closest) }
+  if open.first_where(each => chosen == each.case) is some(picked) { return :follow(picked) }
 
   :ask(closest_of_each_judge(open))
 }

@@ -24,6 +24,8 @@ test "a refiled case goes to the first of its judges who is eligible" {
 test "a case that joins two judges' disputes is put to the registrar" {
   earlier = [overlapping(4, "a"), overlapping(2, "b"), overlapping(1, "a")]
   expect route(earlier, only(["a", "b"])) == :ask([1, 2])
+  expect route(earlier, only(["a", "b"]), chosen: 2) == :follow(overlapping(2, "b"))
+  expect route(earlier, only(["a", "b"]), chosen: 3) == :ask([1, 2])
   expect route(earlier, only(["a"])) == :follow(overlapping(1, "a"))
 }
 

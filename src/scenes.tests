@@ -94,3 +94,19 @@ pub fn Court.outcome_of(self, number: Int) -> Text {
 
   panic("the case is on its day's list")
 }
+
+pub fn Court.rule_on(self, number: Int, follows: Int?) -> Reply {
+  @registrar.post("/referrals/{number}/ruling", json.object().put("follows", follows).finish())
+}
+
+// Has a case dealt to this judge, by putting the others on leave for a day. Returns its number.
+pub fn Court.file_before(self, judge: Str, others: [Str], caption: Str) -> Int {
+  for id in others { @set_judge(id, "on_leave") }
+
+  number = @file(caption)
+  pass_a_day()
+  expect @judge_of(number) == judge
+  for id in others { @set_judge(id, "full") }
+
+  number
+}

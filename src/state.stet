@@ -2,7 +2,7 @@
 import time { Date }
 import server/saved_state { Tx }
 import server/store
-import ./cases { Case, Outcome }
+import ./cases { Case, Outcome, Ruling }
 import ./dealer { Dealer }
 import ./deck { FinishedDeck }
 import ./judges { Judge }
@@ -24,12 +24,17 @@ pub data CaseType { title: Title }
 // A judge's entry, as an edit left it.
 pub data RosterEdit { id: Text, judge: Judge, made: Stamp }
 
-pub data CaseIndexes { entered_by: store.Index<(Text, Date)>, waiting: store.Index<Date> }
+pub data CaseIndexes {
+  entered_by: store.Index<(Text, Date)>,
+  waiting: store.Index<Date>,
+  referred: store.Index<Date>,
+}
 
 pub CaseIndexes is store.Indexes<Int, Case> {
   fn add_keys(edit self, _number: Int, case: Case) {
     @entered_by.add((case.typist_id, case.day))
     if case.outcome is none { @waiting.add(case.day) }
+    if case.open_referral() is not none { @referred.add(case.day) }
   }
 }
 
@@ -47,8 +52,9 @@ pub DayIndexes is store.Indexes<Date, Day> {
   fn add_keys(edit self, _date: Date, day: Day) { @due.add(day.due) }
 }
 
-// A line of a day's list. `conflicted` is the judges who had a conflict with the case.
-pub data Entry { outcome: Outcome, conflicted: List<Text> }
+// A line of a day's list. `conflicted` is the judges who had a conflict with the case, and
+// `ruling` is what sent it to this closing, if an earlier one had referred it.
+pub data Entry { outcome: Outcome, conflicted: List<Text>, ruling: Ruling? = none }
 
 // Stands for all of one judge's cases that have these parties. `case` is the first that was
 // withdrawn, or else the first of all.
@@ -185,11 +191,11 @@ fn guard_closing(before: State, after: State, edit tx: Tx) {
   tx.guard_rule("only a closing assigns a case, and only to an eligible judge", is_eligible)
 
   days_are_whole = after.days.all_changes(before.days, (date, _, _) => after.will_deal_all_of(date))
-    and after.cases.all_new_values(
-      before.cases,
-      case => case.day,
-      date => after.will_deal_all_of(date),
-    )
+    and after.cases.all_changes(before.cases, (_, _, now) => {
+      case = now else return true
+      after.will_deal_all_of(case.day)
+    })
+
   tx.guard_rule("a day isn't over until each of its cases has an outcome", days_are_whole)
 
   records_stay = after.lists.all_old_rows(before.lists, _ => false)

@@ -1,0 +1,53 @@
+// The routes for cases that a closing referred to the registrar. They can send one to the next
+// closing, and say which earlier case it follows, but can never name its judge.
+import error
+import json { Json }
+import settings
+import time { Date }
+import server/http { Request, Response }
+import server/verbs { Verbs }
+import ./access { Overseer, Registrar }
+import ./cases { Filing, Referral, Ruling }
+import ./paging { Page, PageQuery }
+import ./schedule { Schedule }
+import ./stamp { Stamp }
+import ./state { database }
+
+pub fn add_routes(edit router: http.Router<Text>) {
+  router.read("GET /referrals", list)
+  router.write("POST /referrals/:number/ruling", rule_on)
+}
+
+data ReferralView is Json { number: Int, day: Date, referral: Referral, filing: Filing }
+
+fn list(_: Overseer, request: Request, query: PageQuery) -> Page<ReferralView> {
+  database.read(request, state => {
+    referred = state.cases.all_by(it => it.referred)
+    paging.page(referred.page(query.from, query.limit, (number, case) => {
+      referral = case.open_referral() else panic("the index only has open referrals")
+      ReferralView { number, day: case.day, referral, filing: case.filing }
+    }))
+  })
+}
+
+data RulingForm is Json { follows: Int? }
+data Resubmitted is Json { number: Int, day: Date }
+
+fn rule_on(registrar: Registrar, request: Request, number: Int, form: RulingForm) -> Response {
+  database.write(request, registrar.caller, (state, tx) => {
+    var case = access.case_to_read(state, registrar.caller, number)
+    referral = case.open_referral() else fail error.conflict(code: "not_referred")
+    if not referral.allows(form.follows) {
+      fail error.bad_request(
+        "follows has to be one of the referral's earlier_cases",
+        code: "not_a_choice",
+      )
+    }
+
+    case.rulings.push(Ruling { referral, follows: form.follows, made: Stamp(tx) })
+    case.day = state.book_next_closing(settings.Given<Schedule>.get(), tx.now)
+    case.outcome = none
+    state.cases.put(number, case)
+    http.json_of(200, Resubmitted { number, day: case.day })
+  })
+}

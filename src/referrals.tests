@@ -1,0 +1,64 @@
+import tasks
+import server/scenarios
+import ./scenes { open_court, pass_a_day, with_server }
+
+with scenarios
+
+test "a case that nobody could take goes back in the draw once there's a judge for it" {
+  with_server(() => {
+    court = open_court([])
+    (number, dropped) = (court.file("Ann v Acme"), court.file("Bo v Cy"))
+    expect court.rule_on(number, none).status() == 404
+    pass_a_day()
+    court.withdraw(dropped)
+    referrals = court.registrar.get("/referrals")
+    expect referrals.int_at("items.size") == 1 and referrals.int_at("items.0.number") == number
+    expect court.rule_on(dropped, none).status() == 409
+
+    court.set_judge("visitor", "quarter")
+    expect court.registrar.post("/referrals/1/ruling", `{"judge":"visitor"}`).status() == 400
+    expect court.auditor.post("/referrals/1/ruling", `{}`).status() == 403
+    expect court.rule_on(number, none).text_at("day") == "2027-03-02"
+    expect court.registrar.get("/referrals").int_at("items.size") == 0
+    expect court.registrar.get("/cases/1").text_at("status") == "waiting"
+
+    pass_a_day()
+    expect court.judge_of(number) == "visitor" and court.rule_on(number, none).status() == 409
+    expect court.auditor.get("/lists/2027-03-01").text_at("items.0.outcome.kind") == "referred"
+    expect court.auditor.get("/lists/2027-03-02").text_at("items.0.ruling.made.by") == "reg"
+  })
+}
+
+test "the registrar chooses between two earlier cases, and can't pick another or a fresh draw" {
+  with_server(() => {
+    court = open_court(["a", "b", "c"])
+    _ = court.file_before("a", ["b", "c"], "Ann v Decoy")
+    original = court.file_before("b", ["a", "c"], "Ann v Acme")
+    unrelated = court.file_before("c", ["a", "b"], "Cy v Di")
+    joined = court.file("Ann v Acme & Decoy")
+    pass_a_day()
+
+    expect court.rule_on(joined, none).status() == 400
+    expect court.rule_on(joined, unrelated).status() == 400
+    expect court.rule_on(joined, original).status() == 200
+    pass_a_day()
+    expect court.judge_of(joined) == "b"
+
+    // The choice isn't open a second time.
+    court.withdraw(joined)
+    again = court.file("Ann v Acme & Decoy")
+    pass_a_day()
+    expect court.outcome_of(again) == "refiled {joined}" and court.judge_of(again) == "b"
+  })
+}
+
+test "of two rulings at the same time, only one counts" {
+  with_server(() => {
+    court = open_court([])
+    number = court.file("Ann v Acme")
+    pass_a_day()
+    statuses =
+      simulate(only: [], () => tasks.map_index(2, _ => court.rule_on(number, none).status()))
+    expect statuses.sorted() == [200, 409]
+  })
+}
