@@ -10,6 +10,7 @@ pub data Filing {
   plaintiffs: List<Text>,
   defendants: List<Text>,
   lawyers: List<Text>,
+  related_to: Int? = none,
 }
 
 pub Filing is Json
@@ -32,7 +33,7 @@ pub data Drawn { judge: Text, deck: Int, skipped: List<Text> }
 
 pub data Followed { judge: Text, earlier_case: Int }
 
-pub type Reason = no_eligible_judge | several_earlier_judges
+pub type Reason = no_eligible_judge | several_earlier_judges | unconfirmed_relation
 
 // `earlier_cases` is those that the case might follow.
 pub data Referral { reason: Reason, earlier_cases: List<Int> = [] }
@@ -79,4 +80,11 @@ pub fn Case.is_sealed(self) -> Bool { @outcome is none and @rulings.is_empty() }
 
 pub fn Case.open_referral(self) -> Referral? {
   if @withdrawn is none and @outcome is some(:referred(referral)) { referral } else { none }
+}
+
+// Whether the registrar last ruled that this case follows the earlier one. It's none if they
+// haven't been asked.
+pub fn Case.verdict_on(self, earlier: Int) -> Bool? {
+  ruling = try @rulings.last_where(each => each.referral.earlier_cases.has(earlier))
+  ruling.follows == earlier
 }

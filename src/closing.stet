@@ -10,6 +10,7 @@ import ./disputes
 import ./judges { Bench, Judge }
 import ./parties { Parties }
 import ./precedents { Precedent }
+import ./relations
 import ./state { database, Entry, State }
 
 // Other writers wait for a change, so a day is dealt in several.
@@ -44,6 +45,7 @@ fn deal_case(edit state: State, roster: Map<Text, Judge>, number: Int) {
   state.cases.put(number, case)
 }
 
+// The parties come before what the filing says, or a refiling could name some other case.
 fn decide(edit state: State, bench: Bench, number: Int, case: Case) -> Outcome {
   if case.withdrawn is not none { return :withdrawn }
 
@@ -51,7 +53,11 @@ fn decide(edit state: State, bench: Bench, number: Int, case: Case) -> Outcome {
   match precedents.route(found, bench.eligible, chosen: case.rulings.last()?.follows) {
     :follow(earlier) => follow(edit state, case, earlier)
     :ask(earlier_cases) => :referred(Referral { reason: :several_earlier_judges, earlier_cases })
-    :draw => draw(edit state, bench, number, case)
+    :draw => match relations.route(state, case, bench.eligible) {
+      :follow(earlier) => follow(edit state, case, earlier)
+      :ask(earlier_cases) => :referred(Referral { reason: :unconfirmed_relation, earlier_cases })
+      :draw => draw(edit state, bench, number, case)
+    }
   }
 }
 

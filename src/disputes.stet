@@ -42,3 +42,8 @@ pub fn precedents_for(state: State, sides: Parties) -> List<Precedent> {
 fn appearances(state: State, side: Set<Text>) -> Int {
   side.map(party => state.disputes.count_by(it => it.party, party)).sum()
 }
+
+// Whether all of this party's cases went to this judge.
+pub fn has_had_only(state: State, party: Str, judge: Str) -> Bool {
+  state.disputes.all_with_key(it => it.party, party).all(row => row.key().1 == judge)
+}

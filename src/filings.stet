@@ -53,13 +53,17 @@ data FilingForm is Json {
   plaintiffs: SomeNames,
   defendants: Names = [],
   lawyers: Names = [],
+  related_to: Int?,
 }
 
 fn enter(typist: Typist, request: Request, form: FilingForm) -> Response {
-  FilingForm { case_type, plaintiffs, defendants, lawyers } = form
-  filing = Filing { case_type, plaintiffs, defendants, lawyers }
+  FilingForm { case_type, plaintiffs, defendants, lawyers, related_to } = form
+  filing = Filing { case_type, plaintiffs, defendants, lawyers, related_to }
   database.write(request, typist.caller, (state, tx) => {
     if not state.case_types.has(case_type) { fail error.bad_request(code: "unknown_case_type") }
+    if related_to is some(earlier) and not state.cases.has(earlier) {
+      fail error.bad_request(code: "unknown_related_case")
+    }
 
     day = state.book_next_closing(settings.Given<Schedule>.get(), tx.now)
     if state.cases.count_by(it => it.entered_by, (tx.user_id, day))

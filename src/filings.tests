@@ -28,6 +28,7 @@ test "a filing needs a typist, a known type and a plaintiff, and can't ask for a
     for body in [
       filing_form("Ann v Bo", "maritime"),
       filing_form("Ann v ?"),
+      filing_form("Ann v Bo", related_to: 1),
       `{"case_type":"civil","plaintiffs":[]}`,
       `{"case_type":"civil","plaintiffs":["Ann"],"judge":"a"}`,
     ] {

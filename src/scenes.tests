@@ -49,19 +49,29 @@ pub fn Court.set_judge(self, id: Str, duty: Str, conflicts: [Str] = []) {
 }
 
 // Turns a caption such as "Ann & Bo v Cy" into the body of a filing.
-pub fn filing_form(caption: Str, case_type: Str = "civil", lawyers: [Str] = []) -> Text {
+pub fn filing_form(
+  caption: Str,
+  case_type: Str = "civil",
+  lawyers: [Str] = [],
+  related_to: Int? = none,
+) -> Text {
   (plaintiffs, defendants) = caption.cut_text(" v ")
   json.object()
     .put("case_type", case_type)
     .put("plaintiffs", plaintiffs.split_text(" & ").list())
     .put("defendants", if defendants is some(side) { side.split_text(" & ").list() } else { [] })
     .put("lawyers", lawyers)
+    .put("related_to", related_to)
     .finish()
 }
 
 // Enters a case, and returns its number.
 pub fn Court.file(self, caption: Str, case_type: Str = "civil", lawyers: [Str] = []) -> Int {
   @typist.post("/cases", filing_form(caption, case_type, lawyers)).int_at("number")
+}
+
+pub fn Court.file_related(self, caption: Str, earlier: Int) -> Int {
+  @typist.post("/cases", filing_form(caption, related_to: earlier)).int_at("number")
 }
 
 pub fn Court.withdraw(self, number: Int) {

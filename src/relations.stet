@@ -1,0 +1,36 @@
+// A filing may say that it's related to an earlier case. If that were taken on trust, a typist
+// could pick any judge by naming one of their cases.
+import ./cases { Case }
+import ./disputes
+import ./parties { Parties }
+import ./precedents { Precedent, Route }
+import ./state { State }
+
+// The relation holds if the two cases share a party who has only ever been before that one judge,
+// since there's then no other judge to have picked. Otherwise the registrar is asked.
+pub fn route(state: State, case: Case, eligible: Set<Text>) -> Route {
+  claim if result is :follow(followed) {
+    eligible.has(followed.judge) and case.filing.related_to == followed.case
+  }
+
+  number = case.filing.related_to else return :draw
+  earlier = state.cases.get(number) else panic("a filing can only name a case that exists")
+  verdict = case.verdict_on(number)
+  if verdict == false { return :draw }
+
+  // Drawing now would part the two, if the earlier one is still to get its judge.
+  judge = earlier.judge() else return if earlier.withdrawn is none { :ask([number]) } else { :draw }
+  if not eligible.has(judge) { return :draw }
+
+  in_both = Parties(case.filing).everyone().intersection(Parties(earlier.filing).everyone())
+  if verdict is none and not in_both.any(party => disputes.has_had_only(state, party, judge)) {
+    return :ask([number])
+  }
+
+  :follow(Precedent {
+    case: number,
+    judge,
+    is_withdrawn: earlier.withdrawn is not none,
+    is_exact: false,
+  })
+}
