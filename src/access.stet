@@ -42,6 +42,16 @@ pub Registrar is verbs.Caller<Text> {
   }
 }
 
+pub check Auditor {}
+
+pub Auditor is verbs.Caller<Text> {
+  checks = ["auditor"]
+  fn admit(take by: SignedIn<Text>, _given: (), edit _tx: NoDatabase) -> Auditor {
+    permit(by, [:auditor])
+    Auditor {}
+  }
+}
+
 // The registrar or an auditor, who may read the court's records.
 pub check Overseer {}
 

@@ -97,3 +97,14 @@ pub fn Deck.finish(take self) -> FinishedDeck {
   Deck { number, commitment, seed, counts, draws, .. } = take self
   FinishedDeck { number, commitment, seed, counts, draws }
 }
+
+// Shuffles and deals the deck again, and returns whether it all comes out as it was recorded.
+pub fn FinishedDeck.replays(self) -> Bool {
+  var again = Deck(@number, @seed, @counts)
+  for recorded in @draws {
+    if not again.can_reach(1, recorded.barred) { return false }
+    if again.draw(recorded.case, recorded.barred) != recorded { return false }
+  }
+
+  again.commitment == @commitment
+}

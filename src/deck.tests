@@ -45,3 +45,21 @@ test "a card is as likely to be in one place as another" {
   // Each should be about 1,000, with a standard deviation of 27.
   expect places.all(count => 900 < count < 1_100)
 }
+
+test "a replay notices a record that's been tampered with" {
+  var deck = Deck(1, "seed", sample_counts())
+  _ = deck.draw(1, barring(["a"]))
+  _ = deck.draw(2, barring([]))
+  var finished = deck.finish()
+  expect finished.replays()
+
+  match each(0..5) {
+    0 => finished.seed = "another"
+    1 => finished.counts["b"] += 1
+    2 => finished.draws[1].judge = "b"
+    3 => finished.draws[0].barred = barring(["a", "b", "c"])
+    else => finished.draws.swap(0, 1)
+  }
+
+  expect not finished.replays()
+}

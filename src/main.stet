@@ -10,6 +10,7 @@ import server/members
 import server/saved_state
 import ./access { Role }
 import ./accounts
+import ./audit
 import ./case_types
 import ./closing
 import ./filings
@@ -21,6 +22,7 @@ import ./state { database }
 
 fn add_routes(edit router: http.Router<Text>) {
   accounts.add_routes(edit router)
+  audit.add_routes(edit router)
   case_types.add_routes(edit router)
   filings.add_routes(edit router)
   lists.add_routes(edit router)
