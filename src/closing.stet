@@ -13,8 +13,11 @@ import ./precedents { Precedent }
 import ./relations
 import ./state { database, Entry, State }
 
-// Other writers wait for a change, so a day is dealt in several.
+// Other writers wait for a change, so a day is dealt in several. Cases with hundreds of parties
+// can be slow to match, and a change that ran too long would be stopped each time that it was
+// tried.
 const cases_per_change = 20
+const time_per_change = 100ms
 
 pub fn add_job(edit router: http.Router<Text>) {
   router.background(
@@ -24,8 +27,10 @@ pub fn add_job(edit router: http.Router<Text>) {
 
 fn deal_some(edit state: State, edit _tx: Tx, date: Date) {
   roster = state.judges.all().to_map()
+  started = Clock.monotonic()
   for number in state.cases.all_with_key(it => it.waiting, date).limit(cases_per_change).keys() {
     deal_case(edit state, roster, number)
+    if Clock.monotonic() - started > time_per_change { break }
   }
 
   var day = state.days.get(date) else panic("a day that's due is there")

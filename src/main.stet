@@ -41,7 +41,7 @@ pub fn main() {
   host = settings.host("HOST") else "127.0.0.1"
   port = settings.port("PORT") else 8080
   http_config = http.Config {
-    max_body: 262_144,
+    max_body: 1_000_000,
     staff_role: Role.admin.rank,
     logged_params: ["id", "number"],
   }

@@ -1,17 +1,126 @@
-// Tries the built server, on real sockets and files.
+// Runs a day of the built server, on real sockets, files and clocks, with the largest roster entry
+// and filing that it takes.
+import clock
 import exec
+import json { Json }
 import settings
+import time
+import web
+
+const busy_day = 1_000
+
+data Session is Json { token: Text }
+data Entered is Json { number: Int, day: Text }
 
 // Starts the server, and waits until it says that it's ready.
-fn start() -> exec.Child {
+fn start(closes_at: Moment) -> exec.Child {
   program = settings.program("PROGRAM") else panic("PROGRAM isn't set")
-  options = exec.Start { output: :pipe, error: :inherit, overrides: exec.any_environment() }
+  options = exec.Start {
+    output: :pipe,
+    error: :inherit,
+    overrides: exec.any_environment(),
+    env: [
+      exec.Variable { name: "ADMIN_NAME", value: "admin" },
+      exec.Variable { name: "ADMIN_PASSWORD", value: "admin password" },
+      exec.Variable { name: "CLOSING_TIME", value: time.format(closes_at)[11..19] },
+    ],
+  }
+
   :started(server) = exec.start(program, options) else panic("the server didn't start")
   if Exec.stream(server, :output)?.next() is none { panic("the server didn't start") }
   server
 }
 
+fn log_in(name: Str) -> web.Client {
+  url = settings.url("URL") else panic("URL isn't set")
+  var client = web.Client { site: web.site(url) }
+  login = json.object().put("name", name).put("password", "{name} password").finish()
+  client.auth = web.bearer_from_secret(client.post_json<Session>("/login", login).token, url)
+  client
+}
+
+fn hire(role: Str) -> web.Client {
+  form = json.object().put("name", role).put("password", "{role} password").put("role", role)
+  _ = log_in("admin").post("/staff", :json(form.finish()))
+  log_in(role)
+}
+
+fn long_names(prefix: Str, count: Size) -> List<Text> {
+  List.filled_by(count, i => "{prefix} {i} ".pad_end(200, 'x'))
+}
+
+fn set_up_court(registrar: web.Client) {
+  _ = registrar.request("/case-types/civil", web.Request {
+    method: "PUT",
+    body: :json(`{"title":"Civil"}`),
+  })
+
+  for i in 0..10 {
+    judge = json.object()
+      .put("name", "Judge")
+      .put("duty", "full")
+      .put("conflicts", long_names("firm{i}", 500))
+    _ = registrar.request("/judges/j{i}", web.Request {
+      method: "PUT",
+      body: :json(judge.finish()),
+    })
+  }
+}
+
+fn enter(typist: web.Client, plaintiffs: [Text], defendants: [Text], lawyers: [Text]) -> Entered {
+  filing = json.object()
+    .put("case_type", "civil")
+    .put("plaintiffs", plaintiffs)
+    .put("defendants", defendants)
+    .put("lawyers", lawyers)
+  typist.post_json<Entered>("/cases", filing.finish())
+}
+
+// Returns how many of the day's cases were drawn, once the list is out.
+fn count_drawn(registrar: web.Client, day: Str) -> Int {
+  for _ in 0..600 {
+    if registrar.get_json<json.Tree>("/lists")
+        .root()
+        .at("items")
+        .items()
+        .any(it => it.at("date").text() == day) {
+      list = registrar.get_json<json.Tree>("/lists/{day}?limit=1000")
+      return list.root()
+        .at("items")
+        .items()
+        .filter(it => it.at("outcome").at("kind").text() == "drawn").size
+    }
+
+    _ = clock.sleep_until(Clock.now() + 200ms)
+  }
+
+  panic("the list never came")
+}
+
 fn main() {
-  server = start()
+  var server = start(Clock.now() + 12h)
+  (registrar, typist, auditor) = (hire("registrar"), hire("typist"), hire("auditor"))
+  set_up_court(registrar)
+  _ = exec.stop(server, :kill, 0s)
+
+  closes_at = Clock.now() + 10s
+  server = start(closes_at)
+  day = enter(typist, long_names("p", 200), long_names("d", 200), long_names("firm0", 200)).day
+
+  // A slow machine may reach closing before it has entered them all.
+  var entered = 1
+  while entered < busy_day and enter(typist, ["State"], ["Firm {entered}"], []).day == day {
+    entered += 1
+  }
+
+  // The filings are really on the disk.
+  _ = exec.stop(server, :kill, 0s)
+  server = start(closes_at)
+  if count_drawn(registrar, day) != entered { panic("not every case was drawn") }
+  if entered > 80
+      and not auditor.get_json<json.Tree>("/decks/civil/1").root().at("matches").bool() {
+    panic("the first deck doesn't replay")
+  }
+
   if exec.stop(server, :term, 10s) is not :exited(0) { panic("the server didn't stop cleanly") }
 }
