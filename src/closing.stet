@@ -52,6 +52,9 @@ fn deal_case(edit state: State, roster: Map<Text, Judge>, number: Int) {
 
 // The parties come before what the filing says, or a refiling could name some other case.
 fn decide(edit state: State, bench: Bench, number: Int, case: Case) -> Outcome {
+  claim if result.judge() is some(judge) { bench.eligible.has(judge) }
+  claim if case.withdrawn is none { result.judge() is not none or result is :referred(_) }
+
   if case.withdrawn is not none { return :withdrawn }
 
   found = disputes.precedents_for(state, Parties(case.filing))

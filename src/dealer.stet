@@ -13,6 +13,9 @@ pub type Dealer {
   shares: Map<Text, Share> = Map(),
   deck: Deck? = none,
 }
+  claim if @deck is some(current) {
+    every card in current.cards() { @shares.has(card) }
+  }
 
 pub Dealer is store.Row
 
@@ -55,9 +58,11 @@ pub fn Dealer.deal(
   fresh_seed: Str,
 ) -> Dealt? {
   claim (result is none) == every judge, _ in shares { barred.has(judge) }
-  claim if result is some(dealt) { not barred.has(dealt.draw.judge) }
+  claim if result is some(dealt) {
+    shares.has(dealt.draw.judge) and not barred.has(dealt.draw.judge)
+  }
 
-  // Nobody loses a turn without getting the case, and the judge who gets it loses just one.
+  // Nobody loses a turn without getting the case, and the judge who gets it loses at most one.
   claim every each: Text {
     @owed(each) >= (old self).owed(each) - Int(result is some(dealt) and dealt.draw.judge == each)
   }
@@ -92,6 +97,8 @@ fn Dealer.replace_deck(edit self, shares: Map<Text, Share>, seed: Str) -> Finish
         + if (old self).needs_round(shares) { shares.get(each) else 0 } else { 0 }
   }
 
+  claim @shares == shares
+
   // Each judge who takes cases has a card for every turn that they're owed, up to twice their
   // share.
   claim @deck is some(fresh) and every judge, share in shares {
@@ -100,9 +107,9 @@ fn Dealer.replace_deck(edit self, shares: Map<Text, Share>, seed: Str) -> Finish
 
   if @needs_round(shares) { @add_round(shares) }
   next = Deck((@deck?.number else 0) + 1, seed, @card_counts(shares))
+  previous = replace(edit @deck, next)
   @shares = shares
-  previous = try replace(edit @deck, next)
-  previous.finish()
+  (try previous).finish()
 }
 
 fn Dealer.add_round(edit self, shares: Map<Text, Share>) {
@@ -128,6 +135,7 @@ fn Dealer.needs_round(self, shares: Map<Text, Share>) -> Bool {
 
 // A large debt is settled over several decks, so that a flood of sham filings can't stack one.
 fn Dealer.card_counts(self, shares: Map<Text, Share>) -> Map<Text, Size> {
+  claim every judge, _ in result { shares.has(judge) }
   claim every judge, share in shares {
     result.get(judge) is some(count) and count == max(share / 2, min(@owed(judge), 2 * share))
   }

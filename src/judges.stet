@@ -29,31 +29,32 @@ pub fn Judge.is_eligible(self, involved: [Text]) -> Bool {
 
 // How the judges stand toward one case. `shares` has those who are in the decks, and `barred` those
 // of them who aren't eligible.
-pub data Bench {
-  eligible: Set<Text> = Set(),
-  conflicted: List<Text> = [],
-  shares: Map<Text, Share> = Map(),
-  barred: Set<Text> = Set(),
+pub type Bench {
+  pub readonly eligible: Set<Text> = Set(),
+  pub readonly conflicted: List<Text> = [],
+  pub readonly shares: Map<Text, Share> = Map(),
+  pub readonly barred: Set<Text> = Set(),
 }
+  claim every id, _ in @shares { @barred.has(id) or @eligible.has(id) }
 
 pub fn Bench.new(roster: Map<Text, Judge>, involved: [Text]) -> Bench {
   claim every id: Text {
     result.eligible.has(id) == (roster.get(id) is some(judge) and judge.is_eligible(involved))
   }
 
-  claim every id, _ in result.shares { result.barred.has(id) != result.eligible.has(id) }
-
   var bench = Bench {}
   for id, judge in roster {
-    is_eligible = judge.is_eligible(involved)
-    if is_eligible {
+    if judge.is_eligible(involved) {
       bench.eligible.add(id)
     } else if judge.duty is not :retired {
       bench.conflicted.push(id)
     }
 
-    bench.shares[id] = Share.of(judge.duty.share) else continue  // They're on leave, or retired.
-    if not is_eligible { bench.barred.add(id) }
+    // Those who are on leave, or retired, have no share.
+    if Share.of(judge.duty.share) is some(share) {
+      bench.shares[id] = share
+      if not bench.eligible.has(id) { bench.barred.add(id) }
+    }
   }
 
   bench
