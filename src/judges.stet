@@ -42,8 +42,21 @@ pub fn Bench.new(roster: Map<Text, Judge>, involved: [Text]) -> Bench {
     result.eligible.has(id) == (roster.get(id) is some(judge) and judge.is_eligible(involved))
   }
 
+  // Nobody on duty is left out of the decks, or barred without cause.
+  claim every id, judge in roster {
+    if judge.duty.share > 0 {
+      result.shares.get(id) is some(share) and share == judge.duty.share
+    }
+  }
+
+  claim every id in result.barred { not result.eligible.has(id) }
+
   var bench = Bench {}
   for id, judge in roster {
+    invariant every barred in bench.barred {
+      not _rest.has(barred) and not bench.eligible.has(barred)
+    }
+
     if judge.is_eligible(involved) {
       bench.eligible.add(id)
     } else if judge.duty is not :retired {
