@@ -84,6 +84,10 @@ pub fn Dealer.deal(
   finished: FinishedDeck? = if is_usable { none } else { @replace_deck(shares, fresh_seed) }
 
   edit in_use = @deck else panic("there's a deck by now")
+
+  // A new deck has a card for every judge, so it can reach as many as an old one had to.
+  prove in_use.can_reach(choices, barred)
+
   dealt = Dealt { deck: in_use.number, draw: in_use.draw(case, barred), finished }
   @charge(dealt.draw.judge)
   dealt
@@ -117,14 +121,7 @@ fn Dealer.add_round(edit self, shares: Map<Text, Share>) {
     @owed(each) == (old self).owed(each) + (shares.get(each) else 0)
   }
 
-  for judge, share in shares {
-    invariant every each: Text {
-      @owed(each)
-        == (old self).owed(each) + if _rest.has(each) { 0 } else { shares.get(each) else 0 }
-    }
-
-    @turns.get_or_insert(judge, 0) += share
-  }
+  for judge, share in shares { @turns.get_or_insert(judge, 0) += share }
 }
 
 // Decks are often finished early. If each brought a new round, the turns that are owed would pile
