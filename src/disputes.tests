@@ -80,3 +80,43 @@ test "borrowing a party from another judge's case doesn't move a case to them" {
     expect court.outcome_of(3) == "referred [1,2]"
   })
 }
+
+test "a landlord's evictions are drawn, though each names all other occupants" {
+  with_server(() => {
+    court = open_court(["a", "b", "c"])
+    for n in 1..=12 {
+      _ = court.file("Oak Property LLC v Tenant {n} & All Other Occupants")
+    }
+
+    pass_a_day()
+    for number in 1..=12 { expect court.outcome_of(number) == "drawn" }
+
+    expect List.filled_by(12, at => court.judge_of(at + 1)).any(it => it != court.judge_of(1))
+  })
+}
+
+test "John Doe doesn't join two cases, but Samuel Doe does" {
+  with_server(() => {
+    court = open_court(["a", "b", "c"])
+    _ = court.file("United States v Ann Lee & John Doe")
+    _ = court.file("United States v Bo Ray & JOHN DOE")
+    _ = court.file("Cy Fox v Di Orr & Samuel Doe")
+    _ = court.file("Cy Fox v Ed Poe & Samuel Doe")
+    pass_a_day()
+    for number in 1..=3 { expect court.outcome_of(number) == "drawn" }
+
+    expect court.outcome_of(4) == "related 3"
+  })
+}
+
+test "a case returns to its judge without its placeholders, or if a side has nothing else" {
+  with_server(() => {
+    court = open_court(["a", "b", "c"])
+    _ = try_luck(court, "Bank v Ann Lee & Does 1-10, inclusive")
+    _ = try_luck(court, "Jane Doe v Acme")
+    _ = court.file("Bank v Ann Lee")
+    _ = court.file("Jane Doe v Acme & Bo Ray")
+    pass_a_day()
+    expect court.outcome_of(3) == "refiled 1" and court.outcome_of(4) == "refiled 2"
+  })
+}

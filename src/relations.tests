@@ -76,3 +76,15 @@ test "a case isn't parted from an earlier one that's still to get its judge" {
     expect court.judge_of(referred) == "b" and court.judge_of(waits) == "b"
   })
 }
+
+test "a shared placeholder doesn't confirm a relation" {
+  with_server(() => {
+    court = open_court(["a", "b", "c"])
+    first = court.file("Jane Doe v Acme")
+    second = court.file_related("Jane Doe v Zed", first)
+    pass_a_day()
+    expect court.outcome_of(first) == "drawn" and court.outcome_of(second) == "referred [1]"
+    expect court.registrar.get("/referrals").text_at("items.0.referral.reason")
+      == "unconfirmed_relation"
+  })
+}
