@@ -6,14 +6,17 @@ import ./scenes { Court, filing_form, open_court, pass_a_day, with_server }
 with scenarios
 
 type Seat = a | b | c
-type Party = ann | bo | cy | di
+type Party = ann | bo | cy | di | doe  // The last is a placeholder.
 type Workload = full | quarter | on_leave | retired
 
-data Suit { plaintiff: Party, defendant: Party, lawyer: Party? }
+// Whether Doe is named too, beside a side's party.
+data Does { beside_plaintiff: Bool, beside_defendant: Bool }
+
+data Suit { plaintiff: Party, defendant: Party, lawyer: Party?, does: Does }
 
 type Step =
   | file(Suit, is_criminal: Bool, related_to: u8?)
-  | refile(u8, lawyer: Party?)
+  | refile(u8, lawyer: Party?, Does)
   | withdraw(u8)
   | set_judge(Seat, Workload, conflict: Party?)
   | rule_on(u8, confirms: Bool)
@@ -26,6 +29,7 @@ data Filed {
   related_to: Int?,
   is_waiting: Bool = true,
   is_withdrawn: Bool = false,
+  is_confirmed: Bool = false,  // by the registrar, as related
   judge: Seat? = none,
 }
 
@@ -37,10 +41,20 @@ fn Suit.has_parties_of(self, other: Suit) -> Bool {
     or (@plaintiff, @defendant) == (other.defendant, other.plaintiff)
 }
 
+fn Suit.shares_a_real_party_with(self, other: Suit) -> Bool {
+  [@plaintiff, @defendant].any(party => {
+    party is not :doe and (party == other.plaintiff or party == other.defendant)
+  })
+}
+
 fn Model.may_hear(self, judge: Seat, suit: Suit) -> Bool {
   seated = @roster[judge]
   if seated.duty is :retired { return false }
   conflict = seated.conflict else return true
+  if conflict is :doe and (suit.does.beside_plaintiff or suit.does.beside_defendant) {
+    return false
+  }
+
   conflict != suit.plaintiff and conflict != suit.defendant and suit.lawyer != conflict
 }
 
@@ -52,8 +66,13 @@ fn name_of(party: Party?) -> List<Str> {
   if party is some(it) { [it.name] } else { [] }
 }
 
+fn side_of(party: Party, has_doe: Bool) -> Text {
+  if has_doe { "{party.name} & Doe" } else { party.name }
+}
+
 fn Model.file(edit self, court: Court, suit: Suit, case_type: Str, related_to: Int?) {
-  caption = "{suit.plaintiff.name} v {suit.defendant.name}"
+  plaintiffs = side_of(suit.plaintiff, suit.does.beside_plaintiff)
+  caption = "{plaintiffs} v {side_of(suit.defendant, suit.does.beside_defendant)}"
   reply =
     court.typist.post("/cases", filing_form(caption, case_type, name_of(suit.lawyer), related_to))
   @docket.push(Filed { suit, related_to })
@@ -69,7 +88,7 @@ fn Model.close(edit self, court: Court) {
   for at in 0..@docket.size {
     judge = Seat.from_name(court.judge_of(at + 1))
     if @docket[at].is_waiting {
-      @check_outcome(@docket[at], judge)
+      @check_outcome(@docket[at], judge, court.outcome_of(at + 1))
     } else {
       expect judge == @docket[at].judge
     }
@@ -80,7 +99,7 @@ fn Model.close(edit self, court: Court) {
   }
 }
 
-fn Model.check_outcome(self, case: Filed, judge: Seat?) {
+fn Model.check_outcome(self, case: Filed, judge: Seat?, outcome: Str) {
   if case.is_withdrawn {
     expect judge is none
     return
@@ -96,7 +115,13 @@ fn Model.check_outcome(self, case: Filed, judge: Seat?) {
 
   if (earlier.first_where(other => other.is_withdrawn) else earlier.first()) is some(original) {
     expect judge == original.judge
-  } else if case.related_to is none {
+  } else if case.related_to is some(named) {
+    if judge is not none and outcome != "drawn" {
+      expect judge == @docket[named - 1].judge
+      expect case.is_confirmed or case.suit.shares_a_real_party_with(@docket[named - 1].suit)
+    }
+  } else {
+    expect judge is none or outcome == "drawn"
     on_duty =
       Seat.all.filter(seat => @roster[seat].duty is not :on_leave and @may_hear(seat, case.suit))
     expect if judge is some(seat) { on_duty.has(seat) } else { on_duty.is_empty() }
@@ -109,11 +134,11 @@ fn Model.take_step(edit self, court: Court, step: Step) {
       earlier = if related_to is some(choice) { @pick(choice) } else { none }
       @file(court, suit, if is_criminal { "criminal" } else { "civil" }, earlier)
     }
-    :refile(choice, lawyer) => {
+    :refile(choice, lawyer, does) => {
       number = @pick(choice) else return
       @close(court)
       @withdraw(court, number)
-      @file(court, Suit { ..@docket[number - 1].suit, lawyer }, "civil", none)
+      @file(court, Suit { ..@docket[number - 1].suit, lawyer, does }, "civil", none)
     }
     :withdraw(choice) => @withdraw(court, @pick(choice) else return)
     :set_judge(seat, duty, conflict) => {
@@ -128,6 +153,7 @@ fn Model.take_step(edit self, court: Court, step: Step) {
       ruled = court.rule_on(number, if confirms and is_doubted { case.related_to } else { none })
       expect (ruled.status() == 200) == is_referred
       if is_referred { @docket[number - 1].is_waiting = true }
+      if is_doubted { @docket[number - 1].is_confirmed = confirms }
     }
     :close => @close(court)
   }

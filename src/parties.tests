@@ -19,3 +19,33 @@ test "two cases share a dispute if the same two parties face each other" {
   expect not case.share_a_dispute(sides(["Ann"], []))
   expect sides(["Ann"], []).share_a_dispute(sides(["Ann", "Bo"], []))
 }
+
+type Person = ann | bo | john | samuel_doe
+type Unnamed = doe | does | occupants | unknown
+type Qualifier = all | any | heirs | inclusive | jane | john | other | persons | through | the
+
+// Any name that README.md calls a placeholder.
+data Placeholder { qualifiers: List<Qualifier>, word: Unnamed, range: (u8, u16)? }
+
+fn Placeholder.typed(self) -> Text {
+  numbers = if @range is some((first, last)) { ", {first}-{last}" } else { "" }
+  "{@qualifiers.map(it => it.name).join(" ")} {@word.name.upper_ascii()}{numbers}"
+}
+
+data Side { first: Person, others: List<Person>, placeholders: List<Placeholder> }
+
+fn Side.real(self) -> List<Text> { (@others + [@first]).map(it => "{it.name}") }
+
+fn Side.typed(self) -> List<Text> { @placeholders.map(it => it.typed()) + @real() }
+
+// Cases are only compared by their Parties, so this covers each way of following an earlier one.
+test "placeholders beside a real name don't change a case's parties" (one: Side, other: Side) {
+  expect sides(one.typed(), other.typed()) == sides(one.real(), other.real())
+  expect sides(one.typed(), []) == sides(one.real(), [])
+  expect sides(one.typed(), other.typed()).one_side == Set.of(names.keys(one.real()))
+}
+
+test "a side that has only placeholders keeps them all" (unnamed: List<Placeholder>) {
+  typed = unnamed.map(it => it.typed())
+  expect sides(typed, ["Acme"]).one_side == Set.of(names.keys(typed))
+}
