@@ -69,3 +69,13 @@ test "setting the clock back doesn't reopen a day" {
     expect court.typist.post("/cases", filing_form("Cy v Di")).text_at("day") == "2027-03-02"
   })
 }
+
+test "a conflict with a placeholder bars a judge, even beside a real name" {
+  with_server(() => {
+    court = open_court([])
+    court.set_judge("a", "full", ["John Doe"])
+    number = court.file("State v Ann Lee & John Doe")
+    pass_a_day()
+    expect court.judge_of(number) == "referred"
+  })
+}

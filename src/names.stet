@@ -29,6 +29,21 @@ pub fn keys(names: [Text]) -> List<Text> {
   all
 }
 
+const unnamed_words: List<Text> = ["doe", "does", "occupants", "unknown"]
+
+const qualifiers: List<Text> = [
+  "all", "any", "heirs", "inclusive", "jane", "john", "other", "persons", "through",
+]
+
+// Whether this is the key of a stand-in for an unnamed party, such as "Does 1-10, inclusive".
+pub fn is_placeholder(name_key: Str) -> Bool {
+  name_key.words().any(word => unnamed_words.has(word))
+    and name_key.words()
+      .all(word => unnamed_words.has(word) or qualifiers.has(word) or is_number(word))
+}
+
+fn is_number(word: Str) -> Bool { word.char_list().all(c => unicode.is_digit(c)) }
+
 // These don't end a word, so "A.C.M.E." is "Acme" and "O'Neil" is "ONeil". The range is the
 // accents.
 fn is_ignored(c: Char) -> Bool {

@@ -23,3 +23,22 @@ test "the order of two words never matters" (a: Text, b: Text) {
 }
 
 expect keys(["Lee, Bo", "Ann", "bo lee"]) == ["ann", "bo lee"]
+
+test "a placeholder has a word for an unnamed party, and no word that names one" {
+  expect is_placeholder(
+    key(
+      each(
+        "Does 1-10, inclusive",
+        "JOHN DOE #2",
+        "The Unknown Heirs",
+        "Any and All Other Occupants",
+        "Jane Does 1 through ٢٠",
+        "Persons Unknown",
+        "Doe, Inc.",
+      )
+    )
+  )
+  expect not is_placeholder(
+    key(each("Samuel Doe", "John", "All Other Persons", "12", "Doe 3M", "Doer", "The"))
+  )
+}

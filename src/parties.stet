@@ -10,16 +10,34 @@ import ./names
 pub data Parties { id: Text, one_side: Set<Text>, other_side: Set<Text> }
 
 pub fn Parties.new(filing: Filing) -> Parties {
-  plaintiffs = names.keys(filing.plaintiffs)
-  defendants = names.keys(
-    if filing.defendants.is_empty() { filing.plaintiffs[..] } else { filing.defendants[..] }
-  )
+  plaintiffs = compared(names.keys(filing.plaintiffs))
+  opposing = if filing.defendants.is_empty() {
+    filing.plaintiffs[..]
+  } else {
+    filing.defendants[..]
+  }
+
+  defendants = compared(names.keys(opposing))
   sides: List<List<Text>> = [plaintiffs, defendants]
   Parties {
     id: codec.hex(sha256.sha256(json.encode(sides.sorted()))),
     one_side: Set.of(plaintiffs),
     other_side: Set.of(defendants),
   }
+}
+
+// Returns the keys that a side is compared by. Anyone can add "John Doe" to a caption, so a
+// placeholder only counts if there's nothing else to know the side by.
+fn compared(side: [Text]) -> List<Text> {
+  claim every key in side { names.is_placeholder(key) or result.has(key) }
+  claim if side.all(key => names.is_placeholder(key)) {
+    result == side
+  } else {
+    every key in result { side.has(key) and not names.is_placeholder(key) }
+  }
+
+  real = side.filter(key => not names.is_placeholder(key))
+  if real.is_empty() { side } else { real }
 }
 
 pub fn Parties.everyone(self) -> Set<Text> { @one_side.union(@other_side) }

@@ -2,12 +2,13 @@
 // could pick any judge by naming one of their cases.
 import ./cases { Case }
 import ./disputes
+import ./names
 import ./parties { Parties }
 import ./precedents { Precedent, Route }
 import ./state { State }
 
-// The relation holds if the two cases share a party who has only ever been before that one judge,
-// since there's then no other judge to have picked. Otherwise the registrar is asked.
+// The relation holds if the two cases share a named party who has only ever been before that one
+// judge, since there's then no other judge to have picked. Otherwise the registrar is asked.
 pub fn route(state: State, case: Case, eligible: Set<Text>) -> Route {
   claim if result is :follow(followed) {
     eligible.has(followed.judge) and case.filing.related_to == followed.case
@@ -23,9 +24,11 @@ pub fn route(state: State, case: Case, eligible: Set<Text>) -> Route {
   if not eligible.has(judge) { return :draw }
 
   in_both = Parties(case.filing).everyone().intersection(Parties(earlier.filing).everyone())
-  if verdict is none and not in_both.any(party => disputes.has_had_only(state, party, judge)) {
-    return :ask([number])
-  }
+  is_confirmed = verdict == true
+    or in_both.any(
+      party => not names.is_placeholder(party) and disputes.has_had_only(state, party, judge)
+    )
+  if not is_confirmed { return :ask([number]) }
 
   :follow(Precedent {
     case: number,
