@@ -79,3 +79,15 @@ test "a conflict with a placeholder bars a judge, even beside a real name" {
     expect court.judge_of(number) == "referred"
   })
 }
+
+test "spelling out a company's name doesn't hide a conflict" {
+  with_server(() => {
+    court = open_court(["c"])
+    court.set_judge("a", "full", ["Acme Corp."])
+    court.set_judge("b", "full", ["Acme Incorporated"])
+    number = court.file("Ann Lee v Acme Corporation")
+    pass_a_day()
+    expect court.registrar.get("/lists/2027-03-01").json_at("items.0.conflicted") == `["a","b"]`
+    expect court.outcome_of(number) == "drawn" and court.judge_of(number) == "c"
+  })
+}

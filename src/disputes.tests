@@ -120,3 +120,12 @@ test "a case returns to its judge without its placeholders, or if a side has not
     expect court.outcome_of(3) == "refiled 1" and court.outcome_of(4) == "refiled 2"
   })
 }
+
+test "spelling out a company's name doesn't win a new judge" {
+  with_server(() => {
+    court = open_court(["a", "b", "c"])
+    original = try_luck(court, "Tom Ray v Zed Company")
+    expect try_luck(court, "Tom Ray v Zed Co.") == original and court.outcome_of(2) == "refiled 1"
+    expect court.typist.get("/cases/1").text_at("filing.defendants.0") == "Zed Company"
+  })
+}
