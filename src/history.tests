@@ -12,13 +12,16 @@ type Workload = full | quarter | on_leave | retired
 // Whether Doe is named too, beside a side's party.
 data Does { beside_plaintiff: Bool, beside_defendant: Bool }
 
+// Typed after each name in a filing or a conflict. It never matters, so the model doesn't keep it.
+type Suffix = co | company | corp | corporation | inc | incorporated | ltd | limited
+
 data Suit { plaintiff: Party, defendant: Party, lawyer: Party?, does: Does }
 
 type Step =
-  | file(Suit, is_criminal: Bool, related_to: u8?)
-  | refile(u8, lawyer: Party?, Does)
+  | file(Suit, is_criminal: Bool, related_to: u8?, Suffix?)
+  | refile(u8, lawyer: Party?, Does, Suffix?)
   | withdraw(u8)
-  | set_judge(Seat, Workload, conflict: Party?)
+  | set_judge(Seat, Workload, conflict: Party?, Suffix?)
   | rule_on(u8, confirms: Bool)
   | close
 
@@ -62,19 +65,28 @@ fn Model.pick(self, choice: u8) -> Int? {
   if @docket.is_empty() { none } else { Int(choice) % @docket.size + 1 }
 }
 
-fn name_of(party: Party?) -> List<Str> {
-  if party is some(it) { [it.name] } else { [] }
+fn Party.typed(self, suffix: Suffix?) -> Text { "{@name} {suffix?.name else ""}" }
+
+fn list_of(name: Str?) -> List<Str> {
+  if name is some(it) { [it] } else { [] }
 }
 
-fn side_of(party: Party, has_doe: Bool) -> Text {
-  if has_doe { "{party.name} & Doe" } else { party.name }
+fn side_of(party: Party, has_doe: Bool, suffix: Suffix?) -> Text {
+  if has_doe { "{party.typed(suffix)} & Doe" } else { party.typed(suffix) }
 }
 
-fn Model.file(edit self, court: Court, suit: Suit, case_type: Str, related_to: Int?) {
-  plaintiffs = side_of(suit.plaintiff, suit.does.beside_plaintiff)
-  caption = "{plaintiffs} v {side_of(suit.defendant, suit.does.beside_defendant)}"
-  reply =
-    court.typist.post("/cases", filing_form(caption, case_type, name_of(suit.lawyer), related_to))
+fn Model.file(
+  edit self,
+  court: Court,
+  suit: Suit,
+  case_type: Str,
+  related_to: Int?,
+  suffix: Suffix?,
+) {
+  plaintiffs = side_of(suit.plaintiff, suit.does.beside_plaintiff, suffix)
+  caption = "{plaintiffs} v {side_of(suit.defendant, suit.does.beside_defendant, suffix)}"
+  lawyer = suit.lawyer?.typed(suffix)
+  reply = court.typist.post("/cases", filing_form(caption, case_type, list_of(lawyer), related_to))
   @docket.push(Filed { suit, related_to })
   expect reply.int_at("number") == @docket.size
 }
@@ -130,19 +142,19 @@ fn Model.check_outcome(self, case: Filed, judge: Seat?, outcome: Str) {
 
 fn Model.take_step(edit self, court: Court, step: Step) {
   match step {
-    :file(suit, is_criminal, related_to) => {
+    :file(suit, is_criminal, related_to, suffix) => {
       earlier = if related_to is some(choice) { @pick(choice) } else { none }
-      @file(court, suit, if is_criminal { "criminal" } else { "civil" }, earlier)
+      @file(court, suit, if is_criminal { "criminal" } else { "civil" }, earlier, suffix)
     }
-    :refile(choice, lawyer, does) => {
+    :refile(choice, lawyer, does, suffix) => {
       number = @pick(choice) else return
       @close(court)
       @withdraw(court, number)
-      @file(court, Suit { ..@docket[number - 1].suit, lawyer, does }, "civil", none)
+      @file(court, Suit { ..@docket[number - 1].suit, lawyer, does }, "civil", none, suffix)
     }
     :withdraw(choice) => @withdraw(court, @pick(choice) else return)
-    :set_judge(seat, duty, conflict) => {
-      court.set_judge(seat.name, duty.name, name_of(conflict))
+    :set_judge(seat, duty, conflict, suffix) => {
+      court.set_judge(seat.name, duty.name, list_of(conflict?.typed(suffix)))
       @roster[seat] = Seated { duty, conflict }
     }
     :rule_on(choice, confirms) => {

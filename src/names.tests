@@ -6,6 +6,22 @@ test "retyping a name doesn't change its key" {
   expect key("Smith-Jones & Sons") == key("Smith Jones and Sons")
 }
 
+test "a company word never matters, whether it's long, short or missing" (name: Name) {
+  // A name that's all filler has nothing else to be known by.
+  if key("x {name}") == "x" { return }
+
+  word = each("Co.", "COMPANY", "Corp", "Corporation", "Inc.", "Incorporated", "Ltd", "limited")
+  expect key("{name}, {word}") == key(name) and key("The {word} {name}") == key(name)
+}
+
+test "a company that's called by a company word is matched like any other" {
+  (long, short) = each(("Limited", "Ltd."), ("Corporation", "Corp."), ("Company", "Co."))
+  expect key("The {each(long, short)}{each("", ", Inc.", " Incorporated", " LLC")}") == key(long)
+  expect key("The Limited {each("Co.", "Company", "Corp.", "Corporation", "Ltd")}")
+    == key("Limited")
+  expect key("The Company") != key("The {each("Limited", "Corporation")}")
+}
+
 test "different names keep different keys" {
   expect key("Amy Lee") != key("May Lee")
   expect key("Unit 1") != key("Unit 2")
