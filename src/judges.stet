@@ -1,4 +1,5 @@
 // The judges, and which cases each may hear.
+import server/store
 import ./dealer { Share }
 import ./names { Name }
 
@@ -13,18 +14,32 @@ pub table Duty   | share: Size {
   retired        | 0
 }
 
-// `conflicts` has the parties and lawyers whose cases the judge may not hear, by their names' keys.
-pub data Judge { name: Text, duty: Duty, conflicts: Map<Text, Text> }
+// `conflicts` has the parties and lawyers whose cases the judge may not hear, as they were typed.
+pub data Judge { name: Text, duty: Duty, conflicts: Set<Text>, conflict_keys: Set<Text> }
 
+pub Judge is store.Row {
+  version = 2
+  fn upgrade(take old: JudgeV1) -> Judge { judge_with(old.name, old.duty, old.conflicts.values()) }
+}
+
+// Its conflicts are under keys that still have words such as "company".
+data JudgeV1 { name: Text, duty: Duty, conflicts: Map<Text, Text> }
+pub JudgeV1 is store.Row
+
+// A conflict that's typed in several ways is listed once.
 pub fn Judge.new(name: Str, duty: Duty, conflicts: [Name]) -> Judge {
-  Judge { name, duty, conflicts: Map.of(conflicts, each => (names.key(each), each)) }
+  judge_with(name, duty, Map.of(conflicts, each => (names.key(each), each)).values())
+}
+
+fn judge_with(name: Str, duty: Duty, conflicts: [Text]) -> Judge {
+  Judge { name, duty, conflicts: Set.of(conflicts), conflict_keys: Set.of(names.keys(conflicts)) }
 }
 
 // `involved` has the key of each party and lawyer in a case.
 pub fn Judge.is_eligible(self, involved: [Text]) -> Bool {
-  claim result == (@duty is not :retired and every key in involved { not @conflicts.has(key) })
+  claim result == (@duty is not :retired and every key in involved { not @conflict_keys.has(key) })
 
-  @duty is not :retired and not involved.any(key => @conflicts.has(key))
+  @duty is not :retired and not involved.any(key => @conflict_keys.has(key))
 }
 
 // How the judges stand toward one case. `shares` has those who are in the decks, and `barred` those

@@ -4,3 +4,8 @@ test "a judge is eligible unless they have a conflict or have retired" {
   expect not judge.is_eligible(names.keys(["Ann", "ACME"]))
   expect not Judge("Baker", :retired, []).is_eligible(names.keys(["Ann"]))
 }
+
+test "a conflict with a company that's called by a company word bars the judge" {
+  judge = Judge("Alvarez", :full, [each("The Limited", "The Limited, Inc.")])
+  expect not judge.is_eligible(names.keys([each("The Limited", "The Limited Incorporated")]))
+}

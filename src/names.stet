@@ -6,7 +6,20 @@ pub type Name = Text
   where it.size <= 200 and not key(it).is_empty(),
     "must have a letter or a digit, and at most 200 bytes"
 
-const filler_words: List<Text> = ["and", "co", "corp", "inc", "llc", "llp", "ltd", "the"]
+table CompanyWord | short: Str {
+  company         | "co"
+  corporation     | "corp"
+  incorporated    | "inc"
+  limited         | "ltd"
+}
+
+fn company_word(word: Str) -> CompanyWord? {
+  CompanyWord.all.first_where(it => word == it.name or word == it.short)
+}
+
+fn is_filler(word: Str) -> Bool {
+  word is "and" | "llc" | "llp" | "the" or company_word(word) is not none
+}
 
 // Ignores case, accents, punctuation, invisible characters, filler words and the order of words.
 pub fn key(name: Str) -> Text {
@@ -17,13 +30,22 @@ pub fn key(name: Str) -> Text {
   }
 
   words = plain.words().list().sorted()
-  telling = words.filter(word => not filler_words.any(filler => filler == word))
+  telling = words.filter(word => not is_filler(word))
   if telling.is_empty() { words.join(" ") } else { telling.join(" ") }
 }
 
-// Returns the names' keys in order, each once.
+// Returns the keys that these names are matched by, in order and each once. A name that's all
+// filler goes by each of its company words, since any of them could be the company's own name. So
+// "The Limited, Inc." matches "The Limited".
 pub fn keys(names: [Text]) -> List<Text> {
-  var all = names.map(name => key(name))
+  var all = List<Text>()
+  for name in names {
+    whole = key(name)
+    kept = whole.words().filter_map(word => company_word(word))
+    if kept.is_empty() { all.push(whole) }
+    for word in kept { all.push(word.name) }
+  }
+
   all.sort()
   all.dedup()
   all

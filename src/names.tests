@@ -14,13 +14,35 @@ test "a company word never matters, whether it's long, short or missing" (name: 
   expect key("{name}, {word}") == key(name) and key("The {word} {name}") == key(name)
 }
 
-test "a company that's called by a company word is matched like any other" {
-  (long, short) = each(("Limited", "Ltd."), ("Corporation", "Corp."), ("Company", "Co."))
-  expect key("The {each(long, short)}{each("", ", Inc.", " Incorporated", " LLC")}") == key(long)
-  expect key("The Limited {each("Co.", "Company", "Corp.", "Corporation", "Ltd")}")
-    == key("Limited")
-  expect key("The Company") != key("The {each("Limited", "Corporation")}")
+fn are_matched(one: Text, other: Text) -> Bool {
+  Set.of(keys([one])).has_any(Set.of(keys([other])))
 }
+
+test "a company that's called by a company word is matched like any other" {
+  (long, short) = each(
+    ("Limited", "Ltd."),
+    ("Corporation", "Corp."),
+    ("Company", "Co."),
+    ("Incorporated", "Inc."),
+  )
+  word = each(
+    "",
+    "LLC",
+    "Co.",
+    "Company",
+    "Corp.",
+    "Corporation",
+    "Inc.",
+    "Incorporated",
+    "Ltd",
+    "Limited",
+  )
+  expect are_matched("The {each(long, short)} {word}", long)
+  expect keys(["The {long} {word}"]) == keys(["{short} {word}"])
+}
+
+expect not are_matched("The Company", "The Limited")
+  and not are_matched("The Company", "The Corporation")
 
 test "different names keep different keys" {
   expect key("Amy Lee") != key("May Lee")

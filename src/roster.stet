@@ -22,7 +22,7 @@ pub fn add_routes(edit router: http.Router<Text>) {
 data JudgeView is Json { id: Text, name: Text, duty: Duty, conflicts: List<Text> }
 
 fn judge_view(id: Str, judge: Judge) -> JudgeView {
-  JudgeView { id, name: judge.name, duty: judge.duty, conflicts: judge.conflicts.values() }
+  JudgeView { id, name: judge.name, duty: judge.duty, conflicts: judge.conflicts.keys() }
 }
 
 fn list(_: Overseer, request: Request, query: PageQuery) -> Page<JudgeView> {
