@@ -1,0 +1,93 @@
+// Starts the server on data that was saved before placeholders and the long company words were
+// ignored. The build of that time wrote these folders on 2027-01-07, with judges a, b and c.
+import server/scenarios { start, wait }
+import ./main
+import ./scenes { Court, logged_in, pass_a_day, staff_form }
+
+with scenarios
+
+// Judge a has a conflict with "Acme Limited". Cases 1 and 2 are "Tom Ray v Zed Corporation" and
+// "Oak v Ann Lee & All Other Occupants".
+const two_cases = embed "../test/old-data/two-cases/"
+const first_list: Str = embed "../test/old-data/two-cases-list.json"
+
+// Judge a has conflicts with "Vex Corporation", "Lu Wong" and "Vex Corp.". Cases 1 to 51 are "Bank
+// v Firm N Limited", of which 1, 50 and 51 were dealt and withdrawn. Case 52, "Bank v Firm 51 Ltd",
+// is waiting for the next closing.
+const busy_day = embed "../test/old-data/busy-day/"
+
+// The server isn't started yet.
+fn with_old_data(files: [(Str, [u8])], scene: fn()) {
+  scenarios.run(
+    main.main,
+    autostart: false,
+    settings: ["ADMIN_NAME=chief", "ADMIN_PASSWORD=chief password"],
+    () => {
+      for (name, contents) in files { scenarios.write_file("data/{name}", contents) }
+      scene()
+    },
+  )
+}
+
+// A test's password hashes don't match real ones, so the saved staff can't log in.
+fn hire_new_staff() -> Court {
+  for role in ["registrar", "typist", "auditor"] {
+    expect logged_in("chief").post("/staff", staff_form(role, role)).status() == 201
+  }
+
+  Court {
+    registrar: logged_in("registrar"),
+    typist: logged_in("typist"),
+    auditor: logged_in("auditor"),
+  }
+}
+
+test "cases and conflicts that were saved earlier are compared by today's rules" {
+  with_old_data(two_cases, () => {
+    start([])
+    court = hire_new_staff()
+    expect court.registrar.post("/cases/1/withdraw", "").status() == 200
+    _ = court.file("Tom Ray v Zed Corporation")
+    _ = court.file("Oak v Bo Ray & All Other Occupants")
+    _ = court.file("Oak v Ann Lee")
+    _ = court.file("Cy Fox v Acme Ltd")
+    _ = court.file("Oak v All Other Occupants")
+    pass_a_day()
+    expect [3, 4, 5, 6, 7].map(number => court.outcome_of(number))
+      == ["refiled 1", "drawn", "related 2", "drawn", "drawn"]
+    expect court.registrar.get("/lists/2027-03-01").json_at("items.3.conflicted") == `["a"]`
+    expect court.registrar.get("/lists/2027-01-07").body == first_list
+  })
+}
+
+test "the roster, its record and finished decks read as they did" {
+  with_old_data(busy_day, () => {
+    start([])
+    auditor = hire_new_staff().auditor
+    conflicts = `["Vex Corporation","Lu Wong","Vex Corp."]`
+    expect auditor.get("/judges").json_at("items.0.conflicts") == conflicts
+    edits = auditor.get("/roster-edits")
+    expect edits.int_at("items.size") == 3 and edits.json_at("items.0.judge.conflicts") == conflicts
+    for number in 1..=2 {
+      expect auditor.get("/decks/civil/{number}").json_at("matches") == "true"
+    }
+  })
+}
+
+test "whatever fails at the first start, no earlier case is forgotten" {
+  set_time_limit(240s)
+  with_old_data(busy_day, () => {
+    simulate(() => {
+      start([])
+      wait(3s)
+    })
+
+    wait(2m)
+    court = hire_new_staff()
+    for n in [1, 2, 50] { _ = court.file("Bank v Firm {n}") }
+
+    pass_a_day()
+    expect [52, 53, 54, 55].map(number => court.outcome_of(number))
+      == ["refiled 51", "refiled 1", "related 2", "refiled 50"]
+  })
+}

@@ -1,0 +1,2 @@
+
+978307489 37959 75 2 5264
