@@ -1,8 +1,12 @@
 // Remembers which judges have had which parties' cases, for as long as the court runs.
+import server/rules
 import ./cases { Case }
 import ./parties { Parties }
 import ./precedents { Precedent }
-import ./state { Dispute, State }
+import ./state { database, Dispute, State }
+
+// This many of the largest rows still fit in one change.
+const cases_per_change = 50
 
 // Call this when a case gets its judge, and again when it's withdrawn.
 pub fn record(edit state: State, number: Int, case: Case, judge: Str) {
@@ -11,6 +15,23 @@ pub fn record(edit state: State, number: Int, case: Case, judge: Str) {
   new = Dispute { parties: sides, case: number, is_withdrawn: case.withdrawn is not none }
   if state.disputes.get(key) is some(known) and not outranks(new, known) { return }
   state.disputes.put(key, new)
+}
+
+// Records the cases that were dealt under earlier rules for comparing names. It has to end before
+// a closing starts. Recording a case twice does no harm, so after a crash it just begins again.
+pub fn catch_up() {
+  if database.state().are_disputes_complete { return }
+
+  numbers = database.state().cases.all().keys()
+  for batch in numbers.chunks(cases_per_change) {
+    database.change(rules.no_caller(), (state, _) => {
+      for (number, case) in state.cases.get_all(batch) {
+        if case.judge() is some(judge) { record(edit state, number, case, judge) }
+      }
+    })
+  }
+
+  database.change(rules.no_caller(), (state, _) => state.are_disputes_complete = true)
 }
 
 fn outranks(new: Dispute, known: Dispute) -> Bool {

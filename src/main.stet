@@ -24,6 +24,7 @@ import ./accounts
 import ./audit
 import ./case_types
 import ./closing
+import ./disputes
 import ./filings
 import ./lists
 import ./referrals
@@ -63,6 +64,7 @@ pub fn main() {
   http_config.validate(host)
   with saved_state.Store = database.open(), settings.Given = settings.give(court_hours) {
     members.add_admin_from_env("ADMIN_NAME", "ADMIN_PASSWORD", database, role: Role.admin.rank)
+    disputes.catch_up()
     cores.each(config.core_count(port), _ => {
       http.serve(
         host,

@@ -77,11 +77,18 @@ pub type State {
   pub lists: store.Table<(Date, Int), Entry> = store.Table(),  // by day and case
   // by the parties' id and the judge
   pub disputes: store.Table<(Text, Text), Dispute, store.InMemory, DisputeIndexes> = store.Table(),
-  pub dealers: store.Table<Text, Dealer> = store.Table(),                      // by case type
+  pub are_disputes_complete: Bool = false,  // See `disputes.catch_up`.
+  pub dealers: store.Table<Text, Dealer> = store.Table(),  // by case type
   pub finished_decks: store.Table<(Text, Int), FinishedDeck> = store.Table(),  // by type and number
 }
 
-pub State is store.Tables
+// The disputes are made from the cases. If the rules for comparing names change, save them and
+// their flag under new names, and they're made again at the next start.
+pub State is store.Tables {
+  disputes as "disputes_2"
+  are_disputes_complete as "are_disputes_2_complete"
+  removed = ["disputes"]
+}
 
 pub const database = saved_state.Database<State>.new()
 
@@ -121,6 +128,7 @@ pub State is saved_state.Stored {
       days: _,
       lists: _,
       disputes: _,
+      are_disputes_complete: _,
       dealers: _,
       finished_decks: _,
     } = after
