@@ -6,6 +6,7 @@
 - **What's left of a name that's all filler, such as "The Limited, Inc."?** Each of its company
   words, long or short, since any could be the company's own name. So it matches "The Limited", and
   also "The Company, Inc.". That errs toward barring a judge or following an earlier case.
+  Cases in which such a name has different company words are the same dispute, not the same parties.
 
 ## Rules that must always hold
 1. After closing, each of the day's cases has exactly one judge, who is eligible for it, or is
