@@ -1,6 +1,6 @@
 // Starts the server on data that was saved before placeholders and the long company words were
 // ignored. The build of that time wrote these folders on 2027-01-07, with judges a, b and c.
-import server/scenarios { start, wait }
+import server/scenarios { power_loss, start, wait }
 import ./main
 import ./scenes { Court, logged_in, pass_a_day, staff_form }
 
@@ -83,6 +83,11 @@ test "whatever fails at the first start, no earlier case is forgotten" {
     })
 
     wait(2m)
+
+    // What follows can only use what's on the disk. This also adds the new admin, whom the server
+    // goes on without if that write fails.
+    power_loss()
+    start([])
     court = hire_new_staff()
     for n in [1, 2, 50] { _ = court.file("Bank v Firm {n}") }
 
