@@ -57,8 +57,16 @@ fn decide(edit state: State, bench: Bench, number: Int, case: Case) -> Outcome {
 
   if case.withdrawn is not none { return :withdrawn }
 
-  found = disputes.precedents_for(state, Parties(case.filing))
-  match precedents.route(found, bench.eligible, chosen: case.rulings.last()?.follows) {
+  (sides, chosen) = (Parties(case.filing), case.rulings.last()?.follows)
+  var found = disputes.precedents_for(state, sides)
+
+  // That has only one of a judge's cases with the same parties, and since the ruling, a withdrawal
+  // may have changed which.
+  if chosen is some(picked) and disputes.precedent_numbered(state, picked, sides) is some(earlier) {
+    found.push(earlier)
+  }
+
+  match precedents.route(found, bench.eligible, chosen) {
     :follow(earlier) => follow(edit state, case, earlier)
     :ask(earlier_cases) => :referred(Referral { reason: :several_earlier_judges, earlier_cases })
     :draw => match relations.route(state, case, bench.eligible) {

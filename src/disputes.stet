@@ -60,6 +60,17 @@ pub fn precedents_for(state: State, sides: Parties) -> List<Precedent> {
   found
 }
 
+// Returns one earlier case, if it has a judge and shares a dispute with these parties.
+pub fn precedent_numbered(state: State, number: Int, sides: Parties) -> Precedent? {
+  case = try state.cases.get(number)
+  judge = try case.judge()
+  its_sides = Parties(case.filing)
+  if not its_sides.share_a_dispute(sides) { return none }
+
+  is_withdrawn = case.withdrawn is not none
+  Precedent { case: number, judge, is_withdrawn, is_exact: its_sides.id == sides.id }
+}
+
 fn appearances(state: State, side: Set<Text>) -> Int {
   side.map(party => state.disputes.count_by(it => it.party, party)).sum()
 }

@@ -62,3 +62,18 @@ test "of two rulings at the same time, only one counts" {
     expect statuses.sorted() == [200, 409]
   })
 }
+
+test "a ruling holds though a copy of the chosen case is withdrawn before the closing" {
+  with_server(() => {
+    court = open_court(["a", "b"])
+    chosen = court.file_before("a", ["b"], "Ann v Acme")
+    _ = court.file_before("b", ["a"], "Ann v Decoy")
+    (duplicate, joined) = (court.file("Ann v Acme"), court.file("Ann v Acme & Decoy"))
+    pass_a_day()
+
+    expect court.rule_on(joined, chosen).status() == 200
+    court.withdraw(duplicate)
+    pass_a_day()
+    expect court.outcome_of(joined) == "related {chosen}" and court.judge_of(joined) == "a"
+  })
+}
