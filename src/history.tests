@@ -1,188 +1,240 @@
-// Plays generated histories of a small court, and checks each closing against the spec's own words.
-// It knows only what it sent and what the server replied.
+// Plays generated histories of a small court, and checks that each closing does exactly what
+// court_model.tests says. It knows only what it sent and what the server replied.
+import json
 import server/scenarios
+import ./court_model { Filed, Model, Ruling, Seat, Seated, Suit, Workload, placeholder }
 import ./scenes { Court, filing_form, open_court, pass_a_day, with_server }
 
 with scenarios
 
-type Seat = a | b | c
-type Party = ann | bo | cy | di | doe  // The last is a placeholder.
-type Workload = full | quarter | on_leave | retired
-
-// Whether Doe is named too, beside a side's party.
-data Does { beside_plaintiff: Bool, beside_defendant: Bool }
+type Party = ann | bo | cy | di | ed | flo | doe  // The last is a placeholder.
+type Kind = civil | criminal
 
 // Typed after each name in a filing or a conflict. It never matters, so the model doesn't keep it.
 type Suffix = co | company | corp | corporation | inc | incorporated | ltd | limited
 
-data Suit { plaintiff: Party, defendant: Party, lawyer: Party?, does: Does }
+data Side { first: Party, second: Party? = none }
 
+// The rest of a filing. The first two say whether Doe is named too, beside a side's parties.
+data Details {
+  doe_sues: Bool = false,
+  doe_is_sued: Bool = false,
+  lawyer: Party? = none,
+  kind: Kind = :civil,
+  related_to: u8? = none,
+  suffix: Suffix? = none,
+}
+
+// A u8 picks one of the cases so far, or of a referral's choices.
 type Step =
-  | file(Suit, is_criminal: Bool, related_to: u8?, Suffix?)
-  | refile(u8, lawyer: Party?, Does, Suffix?)
+  | file(Side, defendants: Side?, Details)
+  | refile(u8, is_reversed: Bool, Details)
+  | join(u8, u8, Details)  // a case with the parties of two others
   | withdraw(u8)
   | set_judge(Seat, Workload, conflict: Party?, Suffix?)
-  | rule_on(u8, confirms: Bool)
+  | rule_on(u8, follows: u8?)
+  | rule_on_referrals(choice: u8?)
   | close
 
-data Seated { duty: Workload = :full, conflict: Party? = none }
+data Play { court: Court, model: Model }
 
-data Filed {
-  suit: Suit,
-  related_to: Int?,
-  is_waiting: Bool = true,
-  is_withdrawn: Bool = false,
-  is_confirmed: Bool = false,  // by the registrar, as related
-  judge: Seat? = none,
+fn names_of(parties: [Party?]) -> List<Text> { parties.filter_map(party => "{(try party).name}") }
+
+fn Side.names(self) -> List<Text> { names_of([@first, @second]) }
+
+fn typed(names: [Text], suffix: Suffix?) -> List<Text> {
+  names.map(name => "{name} {suffix?.name else ""}")
 }
 
-// Case n is `docket[n - 1]`.
-data Model { roster: Map<Seat, Seated>, docket: List<Filed> = [] }
-
-fn Suit.has_parties_of(self, other: Suit) -> Bool {
-  (@plaintiff, @defendant) == (other.plaintiff, other.defendant)
-    or (@plaintiff, @defendant) == (other.defendant, other.plaintiff)
+fn pick(numbers: [Int], choice: u8?) -> Int? {
+  if numbers.is_empty() { none } else { numbers[Int(try choice) % numbers.size] }
 }
 
-fn Suit.shares_a_real_party_with(self, other: Suit) -> Bool {
-  [@plaintiff, @defendant].any(party => {
-    party is not :doe and (party == other.plaintiff or party == other.defendant)
-  })
+fn Play.pick_case(self, choice: u8?) -> Int? { pick(@model.docket.map(it => it.number), choice) }
+
+fn Play.file(edit self, plaintiffs: [Text], defendants: [Text], details: Details) {
+  var suit = Suit { plaintiffs, defendants, lawyers: names_of([details.lawyer]) }
+  if details.doe_sues { suit.plaintiffs.push(placeholder) }
+  if details.doe_is_sued and not defendants.is_empty() { suit.defendants.push(placeholder) }
+
+  sides = [suit.plaintiffs, suit.defendants].filter(side => not side.is_empty())
+  caption = sides.map(side => typed(side, details.suffix).join(" & ")).join(" v ")
+  (case_type, related_to) = (details.kind.name, @pick_case(details.related_to))
+  lawyers = typed(suit.lawyers, details.suffix)
+  form = filing_form(caption, case_type, lawyers.map(it => it[..]), related_to)
+  number = @court.typist.post("/cases", form).int_at("number")
+  @model.docket.push(Filed { number, suit, case_type, related_to })
+  expect number == @model.docket.size
 }
 
-fn Model.may_hear(self, judge: Seat, suit: Suit) -> Bool {
-  seated = @roster[judge]
-  if seated.duty is :retired { return false }
-  conflict = seated.conflict else return true
-  if conflict is :doe and (suit.does.beside_plaintiff or suit.does.beside_defendant) {
-    return false
-  }
-
-  conflict != suit.plaintiff and conflict != suit.defendant and suit.lawyer != conflict
+// Returns the side as it would be typed again, without a placeholder that stood beside a name.
+fn without_doe(side: [Text]) -> List<Text> {
+  real = side.filter(name => name != placeholder)
+  if real.is_empty() { side } else { real }
 }
 
-fn Model.pick(self, choice: u8) -> Int? {
-  if @docket.is_empty() { none } else { Int(choice) % @docket.size + 1 }
+fn Play.withdraw(edit self, number: Int) {
+  edit case = @model.docket[number - 1]
+  if case.is_withdrawn { return }
+
+  @court.withdraw(number)
+  case.is_withdrawn = true
+  case.referral = none
 }
 
-fn Party.typed(self, suffix: Suffix?) -> Text { "{@name} {suffix?.name else ""}" }
-
-fn list_of(name: Str?) -> List<Str> {
-  if name is some(it) { [it] } else { [] }
-}
-
-fn side_of(party: Party, has_doe: Bool, suffix: Suffix?) -> Text {
-  if has_doe { "{party.typed(suffix)} & Doe" } else { party.typed(suffix) }
-}
-
-fn Model.file(
-  edit self,
-  court: Court,
-  suit: Suit,
-  case_type: Str,
-  related_to: Int?,
-  suffix: Suffix?,
-) {
-  plaintiffs = side_of(suit.plaintiff, suit.does.beside_plaintiff, suffix)
-  caption = "{plaintiffs} v {side_of(suit.defendant, suit.does.beside_defendant, suffix)}"
-  lawyer = suit.lawyer?.typed(suffix)
-  reply = court.typist.post("/cases", filing_form(caption, case_type, list_of(lawyer), related_to))
-  @docket.push(Filed { suit, related_to })
-  expect reply.int_at("number") == @docket.size
-}
-
-fn Model.withdraw(edit self, court: Court, number: Int) {
-  if not replace(edit @docket[number - 1].is_withdrawn, true) { court.withdraw(number) }
-}
-
-fn Model.close(edit self, court: Court) {
-  pass_a_day()
-  for at in 0..@docket.size {
-    judge = Seat.from_name(court.judge_of(at + 1))
-    if @docket[at].is_waiting {
-      @check_outcome(@docket[at], judge, court.outcome_of(at + 1))
-    } else {
-      expect judge == @docket[at].judge
-    }
-
-    expect court.judge_of(at + 1) != "waiting"
-    @docket[at].judge = judge
-    @docket[at].is_waiting = false
-  }
-}
-
-fn Model.check_outcome(self, case: Filed, judge: Seat?, outcome: Str) {
-  if case.is_withdrawn {
-    expect judge is none
+fn Play.rule_on(edit self, number: Int, follows: Int?) {
+  status = @court.rule_on(number, follows).status()
+  edit case = @model.docket[number - 1]
+  referral = case.referral else {
+    expect status == if case.is_waiting and case.rulings.is_empty() { 404 } else { 409 }
     return
   }
 
-  if judge is some(seat) { expect @may_hear(seat, case.suit) }
-
-  earlier = @docket.filter(other => {
-    other.suit.has_parties_of(case.suit)
-      and other.judge is some(seat)
-      and @may_hear(seat, case.suit)
-  })
-
-  if (earlier.first_where(other => other.is_withdrawn) else earlier.first()) is some(original) {
-    expect judge == original.judge
-  } else if case.related_to is some(named) {
-    if judge is not none and outcome != "drawn" {
-      expect judge == @docket[named - 1].judge
-      expect case.is_confirmed or case.suit.shares_a_real_party_with(@docket[named - 1].suit)
-    }
+  is_allowed = if follows is some(earlier) {
+    referral.earlier_cases.has(earlier)
   } else {
-    expect judge is none or outcome == "drawn"
-    on_duty =
-      Seat.all.filter(seat => @roster[seat].duty is not :on_leave and @may_hear(seat, case.suit))
-    expect if judge is some(seat) { on_duty.has(seat) } else { on_duty.is_empty() }
+    referral.reason is not :several_earlier_judges
+  }
+
+  expect status == if is_allowed { 200 } else { 400 }
+  if is_allowed {
+    case.rulings.push(Ruling { earlier_cases: referral.earlier_cases, follows })
+    case.referral = none
+    case.is_waiting = true
   }
 }
 
-fn Model.take_step(edit self, court: Court, step: Step) {
+fn Play.close(edit self) {
+  pass_a_day()
+  waiting = @model.docket.filter(case => case.is_waiting).map(case => case.number)
+  if waiting.first() is some(first) {
+    day = @court.auditor.get("/cases/{first}").text_at("day")
+    list = json.parse(@court.auditor.get("/lists/{day}").body)
+    expect list.at("items").items().map(entry => entry.at("number").int()) == waiting
+    for entry in list.at("items").items() { @check_entry(entry) }
+  }
+
+  for case in @model.docket {
+    status = if case.is_withdrawn { "withdrawn" } else { "referred" }
+    expect @court.judge_of(case.number) == (case.judge?.name else status)
+  }
+}
+
+fn Play.check_entry(edit self, entry: json.Node) {
+  var case = @model.docket[entry.at("number").int() - 1]
+  conflicted = entry.at("conflicted").items().map(id => Seat.from_name(id.text()))
+  expect conflicted == @model.conflicted(case.suit).map(seat => some(seat))
+
+  outcome = entry.at("outcome")
+  kind = outcome.at("kind").text()
+  case.judge = Seat.from_name(outcome.at("judge").opt_text() else "")
+  match @model.verdict_on(case) {
+    :leave_out => expect kind == "withdrawn"
+    :draw => {
+      expect kind == "drawn"
+      expect case.judge is some(seat) and @model.available(case.suit).has(seat)
+    }
+    :follow(number) => {
+      earlier = @model.docket[number - 1]
+      expect kind == if earlier.is_withdrawn { "refiled" } else { "related" }
+      expect outcome.at("earlier_case").int() == number and case.judge == earlier.judge
+    }
+    :refer(referral) => {
+      expect kind == "referred" and outcome.at("reason").text() == referral.reason.name
+      expect outcome.at("earlier_cases").decode<List<Int>>() == referral.earlier_cases
+      case.referral = referral
+    }
+  }
+
+  case.is_waiting = false
+  @model.docket[case.number - 1] = case
+}
+
+fn Play.take_step(edit self, step: Step) {
   match step {
-    :file(suit, is_criminal, related_to, suffix) => {
-      earlier = if related_to is some(choice) { @pick(choice) } else { none }
-      @file(court, suit, if is_criminal { "criminal" } else { "civil" }, earlier, suffix)
+    :file(plaintiffs, defendants, details) => {
+      @file(plaintiffs.names(), defendants?.names() else [], details)
     }
-    :refile(choice, lawyer, does, suffix) => {
-      number = @pick(choice) else return
-      @close(court)
-      @withdraw(court, number)
-      @file(court, Suit { ..@docket[number - 1].suit, lawyer, does }, "civil", none, suffix)
+    :refile(choice, is_reversed, details) => {
+      number = @pick_case(choice) else return
+      @close()
+      @withdraw(number)
+      suit = @model.docket[number - 1].suit
+      var one = without_doe(suit.plaintiffs), other = without_doe(suit.defendants)
+      if is_reversed and not other.is_empty() { swap(edit one, edit other) }
+      @file(one, other, details)
     }
-    :withdraw(choice) => @withdraw(court, @pick(choice) else return)
+    :join(first, second, details) => {
+      one = @model.docket[(@pick_case(first) else return) - 1].suit
+      other = @model.docket[(@pick_case(second) else return) - 1].suit
+      plaintiffs = Set.of(one.plaintiffs + other.plaintiffs).keys()
+      @file(plaintiffs, Set.of(one.defendants + other.defendants).keys(), details)
+    }
+    :withdraw(choice) => @withdraw(@pick_case(choice) else return)
     :set_judge(seat, duty, conflict, suffix) => {
-      court.set_judge(seat.name, duty.name, list_of(conflict?.typed(suffix)))
-      @roster[seat] = Seated { duty, conflict }
+      conflicts = names_of([conflict])
+      @court.set_judge(seat.name, duty.name, typed(conflicts, suffix).map(it => it[..]))
+      @model.roster[seat] = Seated { duty, conflict: conflicts.first() }
     }
-    :rule_on(choice, confirms) => {
-      number = @pick(choice) else return
-      case = @docket[number - 1]
-      is_referred = not case.is_waiting and not case.is_withdrawn and case.judge is none
-      is_doubted = is_referred and court.outcome_of(number) != "referred []"
-      ruled = court.rule_on(number, if confirms and is_doubted { case.related_to } else { none })
-      expect (ruled.status() == 200) == is_referred
-      if is_referred { @docket[number - 1].is_waiting = true }
-      if is_doubted { @docket[number - 1].is_confirmed = confirms }
+    :rule_on(choice, follows) => @rule_on(@pick_case(choice) else return, @pick_case(follows))
+    :rule_on_referrals(choice) => {
+      @close()
+      for case in copy @model.docket {
+        if case.referral is some(open) { @rule_on(case.number, pick(open.earlier_cases, choice)) }
+      }
     }
-    :close => @close(court)
+    :close => @close()
   }
 }
 
 // A session lasts 30 days, and a step may take one.
 type History = List<Step> where it.size <= 28
 
+fn play_out(history: [Step]) -> Model {
+  var model = Model { roster: Map.of(Seat.all, seat => (seat, Seated {})) }
+  with_server(() => {
+    var play = Play { court: open_court(["a", "b", "c"]), model }
+    for step in history { play.take_step(step) }
+
+    play.close()
+    model = play.model
+  })
+
+  model
+}
+
 test "every closing of any history keeps the court's rules" (history: History) {
   set_time_limit(5m)
-  with_server(() => {
-    court = open_court(["a", "b", "c"])
-    var model = Model { roster: Map.of(Seat.all, seat => (seat, Seated {})) }
-    for step in history { model.take_step(court, step) }
+  _ = play_out(history)
+}
 
-    model.close(court)
-  })
+fn suit_of(plaintiff: Party, defendant: Party) -> Step {
+  :file(Side { first: plaintiff }, Side { first: defendant }, Details {})
+}
+
+// Case 3 has the parties of cases 1 and 2, which are a's and b's, and case 4 is a copy of case 1.
+// The registrar's first answer to the referral is a fresh draw, which is refused.
+const two_judges: List<Step> = [
+  :set_judge(:b, :full, :ann, none),
+  :set_judge(:c, :on_leave, none, none),
+  suit_of(:ann, :bo),
+  :close,
+  :set_judge(:a, :full, :cy, none),
+  :set_judge(:b, :full, none, none),
+  suit_of(:cy, :di),
+  :close,
+  :set_judge(:a, :full, none, none),
+  :set_judge(:c, :full, none, none),
+  :join(0, 1, Details {}),
+  suit_of(:ann, :bo),
+  :rule_on_referrals(none),
+]
+
+// Few generated histories get this far by themselves.
+test "any history after a ruling between two judges keeps them too" (choice: u8, later: History) {
+  set_time_limit(5m)
+  model = play_out(two_judges + [:rule_on_referrals(choice)] + later.first_items(12))
+  expect model.docket[2].rulings[0].earlier_cases == [1, 2]
 }
 
 // The first deck gives a and b 8 turns each, and adding c starts a second one with another round.

@@ -1,0 +1,140 @@
+// README.md's steps for giving a case its judge, written plainly over a list of all the cases. It
+// shares no code with the server, and its names are already in one spelling.
+
+pub type Seat = a | b | c
+
+pub table Workload | share: Int {
+  full             | 8
+  quarter          | 2
+  on_leave         | 0
+  retired          | 0
+}
+
+pub data Seated { duty: Workload = :full, conflict: Text? = none }
+
+pub const placeholder: Str = "doe"
+
+pub data Suit { plaintiffs: List<Text>, defendants: List<Text>, lawyers: List<Text> = [] }
+
+fn compared(side: [Text]) -> Set<Text> {
+  real = side.filter(name => name != placeholder)
+  if real.is_empty() { Set.of(side) } else { Set.of(real) }
+}
+
+fn Suit.sides(self) -> (Set<Text>, Set<Text>) {
+  (compared(@plaintiffs), compared(if @defendants.is_empty() { @plaintiffs } else { @defendants }))
+}
+
+fn Suit.has_sides_of(self, other: Suit) -> Bool {
+  (ours, theirs) = (@sides(), other.sides())
+  ours == theirs or ours == (theirs.1, theirs.0)
+}
+
+// Returns each pair of parties who face each other, both ways round.
+fn Suit.opponents(self) -> Set<(Text, Text)> {
+  (suing, sued) = @sides()
+  var pairs = Set<(Text, Text)>()
+  for one in suing {
+    for other in sued {
+      pairs.add((one, other))
+      pairs.add((other, one))
+    }
+  }
+
+  pairs
+}
+
+fn Suit.names(self, party: Text) -> Bool { @plaintiffs.has(party) or @defendants.has(party) }
+
+pub type Reason = no_eligible_judge | several_earlier_judges | unconfirmed_relation
+
+pub data Referral { reason: Reason, earlier_cases: List<Int> = [] }
+
+// What a closing has to do with a case.
+pub type Verdict = leave_out | draw | follow(Int) | refer(Referral)
+
+pub data Ruling { earlier_cases: List<Int>, follows: Int? }
+
+pub data Filed {
+  number: Int,
+  suit: Suit,
+  case_type: Text,
+  related_to: Int?,
+  is_waiting: Bool = true,
+  is_withdrawn: Bool = false,
+  judge: Seat? = none,
+  referral: Referral? = none,
+  rulings: List<Ruling> = [],
+}
+
+// Case n is `docket[n - 1]`.
+pub data Model { roster: Map<Seat, Seated>, docket: List<Filed> = [] }
+
+fn Model.may_hear(self, judge: Seat, suit: Suit) -> Bool {
+  seated = @roster[judge]
+  if seated.duty is :retired { return false }
+  conflict = seated.conflict else return true
+  not suit.names(conflict) and not suit.lawyers.has(conflict)
+}
+
+pub fn Model.conflicted(self, suit: Suit) -> List<Seat> {
+  Seat.all.filter(seat => @roster[seat].duty is not :retired and not @may_hear(seat, suit))
+}
+
+// Returns the judges who could be drawn for the suit.
+pub fn Model.available(self, suit: Suit) -> List<Seat> {
+  Seat.all.filter(seat => @roster[seat].duty.share > 0 and @may_hear(seat, suit))
+}
+
+pub fn Model.verdict_on(self, case: Filed) -> Verdict {
+  if case.is_withdrawn { return :leave_out }
+  if (@by_parties(case) else @by_relation(case)) is some(verdict) { return verdict }
+  if @available(case.suit).is_empty() { return :refer(Referral { reason: :no_eligible_judge }) }
+  :draw
+}
+
+// Returns the number of the first withdrawn case, or else of the first of all.
+fn first_of(cases: [Filed]) -> Int? {
+  (cases.first_where(case => case.is_withdrawn) else cases.first())?.number
+}
+
+fn Model.by_parties(self, case: Filed) -> Verdict? {
+  opponents = case.suit.opponents()
+  earlier = @docket.filter(other => {
+    other.judge is some(seat)
+      and @may_hear(seat, case.suit)
+      and other.suit.opponents().has_any(opponents)
+  })
+
+  if first_of(earlier.filter(other => other.suit.has_sides_of(case.suit))) is some(number) {
+    return :follow(number)
+  }
+
+  choices = Seat.all.filter_map(seat => first_of(earlier.filter(other => other.judge == seat)))
+  if choices.size <= 1 { return :follow(try choices.first()) }
+  if case.rulings.last()?.follows is some(chosen) and earlier.any(other => other.number == chosen) {
+    return :follow(chosen)
+  }
+
+  :refer(Referral { reason: :several_earlier_judges, earlier_cases: choices.sorted() })
+}
+
+fn Model.by_relation(self, case: Filed) -> Verdict? {
+  named = @docket[(try case.related_to) - 1]
+  ruling = case.rulings.last_where(each => each.earlier_cases.has(named.number))
+  if ruling is some(made) and made.follows != named.number { return none }
+
+  doubt = Verdict.refer(Referral { reason: :unconfirmed_relation, earlier_cases: [named.number] })
+  judge = named.judge else return if named.is_withdrawn { none } else { doubt }
+  if not @may_hear(judge, case.suit) { return none }
+
+  is_confirmed = ruling is not none or (case.suit.plaintiffs + case.suit.defendants).any(party => {
+    party != placeholder and named.suit.names(party) and @has_had_only(party, judge)
+  })
+
+  if is_confirmed { :follow(named.number) } else { doubt }
+}
+
+fn Model.has_had_only(self, party: Text, judge: Seat) -> Bool {
+  @docket.all(case => case.judge is none or case.judge == judge or not case.suit.names(party))
+}
