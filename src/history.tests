@@ -1,9 +1,10 @@
-// Plays generated histories of a small court, and checks that each closing does exactly what
-// court_model.tests says. It knows only what it sent and what the server replied.
+// Plays generated histories of a small court. It checks each closing against court_model.tests, and
+// each deck against deck_model.tests, and knows only what it sent and what the server replied.
 import json
 import server/scenarios
 import ./court_model { Filed, Model, Ruling, Seat, Seated, Suit, Workload, placeholder }
-import ./scenes { Court, filing_form, open_court, pass_a_day, with_server }
+import ./deck_model { Draw, Replay, Shoe }
+import ./scenes { Court, filing_form, logged_in, open_court, pass_a_day, with_server }
 
 with scenarios
 
@@ -25,18 +26,21 @@ data Details {
   suffix: Suffix? = none,
 }
 
+type Batch = Int where 1 <= it <= 8
+
 // A u8 picks one of the cases so far, or of a referral's choices.
 type Step =
   | file(Side, defendants: Side?, Details)
   | refile(u8, is_reversed: Bool, Details)
-  | join(u8, u8, Details)  // a case with the parties of two others
+  | join(u8, u8, Details)                        // a case with the parties of two others
+  | file_strangers(Batch, Kind, lawyer: Party?)  // enough of these use up a deck
   | withdraw(u8)
   | set_judge(Seat, Workload, conflict: Party?, Suffix?)
   | rule_on(u8, follows: u8?)
   | rule_on_referrals(choice: u8?)
   | close
 
-data Play { court: Court, model: Model }
+data Play { court: Court, model: Model, shoes: Map<Text, Shoe> }
 
 fn names_of(parties: [Party?]) -> List<Text> { parties.filter_map(party => "{(try party).name}") }
 
@@ -67,6 +71,11 @@ fn Play.file(edit self, plaintiffs: [Text], defendants: [Text], details: Details
   expect number == @model.docket.size
 }
 
+// Files a case whose parties have never been in court.
+fn Play.file_stranger(edit self, kind: Kind, lawyer: Party? = none) {
+  @file(["firm {@model.docket.size}"], [], Details { kind, lawyer })
+}
+
 // Returns the side as it would be typed again, without a placeholder that stood beside a name.
 fn without_doe(side: [Text]) -> List<Text> {
   real = side.filter(name => name != placeholder)
@@ -80,6 +89,7 @@ fn Play.withdraw(edit self, number: Int) {
   @court.withdraw(number)
   case.is_withdrawn = true
   case.referral = none
+  if case.judge is some(seat) { @shoes[case.case_type].add_turns(seat.name, 1) }
 }
 
 fn Play.rule_on(edit self, number: Int, follows: Int?) {
@@ -109,7 +119,7 @@ fn Play.close(edit self) {
   waiting = @model.docket.filter(case => case.is_waiting).map(case => case.number)
   if waiting.first() is some(first) {
     day = @court.auditor.get("/cases/{first}").text_at("day")
-    list = json.parse(@court.auditor.get("/lists/{day}").body)
+    list = json.parse(@court.auditor.get("/lists/{day}?limit=1000").body)
     expect list.at("items").items().map(entry => entry.at("number").int()) == waiting
     for entry in list.at("items").items() { @check_entry(entry) }
   }
@@ -118,6 +128,21 @@ fn Play.close(edit self) {
     status = if case.is_withdrawn { "withdrawn" } else { "referred" }
     expect @court.judge_of(case.number) == (case.judge?.name else status)
   }
+
+  for kind in Kind.all { @check_open_deck(kind) }
+}
+
+fn Play.check_open_deck(edit self, kind: Kind) {
+  edit decks = @shoes[kind.name].decks
+  if decks.is_empty() { return }
+
+  shown = @court.auditor.get("/decks/{kind.name}")
+  expect shown.int_at("open.number") == decks.size
+  expect @court.auditor.get("/decks/{kind.name}/{decks.size}").status() == 404
+
+  edit open = decks[decks.size - 1]
+  expect open.commitment is none or open.commitment == shown.text_at("open.commitment")
+  open.commitment = shown.text_at("open.commitment")
 }
 
 fn Play.check_entry(edit self, entry: json.Node) {
@@ -133,11 +158,13 @@ fn Play.check_entry(edit self, entry: json.Node) {
     :draw => {
       expect kind == "drawn"
       expect case.judge is some(seat) and @model.available(case.suit).has(seat)
+      @check_draw(case, outcome)
     }
     :follow(number) => {
       earlier = @model.docket[number - 1]
       expect kind == if earlier.is_withdrawn { "refiled" } else { "related" }
       expect outcome.at("earlier_case").int() == number and case.judge == earlier.judge
+      @shoes[case.case_type].add_turns(outcome.at("judge").text(), -1)
     }
     :refer(referral) => {
       expect kind == "referred" and outcome.at("reason").text() == referral.reason.name
@@ -148,6 +175,47 @@ fn Play.check_entry(edit self, entry: json.Node) {
 
   case.is_waiting = false
   @model.docket[case.number - 1] = case
+}
+
+fn Play.check_draw(edit self, case: Filed, outcome: json.Node) {
+  var shares = Map<Text, Int>(), barred = Set<Text>()
+  for seat, seated in @model.roster {
+    if seated.duty.share == 0 { continue }
+    shares[seat.name] = seated.duty.share
+    if @model.conflicted(case.suit).has(seat) { barred.add(seat.name) }
+  }
+
+  (skipped, judge) = (outcome.at("skipped").decode<List<Text>>(), outcome.at("judge").text())
+  deck = @shoes[case.case_type].record(Draw { case: case.number, barred, skipped, judge }, shares)
+  expect outcome.at("deck").int() == deck
+}
+
+// Replays every deck. Each change of duty here finishes the open ones, so the last to be replayed
+// are made after the history, from the turns that it left each judge.
+fn Play.audit(edit self) {
+  @court = Court {
+    registrar: logged_in("reg"),
+    typist: logged_in("tia"),
+    auditor: logged_in("aud"),
+  }
+
+  for duty in [Workload.quarter, :full, :quarter] {
+    for seat in Seat.all { @take_step(:set_judge(seat, duty, none, none)) }
+    for kind in Kind.all { @file_stranger(kind) }
+    @close()
+  }
+
+  var seeds = Set<Text>()
+  for case_type, shoe in @shoes {
+    for at, pack in shoe.decks[..shoe.decks.size - 1] {
+      replay = json.decode<Replay>(@court.auditor.get("/decks/{case_type}/{at + 1}").body)
+      pack.check_replay(replay)
+
+      // A seed that was used twice would give away the later deck.
+      expect not seeds.has(replay.seed)
+      seeds.add(replay.seed)
+    }
+  }
 }
 
 fn Play.take_step(edit self, step: Step) {
@@ -170,6 +238,7 @@ fn Play.take_step(edit self, step: Step) {
       plaintiffs = Set.of(one.plaintiffs + other.plaintiffs).keys()
       @file(plaintiffs, Set.of(one.defendants + other.defendants).keys(), details)
     }
+    :file_strangers(count, kind, lawyer) => for _ in 0..count { @file_stranger(kind, lawyer) }
     :withdraw(choice) => @withdraw(@pick_case(choice) else return)
     :set_judge(seat, duty, conflict, suffix) => {
       conflicts = names_of([conflict])
@@ -193,10 +262,12 @@ type History = List<Step> where it.size <= 28
 fn play_out(history: [Step]) -> Model {
   var model = Model { roster: Map.of(Seat.all, seat => (seat, Seated {})) }
   with_server(() => {
-    var play = Play { court: open_court(["a", "b", "c"]), model }
+    shoes: Map<Text, Shoe> = Map.of(Kind.all, kind => ("{kind.name}", Shoe {}))
+    var play = Play { court: open_court(["a", "b", "c"]), model, shoes }
     for step in history { play.take_step(step) }
 
     play.close()
+    play.audit()
     model = play.model
   })
 
