@@ -38,7 +38,7 @@ fn list(_: Auditor, request: Request, case_type: Slug, query: PageQuery) -> Deck
 }
 
 // `cards` is shuffled afresh from the seed. `matches` says that dealing them again gives the same
-// draws, and that each case really has the judge that was drawn.
+// draws, and that those agree with the cases and the days' lists.
 data Replay is Json {
   number: Int,
   commitment: Text,
@@ -50,27 +50,51 @@ data Replay is Json {
 }
 
 fn replay(_: Auditor, request: Request, case_type: Slug, number: Int) -> Replay {
-  database.read(
-    request,
-    state => replay_of(state, error.found(state.finished_decks.get((case_type, number)))),
-  )
+  database.read(request, state => {
+    replay_of(state, case_type, error.found(state.finished_decks.get((case_type, number))))
+  })
 }
 
-fn replay_of(state: State, finished: FinishedDeck) -> Replay {
+fn replay_of(state: State, case_type: Text, finished: FinishedDeck) -> Replay {
   FinishedDeck { number, commitment, seed, counts, draws } = finished
-  were_assigned = draws.all(draw => {
-    drawn = Drawn { judge: draw.judge, deck: number, skipped: draw.skipped }
-    state.cases.get(draw.case)?.outcome == :drawn(drawn)
-  })
-
   cards = deck.shuffled(seed, counts)
-  Replay {
-    number,
-    commitment,
-    seed,
-    counts,
-    cards,
-    draws,
-    matches: finished.replays() and were_assigned,
+  matches = finished.replays() and agrees_with_cases(state, case_type, finished)
+  Replay { number, commitment, seed, counts, cards, draws, matches }
+}
+
+fn agrees_with_cases(state: State, case_type: Text, finished: FinishedDeck) -> Bool {
+  // No case that was drawn from the deck is missing from it.
+  claim every number: Int {
+    if result
+        and state.cases.row(number) is some(case)
+        and case.filing.case_type == case_type
+        and case.outcome is some(:drawn(drawn))
+        and drawn.deck == finished.number {
+      any draw in finished.draws { draw.case == number and draw.judge == drawn.judge }
+    }
   }
+
+  // Each draw gave its case its judge, and barred only judges who are listed as having a conflict.
+  claim every draw in finished.draws {
+    if result {
+      state.cases.row(draw.case) is some(case)
+        and case.judge() == draw.judge
+        and state.lists.row((case.day, draw.case)) is some(entry)
+        and every judge in draw.barred { entry.conflicted.has(judge) }
+    }
+  }
+
+  from_deck = state.cases.all_with_key(it => it.drawn_from, (case_type, finished.number)).keys()
+  from_deck == finished.draws.map(draw => draw.case).sorted()
+    and finished.draws.all(draw => agrees_with_its_case(state, finished, draw))
+}
+
+// The day's list has the conflicts as they stood at closing. The roster, and the rules for
+// comparing names, may have changed since.
+fn agrees_with_its_case(state: State, finished: FinishedDeck, draw: Draw) -> Bool {
+  case = state.cases.get(draw.case) else return false
+  entry = state.lists.get((case.day, draw.case)) else return false
+  drawn = Drawn { judge: draw.judge, deck: finished.number, skipped: draw.skipped }
+  case.outcome == :drawn(drawn)
+    and draw.barred == Set.of(entry.conflicted.filter(judge => finished.counts.has(judge)))
 }

@@ -3,6 +3,7 @@ import server/scenarios
 import ./cases { Case, Filing }
 import ./scenes { open_court, pass_a_day, with_server }
 import ./stamp { Stamp }
+import ./state { Entry }
 
 test "an auditor replays a finished deck, and sees only the commitment of an open one"
     with scenarios {
@@ -33,18 +34,54 @@ test "an auditor replays a finished deck, and sees only the commitment of an ope
   })
 }
 
-test "a replay notices a case that doesn't have the judge who was drawn" {
-  var only_a = deck.Deck(1, "seed", Map.of_pairs([("a", 2)]))
-  _ = only_a.draw(1, Set())
-  judge = each("a", "b")
-  var state = State {}
-  state.cases.insert(1, Case {
-    filing: Filing { case_type: "civil", plaintiffs: ["Ann"], defendants: [], lawyers: [] },
+const today = time.date(Moment.epoch())
+
+fn add_drawn(edit state: State, number: Int, drawn: Drawn, conflicted: [Text], case_type: Str) {
+  state.cases.put(number, Case {
+    filing: Filing { case_type, plaintiffs: ["Ann"], defendants: [], lawyers: [] },
     typist_id: "tia",
     entered: Stamp { by: "tia", at: Moment.epoch() },
-    day: time.date(Moment.epoch()),
-    outcome: :drawn(Drawn { judge, deck: 1, skipped: [] }),
+    day: today,
+    outcome: :drawn(drawn),
   })
 
-  expect replay_of(state, only_a.finish()).matches == (judge == "a")
+  state.lists.put((today, number), Entry { outcome: :drawn(drawn), conflicted })
+}
+
+type Fault =
+  | none_at_all
+  | another_judge
+  | another_type
+  | unrecorded_draw
+  | recorded_twice
+  | barred_without_conflict
+  | conflict_not_barred
+  | not_on_the_list
+
+test "a replay notices a deck that doesn't agree with the cases and the lists" {
+  var pack = deck.Deck(1, "seed", Map.of_pairs([("a", 2), ("b", 0), ("c", 0)]))
+  _ = pack.draw(1, Set.of(["b"]))
+  to_a = Drawn { judge: "a", deck: 1, skipped: [] }
+
+  // Judge d is on leave, so isn't in the deck. Cases 2 and 3 are from other decks.
+  var state = State {}
+  add_drawn(edit state, 1, to_a, ["b", "d"], "civil")
+  add_drawn(edit state, 2, to_a, [], "criminal")
+  add_drawn(edit state, 3, Drawn { ..to_a, deck: 2 }, [], "civil")
+
+  fault = each(Fault.all)
+  match fault {
+    :none_at_all => {}
+    :another_judge => add_drawn(edit state, 1, Drawn { ..to_a, judge: "c" }, ["b"], "civil")
+    :another_type => add_drawn(edit state, 1, to_a, ["b"], "criminal")
+    :unrecorded_draw => add_drawn(edit state, 4, to_a, [], "civil")
+    :recorded_twice => { _ = pack.draw(1, Set.of(["b"])) }
+    :barred_without_conflict => add_drawn(edit state, 1, to_a, [], "civil")
+    :conflict_not_barred => add_drawn(edit state, 1, to_a, ["b", "c"], "civil")
+    :not_on_the_list => state.lists.remove((today, 1))
+  }
+
+  finished = pack.finish()
+  expect finished.replays()
+  expect replay_of(state, "civil", finished).matches == (fault is :none_at_all)
 }

@@ -28,6 +28,7 @@ pub data CaseIndexes {
   entered_by: store.Index<(Text, Date)>,
   waiting: store.Index<Date>,
   referred: store.Index<Date>,
+  drawn_from: store.Index<(Text, Int)>,  // a deck's type and number
 }
 
 pub CaseIndexes is store.Indexes<Int, Case> {
@@ -35,6 +36,7 @@ pub CaseIndexes is store.Indexes<Int, Case> {
     @entered_by.add((case.typist_id, case.day))
     if case.outcome is none { @waiting.add(case.day) }
     if case.open_referral() is not none { @referred.add(case.day) }
+    if case.outcome is some(:drawn(drawn)) { @drawn_from.add((case.filing.case_type, drawn.deck)) }
   }
 }
 
