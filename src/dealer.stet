@@ -24,6 +24,8 @@ pub fn Dealer.new() -> Dealer { Dealer {} }
 // This is private, since it tells which cards are left in the deck.
 fn Dealer.owed(self, judge: Str) -> Int { @turns.get(judge) else 0 }
 
+pub fn Dealer.decks_started(self) -> Int { @deck?.number else 0 }
+
 // Counts a case against a judge's turns, whether it was drawn or followed an earlier one.
 pub fn Dealer.charge(edit self, judge: Str) {
   claim every each: Text { @owed(each) == (old self).owed(each) - Int(each == judge) }
@@ -36,6 +38,14 @@ pub fn Dealer.refund(edit self, judge: Str) {
   claim every each: Text { @owed(each) == (old self).owed(each) + Int(each == judge) }
 
   @turns.get_or_insert(judge, 0) += 1
+}
+
+spec fn Dealer.is_ahead_of(self, earlier: Dealer) -> Bool {
+  @decks_started() > earlier.decks_started()
+}
+
+spec fn Dealer.record(self) -> [Draw] {
+  if @deck is some(current) { current.record() } else { [] }
 }
 
 // All that may be shown of the deck that's in use.
@@ -62,9 +72,34 @@ pub fn Dealer.deal(
     shares.has(dealt.draw.judge) and not barred.has(dealt.draw.judge)
   }
 
-  // Nobody loses a turn without getting the case, and the judge who gets it loses at most one.
+  // The judge who gets the case loses just one turn, and nobody else loses any. Turns are only
+  // gained in a round, which comes with a new deck and gives everyone their share.
   claim every each: Text {
-    @owed(each) >= (old self).owed(each) - Int(result is some(dealt) and dealt.draw.judge == each)
+    @owed(each)
+      == (old self).owed(each)
+        - Int(result is some(dealt) and dealt.draw.judge == each)
+        + if @is_ahead_of(old self) and (old self).needs_round(shares) {
+          shares.get(each) else 0
+        } else {
+          0
+        }
+  }
+
+  // The draw is added to the record of the deck that it came from.
+  claim if result is some(dealt) {
+    (dealt.draw.case, dealt.deck) == (case, @decks_started())
+      and identical(dealt.draw.barred, barred)
+      and identical(
+        @record(),
+        if @is_ahead_of(old self) { [dealt.draw] } else { (old self).record() + [dealt.draw] },
+      )
+  }
+
+  // A deck is given out, with all of its record, just when another takes its place.
+  claim @decks_started() - (old self).decks_started() is 0 | 1
+  claim (result?.finished is not none) == (@is_ahead_of(old self) and (old @deck) is not none)
+  claim if result?.finished is some(done) {
+    done.number == (old self).decks_started() and identical(done.draws, (old self).record())
   }
 
   // If two judges could take the case, the deck held a card for a second one.
@@ -110,7 +145,7 @@ fn Dealer.replace_deck(edit self, shares: Map<Text, Share>, seed: Str) -> Finish
   }
 
   if @needs_round(shares) { @add_round(shares) }
-  next = Deck((@deck?.number else 0) + 1, seed, @card_counts(shares))
+  next = Deck(@decks_started() + 1, seed, @card_counts(shares))
   previous = replace(edit @deck, next)
   @shares = shares
   (try previous).finish()

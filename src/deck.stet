@@ -33,6 +33,7 @@ pub fn Deck.new(number: Int, seed: Str, take counts: Map<Text, Size>) -> Deck {
 
 pub spec fn Deck.cards(self) -> [Text] { @undealt }
 pub spec fn Deck.cards_left(self, judge: Text) -> Int { @undealt.count_of(judge) }
+pub spec fn Deck.record(self) -> [Draw] { @draws }
 
 // A judge's cards are numbered from 1, and the deck is in the order of the hashes of "SEED JUDGE
 // NUMBER". That takes no special software to check, and can't be guessed from the cards so far.

@@ -66,6 +66,16 @@ pub fn Bench.new(roster: Map<Text, Judge>, involved: [Text]) -> Bench {
 
   claim every id in result.barred { not result.eligible.has(id) }
 
+  // The day's list gets just the judges who have a conflict, which include all who are barred.
+  claim every id: Text {
+    result.conflicted.has(id)
+      == (roster.get(id) is some(judge)
+        and judge.duty is not :retired
+        and not judge.is_eligible(involved))
+  }
+
+  claim every id in result.barred { result.conflicted.has(id) }
+
   var bench = Bench {}
   for id, judge in roster {
     invariant every barred in bench.barred {
