@@ -8,5 +8,6 @@ limits src/main.stet
   may edit ($DATA or data) including $MORE_DATA
   // Dealing from a copy of a dealer would show its next cards, so no route may deal.
   only src/closing may use src/dealer.Dealer.deal
+  only src/state may use src/dealer.Dealer.accounts_for
   only src/main may use src/closing.stet
   only src/dealer may use src/deck.Deck.draw, src/deck.Deck.finish

@@ -76,6 +76,11 @@ pub data Case {
 
 pub fn Case.judge(self) -> Text? { (try @outcome).judge() }
 
+// The judge who has used a turn on this case. Withdrawing it gives the turn back.
+pub fn Case.charged_to(self) -> Text? {
+  if @withdrawn is none { @judge() } else { none }
+}
+
 pub fn Case.is_sealed(self) -> Bool { @outcome is none and @rulings.is_empty() }
 
 pub fn Case.open_referral(self) -> Referral? {

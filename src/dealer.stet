@@ -40,6 +40,22 @@ pub fn Dealer.refund(edit self, judge: Str) {
   @turns.get_or_insert(judge, 0) += 1
 }
 
+// Whether the turns have moved since `before` only by one for each case that a judge has gained or
+// lost, and by whole rounds that came with new decks.
+pub fn Dealer.accounts_for(self, before: Dealer, gained: Map<Text, Int>) -> Bool {
+  judges = Set.of(@turns.keys() + before.turns.keys() + @shares.keys() + gained.keys())
+  for rounds in 0..=@decks_started() - before.decks_started() {
+    adds_up = judges.all(judge => {
+      given = rounds * (@shares.get(judge) else 0)
+      @owed(judge) == before.owed(judge) + given - (gained.get(judge) else 0)
+    })
+
+    if adds_up { return true }
+  }
+
+  false
+}
+
 spec fn Dealer.is_ahead_of(self, earlier: Dealer) -> Bool {
   @decks_started() > earlier.decks_started()
 }

@@ -138,6 +138,7 @@ pub State is saved_state.Stored {
     guard_roster(before, after, edit tx)
     guard_cases(before, after, edit tx)
     guard_closing(before, after, edit tx)
+    guard_decks(before, after, edit tx)
   }
 }
 
@@ -211,6 +212,38 @@ fn guard_closing(before: State, after: State, edit tx: Tx) {
   records_stay = after.lists.all_old_rows(before.lists, _ => false)
     and after.finished_decks.all_old_rows(before.finished_decks, _ => false)
   tx.guard_rule("a list or a finished deck never changes", records_stay)
+}
+
+fn guard_decks(before: State, after: State, edit tx: Tx) {
+  gained = cases_gained(before, after)
+  turns_add_up = gained.all((case_type, cases) => turns_follow(before, after, case_type, cases))
+    and after.dealers.all_changes(before.dealers, (case_type, _, _) => {
+      gained.has(case_type) or turns_follow(before, after, case_type, Map())
+    })
+
+  tx.guard_rule("a judge loses one turn for each case, and none in any other way", turns_add_up)
+}
+
+// Returns how many more live cases each judge has, for each type of case.
+fn cases_gained(before: State, after: State) -> Map<Text, Map<Text, Int>> {
+  var gained = Map<Text, Map<Text, Int>>()
+  _ = after.cases.all_changes(before.cases, (_, was, now) => {
+    if was is some(case) { tally(edit gained, case, -1) }
+    if now is some(case) { tally(edit gained, case, 1) }
+    true
+  })
+
+  gained
+}
+
+fn tally(edit gained: Map<Text, Map<Text, Int>>, case: Case, change: Int) {
+  judge = case.charged_to() else return
+  gained.get_or_insert(case.filing.case_type, Map()).get_or_insert(judge, 0) += change
+}
+
+fn turns_follow(before: State, after: State, case_type: Str, gained: Map<Text, Int>) -> Bool {
+  earlier = before.dealers.get(case_type) else Dealer()
+  after.dealers.read(case_type, dealer => dealer.accounts_for(earlier, gained)) else false
 }
 
 fn State.will_deal_all_of(self, date: Date) -> Bool {

@@ -68,6 +68,7 @@ test "a filing is never changed or removed" {
 fn assign(edit state: State, number: Int, judge: Str) {
   edit_case(edit state, number, case => case.outcome = drawn_to(judge))
   disputes.record(edit state, number, sample_case(), judge)
+  state.edit_dealer("civil", it => it.charge(judge))
 }
 
 test "only a closing assigns a case, once, and to an eligible judge" {
@@ -98,4 +99,49 @@ test "the judge of a case's parties is never forgotten" {
   rule = "the judge of a case's parties is never forgotten"
   expect broken_by(state => state.disputes.clear()) == rule
   expect broken_by(state => edit_case(edit state, 3, case => case.withdrawn = signed)) == rule
+}
+
+// Draws case 1 from a new deck, in which b is barred.
+fn draw_first_case(edit state: State) {
+  shares: Map<Text, dealer.Share> = Map.of_pairs([("a", 8), ("b", 8)])
+  expect state.edit_dealer("civil", it => it.deal(1, shares, Set.of(["b"]), "seed")) is not none
+  assign(edit state, 1, "a")
+  state.edit_dealer("civil", it => it.refund("a"))  // The draw and `assign` each took a turn.
+}
+
+fn withdraw(edit state: State, number: Int, judge: Str) {
+  edit_case(edit state, number, case => case.withdrawn = signed)
+  disputes.record(edit state, number, Case { ..sample_case(), withdrawn: signed }, judge)
+}
+
+test "a judge loses a turn for each case, and only for that" {
+  rule = "a judge loses one turn for each case, and none in any other way"
+  expect broken_by(state => draw_first_case(edit state)) == ""
+
+  // A skipped card is lost, or a case is free.
+  for (judge, is_lost) in [("b", true), ("a", true), ("a", false), ("nobody", false)] {
+    expect broken_by(state => {
+      draw_first_case(edit state)
+      state.edit_dealer("civil", it => if is_lost { it.charge(judge) } else { it.refund(judge) })
+    }) == rule
+  }
+
+  expect broken_by(state => state.edit_dealer("criminal", it => it.charge("a"))) == rule
+  expect broken_by(state => state.dealers.put("civil", Dealer())) == rule
+  expect broken_by(state => state.dealers.remove("civil")) == rule
+}
+
+test "a withdrawal has to give back its turn, in its own type of case" {
+  refunded_in = each("civil", "criminal", "")
+  broken = broken_by(state => {
+    withdraw(edit state, 3, "a")
+    if refunded_in != "" { state.edit_dealer(refunded_in, it => it.refund("a")) }
+  })
+
+  expect broken
+    == if refunded_in == "civil" {
+      ""
+    } else {
+      "a judge loses one turn for each case, and none in any other way"
+    }
 }
