@@ -138,6 +138,7 @@ pub State is saved_state.Stored {
     guard_roster(before, after, edit tx)
     guard_cases(before, after, edit tx)
     guard_closing(before, after, edit tx)
+    guard_lists(before, after, edit tx)
     guard_decks(before, after, edit tx)
   }
 }
@@ -214,6 +215,28 @@ fn guard_closing(before: State, after: State, edit tx: Tx) {
   tx.guard_rule("a list or a finished deck never changes", records_stay)
 }
 
+// A replay takes the lists' word for who had a conflict.
+fn guard_lists(before: State, after: State, edit tx: Tx) {
+  is_listed = after.cases.all_changes(before.cases, (number, was, now) => {
+    case = now else return true
+    case.outcome is none
+      or case.outcome == was?.outcome
+      or after.lists.get((case.day, number))?.outcome == case.outcome
+  })
+
+  tx.guard_rule("each outcome is on its day's list", is_listed)
+
+  conflicts_are_real = after.lists.all_changes(before.lists, ((_, number), _, now) => {
+    entry = now else return true
+    if entry.conflicted.is_empty() { return true }
+
+    involved = (after.cases.get(number) else return false).filing.involved()
+    entry.conflicted.all(id => after.judges.read(id, judge => judge.is_eligible(involved)) == false)
+  })
+
+  tx.guard_rule("a judge is only listed for a real conflict", conflicts_are_real)
+}
+
 fn guard_decks(before: State, after: State, edit tx: Tx) {
   gained = cases_gained(before, after)
   turns_add_up = gained.all((case_type, cases) => turns_follow(before, after, case_type, cases))
@@ -222,6 +245,20 @@ fn guard_decks(before: State, after: State, edit tx: Tx) {
     })
 
   tx.guard_rule("a judge loses one turn for each case, and none in any other way", turns_add_up)
+
+  // A finished deck is shown with its seed, so the open one mustn't be among them.
+  are_in_step = after.dealers.all_changes(before.dealers, (case_type, _, _) => {
+    after.finished_decks.count_under(case_type) == max(after.decks_started(case_type) - 1, 0)
+  })
+    and after.finished_decks.all_changes(before.finished_decks, ((case_type, number), _, _) => {
+      1 <= number < after.decks_started(case_type)
+    })
+
+  tx.guard_rule("a deck is finished just when another takes its place", are_in_step)
+}
+
+fn State.decks_started(self, case_type: Str) -> Int {
+  @dealers.read(case_type, dealer => dealer.decks_started()) else 0
 }
 
 // Returns how many more live cases each judge has, for each type of case.

@@ -20,9 +20,18 @@ fn sample_court() -> State {
   state.cases.insert(2, Case { ..sample_case(), withdrawn: signed })
   state.cases.insert(3, sample_case())
   assign(edit state, 3, "a")
-  state.lists.insert((today, 3), Entry { outcome: drawn_to("a"), conflicted: ["b"] })
-  state.finished_decks.insert(("civil", 1), deck.Deck(1, "seed", Map()).finish())
+
+  // Each of these starts a deck, so the first is finished.
+  for share in [2, 4] { deal(edit state, Map.of_pairs([("a", dealer.Share(share))])) }
+
   state
+}
+
+// Draws a card for judge a, and gives back the turn, as if that case had been withdrawn.
+fn deal(edit state: State, shares: Map<Text, dealer.Share>) {
+  dealt = state.edit_dealer("civil", it => it.deal(1, shares, Set.of(["b"]), "seed"))
+  if dealt?.finished is some(deck) { state.finished_decks.insert(("civil", deck.number), deck) }
+  state.edit_dealer("civil", it => it.refund("a"))
 }
 
 fn sample_case() -> Case {
@@ -67,6 +76,7 @@ test "a filing is never changed or removed" {
 
 fn assign(edit state: State, number: Int, judge: Str) {
   edit_case(edit state, number, case => case.outcome = drawn_to(judge))
+  state.lists.put((today, number), Entry { outcome: drawn_to(judge), conflicted: ["b"] })
   disputes.record(edit state, number, sample_case(), judge)
   state.edit_dealer("civil", it => it.charge(judge))
 }
@@ -103,10 +113,8 @@ test "the judge of a case's parties is never forgotten" {
 
 // Draws case 1 from a new deck, in which b is barred.
 fn draw_first_case(edit state: State) {
-  shares: Map<Text, dealer.Share> = Map.of_pairs([("a", 8), ("b", 8)])
-  expect state.edit_dealer("civil", it => it.deal(1, shares, Set.of(["b"]), "seed")) is not none
+  deal(edit state, Map.of_pairs([("a", dealer.Share(8)), ("b", 8)]))
   assign(edit state, 1, "a")
-  state.edit_dealer("civil", it => it.refund("a"))  // The draw and `assign` each took a turn.
 }
 
 fn withdraw(edit state: State, number: Int, judge: Str) {
@@ -144,4 +152,35 @@ test "a withdrawal has to give back its turn, in its own type of case" {
     } else {
       "a judge loses one turn for each case, and none in any other way"
     }
+}
+
+test "a day's list has each outcome, and only real conflicts" {
+  expect broken_by(state => {
+    assign(edit state, 1, "a")
+    state.lists.remove((today, 1))
+  }) == "each outcome is on its day's list"
+
+  for (outcome, conflicted, rule) in [
+    (Outcome.withdrawn, "b", "each outcome is on its day's list"),
+    (drawn_to("a"), "a", "a judge is only listed for a real conflict"),
+    (drawn_to("a"), "nobody", "a judge is only listed for a real conflict"),
+  ] {
+    expect broken_by(state => {
+      assign(edit state, 1, "a")
+      state.lists.put((today, 1), Entry { outcome, conflicted: [conflicted] })
+    }) == rule
+  }
+}
+
+test "the open deck is never among the finished ones, and no other is missing" {
+  rule = "a deck is finished just when another takes its place"
+  for key in [("civil", 2), ("civil", 3), ("criminal", 1)] {
+    shown = deck.Deck(key.1, "seed", Map()).finish()
+    expect broken_by(state => state.finished_decks.insert(key, shown)) == rule
+  }
+
+  expect broken_by(state => {
+    draw_first_case(edit state)
+    state.finished_decks.remove(("civil", 2))
+  }) == rule
 }
