@@ -40,24 +40,98 @@ fn outranks(new: Dispute, known: Dispute) -> Bool {
 
 // Returns the earlier cases that share a dispute with these parties.
 pub fn precedents_for(state: State, sides: Parties) -> List<Precedent> {
-  // Each has someone from both sides, so search by the side that's been in court less often.
-  is_first_rarer = appearances(state, sides.one_side) <= appearances(state, sides.other_side)
-  var keys = Set<(Text, Text)>()
-  for party in if is_first_rarer { sides.one_side } else { sides.other_side } {
-    keys.extend(state.disputes.all_with_key(it => it.party, party).keys())
+  // The search misses none of them.
+  claim every key: (Text, Text) {
+    if state.disputes.row(key) is some(dispute) and bears_on(key, dispute, sides) {
+      result.has(precedent_from(key, dispute, sides))
+    }
   }
 
+  // It finds nothing else.
+  claim every each in result {
+    any key: (Text, Text) {
+      state.disputes.row(key) is some(dispute)
+        and bears_on(key, dispute, sides)
+        and each == precedent_from(key, dispute, sides)
+    }
+  }
+
+  worth_reading = candidates(state, sides)
   var found = List<Precedent>()
-  for (id, judge) in keys {
-    _ = state.disputes.read((id, judge), dispute => {
-      if dispute.parties.share_a_dispute(sides) {
-        Dispute { case, is_withdrawn, .. } = dispute
-        found.push(Precedent { case, judge, is_withdrawn, is_exact: id == sides.id })
+  for at, key in worth_reading {
+    invariant every done in worth_reading[..at] {
+      if state.disputes.row(done) is some(dispute) and bears_on(done, dispute, sides) {
+        found.has(precedent_from(done, dispute, sides))
       }
+    }
+
+    _ = state.disputes.read(key, dispute => {
+      if bears_on(key, dispute, sides) { found.push(precedent_from(key, dispute, sides)) }
     })
   }
 
   found
+}
+
+fn bears_on(key: (Text, Text), dispute: Dispute, sides: Parties) -> Bool {
+  key.0 == sides.id or dispute.parties.share_a_dispute(sides)
+}
+
+fn precedent_from(key: (Text, Text), dispute: Dispute, sides: Parties) -> Precedent {
+  Dispute { case, is_withdrawn, .. } = dispute
+  Precedent { case, judge: key.1, is_withdrawn, is_exact: key.0 == sides.id }
+}
+
+// Returns the keys of the rows that are worth reading.
+fn candidates(state: State, sides: Parties) -> List<(Text, Text)> {
+  claim every key: (Text, Text) {
+    if state.disputes.row(key) is some(dispute) and bears_on(key, dispute, sides) {
+      result.has(key)
+    }
+  }
+
+  // Each has someone from both sides, so search by the side that's been in court less often.
+  is_first_rarer = appearances(state, sides.one_side) <= appearances(state, sides.other_side)
+  var keys = rows_naming(state, if is_first_rarer { sides.one_side } else { sides.other_side })
+
+  // Those include these, but a proof can't tell who a row's parties are from their hash.
+  same = state.disputes.all().under(sides.id).keys()
+  prove every key: (Text, Text) {
+    if state.disputes.row(key) is not none and key.0 == sides.id { same.has(key) }
+  }
+
+  keys.extend(same)
+  keys.keys()
+}
+
+fn rows_naming(state: State, side: Set<Text>) -> Set<(Text, Text)> {
+  claim every party in side {
+    every key: (Text, Text) {
+      if state.disputes.row(key) is some(dispute) and dispute.parties.has(party) { result.has(key) }
+    }
+  }
+
+  var keys = Set<(Text, Text)>()
+  for party in side {
+    invariant every done in side {
+      every key: (Text, Text) {
+        if not _rest.has(done)
+            and state.disputes.row(key) is some(dispute)
+            and dispute.parties.has(done) {
+          keys.has(key)
+        }
+      }
+    }
+
+    rows = state.disputes.all_with_key(it => it.party, party).keys()
+    prove every key: (Text, Text) {
+      if state.disputes.row(key) is some(dispute) and dispute.parties.has(party) { rows.has(key) }
+    }
+
+    keys.extend(rows)
+  }
+
+  keys
 }
 
 // Returns one earlier case, if it has a judge and shares a dispute with these parties.

@@ -42,9 +42,20 @@ fn compared(side: [Text]) -> List<Text> {
 
 pub fn Parties.everyone(self) -> Set<Text> { @one_side.union(@other_side) }
 
+pub spec fn Parties.has(self, party: Text) -> Bool {
+  @one_side.has(party) or @other_side.has(party)
+}
+
 // Whether the same two parties face each other in both cases. One shared party isn't enough, or
 // every prosecution would go to one judge.
 pub fn Parties.share_a_dispute(self, other: Parties) -> Bool {
+  claim result == any one in @one_side {
+    any opponent in @other_side {
+      (other.one_side.has(one) and other.other_side.has(opponent))
+        or (other.one_side.has(opponent) and other.other_side.has(one))
+    }
+  }
+
   (@one_side.has_any(other.one_side) and @other_side.has_any(other.other_side))
     or (@one_side.has_any(other.other_side) and @other_side.has_any(other.one_side))
 }

@@ -66,6 +66,10 @@ pub data DisputeIndexes { party: store.Index<Text> }
 
 pub DisputeIndexes is store.Indexes<(Text, Text), Dispute> {
   fn add_keys(edit self, _key: (Text, Text), dispute: Dispute) {
+    claim every party: Text {
+      @party.has(party) == ((old self).party.has(party) or dispute.parties.has(party))
+    }
+
     for party in dispute.parties.everyone() { @party.add(party) }
   }
 }
