@@ -8,7 +8,6 @@ import server/saved_state { Tx }
 import ./cases { Case, Drawn, Followed, Outcome, Referral }
 import ./disputes
 import ./judges { Bench, Judge }
-import ./parties { Parties }
 import ./precedents { Precedent }
 import ./relations
 import ./state { database, Entry, State }
@@ -55,18 +54,25 @@ fn decide(edit state: State, bench: Bench, number: Int, case: Case) -> Outcome {
   claim if result.judge() is some(judge) { bench.eligible.has(judge) }
   claim if case.withdrawn is none { result.judge() is not none or result is :referred(_) }
 
-  if case.withdrawn is not none { return :withdrawn }
-
-  (sides, chosen) = (Parties(case.filing), case.rulings.last()?.follows)
-  var found = disputes.precedents_for(state, sides)
-
-  // That has only one of a judge's cases with the same parties, and since the ruling, a withdrawal
-  // may have changed which.
-  if chosen is some(picked) and disputes.precedent_numbered(state, picked, sides) is some(earlier) {
-    found.push(earlier)
+  // A refiled case returns to its judge, or to the first who's eligible if it's had several.
+  claim every original: Int {
+    every judge in bench.eligible {
+      if disputes.agree_with_cases(old state)
+          and case.withdrawn is none
+          and disputes.is_original(old state, original, judge, case.filing) {
+        result is :refiled(followed)
+          and followed.earlier_case <= original
+          and disputes.is_original(old state, followed.earlier_case, followed.judge, case.filing)
+      }
+    }
   }
 
-  match precedents.route(found, bench.eligible, chosen) {
+  // No case is drawn while a judge who has had the same dispute could take it.
+  claim if result is :drawn(_) { disputes.is_new_to(old state, case.filing, bench.eligible) }
+
+  if case.withdrawn is not none { return :withdrawn }
+
+  match disputes.route(state, case, bench.eligible) {
     :follow(earlier) => follow(edit state, case, earlier)
     :ask(earlier_cases) => :referred(Referral { reason: :several_earlier_judges, earlier_cases })
     :draw => match relations.route(state, case, bench.eligible) {

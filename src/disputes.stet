@@ -1,12 +1,46 @@
 // Remembers which judges have had which parties' cases, for as long as the court runs.
 import server/rules
-import ./cases { Case }
+import ./cases { Case, Filing }
 import ./parties { Parties }
-import ./precedents { Precedent }
+import ./precedents { Precedent, Route }
 import ./state { database, Dispute, State }
 
 // This many of the largest rows still fit in one change.
 const cases_per_change = 50
+
+// Each case that has a judge has a row, which names a withdrawn case no later than it if it's been
+// withdrawn. And each row names a case that really has those parties and that judge.
+pub spec fn agree_with_cases(state: State) -> Bool {
+  are_all_recorded = every number: Int {
+    if state.cases.row(number) is some(case) and case.judge() is some(judge) {
+      parties_id(case.filing) is some(id)
+        and state.disputes.row((id, judge)) is some(dispute)
+        and (case.withdrawn is none or (dispute.is_withdrawn and dispute.case <= number))
+    }
+  }
+
+  are_all_real = every key: (Text, Text) {
+    if state.disputes.row(key) is some(dispute) {
+      state.cases.row(dispute.case) is some(case)
+        and parties_id(case.filing) == key.0
+        and case.judge() == key.1
+        and (case.withdrawn is not none or not dispute.is_withdrawn)
+    }
+  }
+
+  are_all_recorded and are_all_real
+}
+
+// This is optional so that a proof needn't show that comparing names always ends.
+pub fn parties_id(filing: Filing) -> Text? { Parties(filing).id }
+
+// Whether this case was dealt to the judge and withdrawn, and had the same parties as the filing.
+pub spec fn is_original(state: State, number: Int, judge: Text, filing: Filing) -> Bool {
+  state.cases.row(number) is some(case)
+    and case.judge() == judge
+    and case.withdrawn is not none
+    and parties_id(case.filing) == parties_id(filing)
+}
 
 // Call this when a case gets its judge, and again when it's withdrawn.
 pub fn record(edit state: State, number: Int, case: Case, judge: Str) {
@@ -38,8 +72,85 @@ fn outranks(new: Dispute, known: Dispute) -> Bool {
   if new.is_withdrawn == known.is_withdrawn { new.case < known.case } else { new.is_withdrawn }
 }
 
+// Says which earlier case this one follows, going by its parties.
+pub fn route(state: State, case: Case, eligible: Set<Text>) -> Route {
+  claim if result is :follow(followed) { eligible.has(followed.judge) }
+
+  claim every original: Int {
+    every judge in eligible {
+      if agree_with_cases(state) and is_original(state, original, judge, case.filing) {
+        result is :follow(followed)
+          and followed.is_withdrawn
+          and followed.case <= original
+          and is_original(state, followed.case, followed.judge, case.filing)
+      }
+    }
+  }
+
+  claim if result is :draw { is_new_to(state, case.filing, eligible) }
+
+  precedents.route(earlier_cases(state, case), eligible, chosen: case.rulings.last()?.follows)
+}
+
+fn earlier_cases(state: State, case: Case) -> List<Precedent> {
+  claim every original: Int {
+    every judge: Text {
+      if agree_with_cases(state) and is_original(state, original, judge, case.filing) {
+        any each in result {
+          each.is_exact and each.is_withdrawn and each.judge == judge and each.case <= original
+        }
+      }
+    }
+  }
+
+  claim every each in result {
+    if agree_with_cases(state) and each.is_exact and each.is_withdrawn {
+      is_original(state, each.case, each.judge, case.filing)
+    }
+  }
+
+  claim every key: (Text, Text) {
+    if state.disputes.row(key) is some(dispute) and bears_on(key, dispute, Parties(case.filing)) {
+      any each in result { each.judge == key.1 }
+    }
+  }
+
+  sides = Parties(case.filing)
+  prove parties_id(case.filing) == sides.id
+  var found = precedents_for(state, sides)
+
+  // That has only one of a judge's cases with the same parties, and since the ruling, a withdrawal
+  // may have changed which.
+  if case.rulings.last()?.follows is some(chosen)
+      and precedent_numbered(state, chosen, sides) is some(earlier) {
+    found.push(earlier)
+  }
+
+  prove every original: Int {
+    every judge: Text {
+      if agree_with_cases(state) and is_original(state, original, judge, case.filing) {
+        state.disputes.row((sides.id, judge)) is some(dispute)
+          and dispute.is_withdrawn
+          and dispute.case <= original
+          and found.has(precedent_from((sides.id, judge), dispute, sides))
+      }
+    }
+  }
+
+  found
+}
+
+// Whether none of these judges has a row for the same parties, or for the same dispute.
+pub spec fn is_new_to(state: State, filing: Filing, judges: Set<Text>) -> Bool {
+  every key: (Text, Text) {
+    if state.disputes.row(key) is some(dispute) and bears_on(key, dispute, Parties(filing)) {
+      not judges.has(key.1)
+    }
+  }
+}
+
 // Returns the earlier cases that share a dispute with these parties.
-pub fn precedents_for(state: State, sides: Parties) -> List<Precedent> {
+fn precedents_for(state: State, sides: Parties) -> List<Precedent> {
   // The search misses none of them.
   claim every key: (Text, Text) {
     if state.disputes.row(key) is some(dispute) and bears_on(key, dispute, sides) {
@@ -135,7 +246,7 @@ fn rows_naming(state: State, side: Set<Text>) -> Set<(Text, Text)> {
 }
 
 // Returns one earlier case, if it has a judge and shares a dispute with these parties.
-pub fn precedent_numbered(state: State, number: Int, sides: Parties) -> Precedent? {
+fn precedent_numbered(state: State, number: Int, sides: Parties) -> Precedent? {
   case = try state.cases.get(number)
   judge = try case.judge()
   its_sides = Parties(case.filing)
