@@ -11,3 +11,4 @@ limits src/main.stet
   only src/state may use src/dealer.Dealer.accounts_for
   only src/main may use src/closing.stet
   only src/dealer may use src/deck.Deck.draw, src/deck.Deck.finish
+  nobody may use saved_state.Tx.skip_proof

@@ -1,4 +1,6 @@
 // The stored data, and the rules that every change to it follows.
+part state_rules
+
 import time { Date }
 import server/saved_state { Tx }
 import server/store
@@ -123,7 +125,8 @@ pub fn State.edit_dealer<T: Owned>(edit self, case_type: Str, change: fn(edit De
 pub State is saved_state.Stored {
   keeps_members = true
 
-  // This runs after every change. If a rule is broken, nothing is saved.
+  // This runs after every change. If a rule is broken, nothing is saved. Those that have a `proved
+  // require` are also proved of every route and job.
   fn rules(before: State, after: State, edit tx: Tx) {
     // A new table won't compile until it's listed here. Give it a rule too.
     State {
@@ -139,155 +142,58 @@ pub State is saved_state.Stored {
       finished_decks: _,
     } = after
 
-    guard_roster(before, after, edit tx)
-    guard_cases(before, after, edit tx)
-    guard_closing(before, after, edit tx)
-    guard_lists(before, after, edit tx)
-    guard_decks(before, after, edit tx)
+    kept_types = tx.keeps_rule("a case type is never removed", types_stay(before, after))
+    proved require kept_types
+
+    kept_roster =
+      tx.keeps_rule("each edit of the roster is recorded", edits_are_recorded(before, after))
+    proved require kept_roster
+
+    kept_edits =
+      tx.keeps_rule("the record of the roster's edits never changes", edits_stay(before, after))
+    proved require kept_edits
+
+    kept_filings = tx.keeps_rule(
+      "a filing or a withdrawal is never changed or removed",
+      filings_stay(before, after),
+    )
+    proved require kept_filings
+
+    tx.guard_rule(
+      "the judge of a case's parties is never forgotten",
+      judges_are_remembered(before, after),
+    )
+
+    kept_judges = tx.keeps_rule("a case's judge never changes", judges_stay(before, after))
+    proved require kept_judges
+
+    tx.guard_rule(
+      "only a closing assigns a case, and only to an eligible judge",
+      assignments_are_proper(before, after, tx.user_id),
+    )
+
+    tx.guard_rule(
+      "a day isn't over until each of its cases has an outcome",
+      days_are_whole(before, after),
+    )
+
+    kept_records =
+      tx.keeps_rule("a list or a finished deck never changes", records_stay(before, after))
+    proved require kept_records
+
+    kept_lists =
+      tx.keeps_rule("each outcome is on its day's list", outcomes_are_listed(before, after))
+    proved require kept_lists
+
+    tx.guard_rule("a judge is only listed for a real conflict", conflicts_are_real(before, after))
+
+    tx.guard_rule(
+      "a judge loses one turn for each case, and none in any other way",
+      turns_add_up(before, after),
+    )
+    tx.guard_rule(
+      "a deck is finished just when another takes its place",
+      decks_are_in_step(before, after),
+    )
   }
-}
-
-fn guard_roster(before: State, after: State, edit tx: Tx) {
-  types_stay =
-    after.case_types.all_changes(before.case_types, (id, _, _) => after.case_types.has(id))
-  tx.guard_rule("a case type is never removed", types_stay)
-
-  is_recorded = after.judges.all_changes(before.judges, (id, _, judge) => {
-    after.roster_edits.get(before.roster_edits.size() + 1) is some(record)
-      and record.id == id
-      and judge == some(record.judge)
-  })
-
-  tx.guard_rule("each edit of the roster is recorded", is_recorded)
-
-  edits_stay = after.roster_edits.all_old_rows(before.roster_edits, _ => false)
-  tx.guard_rule("the record of the roster's edits never changes", edits_stay)
-}
-
-fn guard_cases(before: State, after: State, edit tx: Tx) {
-  filings_stay = after.cases.all_changes(before.cases, (_, earlier, later) => {
-    was = earlier else return true
-    later is some(case)
-      and (case.filing, case.typist_id, case.entered) == (was.filing, was.typist_id, was.entered)
-      and (was.withdrawn is none or case.withdrawn == was.withdrawn)
-  })
-
-  tx.guard_rule("a filing or a withdrawal is never changed or removed", filings_stay)
-
-  // Otherwise a refiling wouldn't be recognized.
-  are_remembered = after.disputes.all_changes(before.disputes, (_, was, now) => {
-    now is some(dispute) and (dispute.is_withdrawn or was?.is_withdrawn != true)
-  })
-    and after.cases.all_changes(before.cases, (_, _, now) => {
-      case = now else return true
-      judge = case.judge() else return true
-      after.disputes.get((Parties(case.filing).id, judge)) is some(dispute)
-        and (dispute.is_withdrawn or case.withdrawn is none)
-    })
-
-  tx.guard_rule("the judge of a case's parties is never forgotten", are_remembered)
-}
-
-fn guard_closing(before: State, after: State, edit tx: Tx) {
-  judges_stay = after.cases.all_changes(before.cases, (_, was, now) => {
-    was?.judge() is none or now?.outcome == was?.outcome
-  })
-
-  tx.guard_rule("a case's judge never changes", judges_stay)
-
-  is_eligible = after.cases.all_changes(before.cases, (_, was, now) => {
-    case = now else return true
-    id = case.judge() else return true
-    was?.judge() is not none
-      or (tx.user_id == ""
-        and after.judges.get(id) is some(judge)
-        and judge.is_eligible(case.filing.involved()))
-  })
-
-  tx.guard_rule("only a closing assigns a case, and only to an eligible judge", is_eligible)
-
-  days_are_whole = after.days.all_changes(before.days, (date, _, _) => after.will_deal_all_of(date))
-    and after.cases.all_changes(before.cases, (_, _, now) => {
-      case = now else return true
-      after.will_deal_all_of(case.day)
-    })
-
-  tx.guard_rule("a day isn't over until each of its cases has an outcome", days_are_whole)
-
-  records_stay = after.lists.all_old_rows(before.lists, _ => false)
-    and after.finished_decks.all_old_rows(before.finished_decks, _ => false)
-  tx.guard_rule("a list or a finished deck never changes", records_stay)
-}
-
-// A replay takes the lists' word for who had a conflict.
-fn guard_lists(before: State, after: State, edit tx: Tx) {
-  is_listed = after.cases.all_changes(before.cases, (number, was, now) => {
-    case = now else return true
-    case.outcome is none
-      or case.outcome == was?.outcome
-      or after.lists.get((case.day, number))?.outcome == case.outcome
-  })
-
-  tx.guard_rule("each outcome is on its day's list", is_listed)
-
-  conflicts_are_real = after.lists.all_changes(before.lists, ((_, number), _, now) => {
-    entry = now else return true
-    if entry.conflicted.is_empty() { return true }
-
-    involved = (after.cases.get(number) else return false).filing.involved()
-    entry.conflicted.all(id => after.judges.read(id, judge => judge.is_eligible(involved)) == false)
-  })
-
-  tx.guard_rule("a judge is only listed for a real conflict", conflicts_are_real)
-}
-
-fn guard_decks(before: State, after: State, edit tx: Tx) {
-  gained = cases_gained(before, after)
-  turns_add_up = gained.all((case_type, cases) => turns_follow(before, after, case_type, cases))
-    and after.dealers.all_changes(before.dealers, (case_type, _, _) => {
-      gained.has(case_type) or turns_follow(before, after, case_type, Map())
-    })
-
-  tx.guard_rule("a judge loses one turn for each case, and none in any other way", turns_add_up)
-
-  // A finished deck is shown with its seed, so the open one mustn't be among them.
-  are_in_step = after.dealers.all_changes(before.dealers, (case_type, _, _) => {
-    after.finished_decks.count_under(case_type) == max(after.decks_started(case_type) - 1, 0)
-  })
-    and after.finished_decks.all_changes(before.finished_decks, ((case_type, number), _, _) => {
-      1 <= number < after.decks_started(case_type)
-    })
-
-  tx.guard_rule("a deck is finished just when another takes its place", are_in_step)
-}
-
-fn State.decks_started(self, case_type: Str) -> Int {
-  @dealers.read(case_type, dealer => dealer.decks_started()) else 0
-}
-
-// Returns how many more live cases each judge has, for each type of case.
-fn cases_gained(before: State, after: State) -> Map<Text, Map<Text, Int>> {
-  var gained = Map<Text, Map<Text, Int>>()
-  _ = after.cases.all_changes(before.cases, (_, was, now) => {
-    if was is some(case) { tally(edit gained, case, -1) }
-    if now is some(case) { tally(edit gained, case, 1) }
-    true
-  })
-
-  gained
-}
-
-fn tally(edit gained: Map<Text, Map<Text, Int>>, case: Case, change: Int) {
-  judge = case.charged_to() else return
-  gained.get_or_insert(case.filing.case_type, Map()).get_or_insert(judge, 0) += change
-}
-
-fn turns_follow(before: State, after: State, case_type: Str, gained: Map<Text, Int>) -> Bool {
-  earlier = before.dealers.get(case_type) else Dealer()
-  after.dealers.read(case_type, dealer => dealer.accounts_for(earlier, gained)) else false
-}
-
-fn State.will_deal_all_of(self, date: Date) -> Bool {
-  @days.get(date) is some(day)
-    and (not day.is_dealt() or @cases.count_by(it => it.waiting, date) == 0)
 }

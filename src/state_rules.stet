@@ -1,0 +1,139 @@
+// The tests behind `State.rules`. Each compares the data before a change with the data after it.
+part of state
+
+fn types_stay(before: State, after: State) -> Bool {
+  after.case_types.all_changes(before.case_types, (id, _, _) => after.case_types.has(id))
+}
+
+fn edits_are_recorded(before: State, after: State) -> Bool {
+  after.judges.all_changes(before.judges, (id, _, judge) => {
+    after.roster_edits.get(before.roster_edits.size() + 1) is some(record)
+      and record.id == id
+      and judge == some(record.judge)
+  })
+}
+
+fn edits_stay(before: State, after: State) -> Bool {
+  after.roster_edits.all_old_rows(before.roster_edits, _ => false)
+}
+
+fn filings_stay(before: State, after: State) -> Bool {
+  after.cases.all_changes(before.cases, (_, earlier, later) => {
+    was = earlier else return true
+    later is some(case)
+      and (case.filing, case.typist_id, case.entered) == (was.filing, was.typist_id, was.entered)
+      and (was.withdrawn is none or case.withdrawn == was.withdrawn)
+  })
+}
+
+// Otherwise a refiling wouldn't be recognized.
+fn judges_are_remembered(before: State, after: State) -> Bool {
+  after.disputes.all_changes(before.disputes, (_, was, now) => {
+    now is some(dispute) and (dispute.is_withdrawn or was?.is_withdrawn != true)
+  })
+    and after.cases.all_changes(before.cases, (_, _, now) => {
+      case = now else return true
+      judge = case.judge() else return true
+      after.disputes.get((Parties(case.filing).id, judge)) is some(dispute)
+        and (dispute.is_withdrawn or case.withdrawn is none)
+    })
+}
+
+fn judges_stay(before: State, after: State) -> Bool {
+  after.cases.all_changes(before.cases, (_, was, now) => {
+    was?.judge() is none or now?.outcome == was?.outcome
+  })
+}
+
+fn assignments_are_proper(before: State, after: State, user_id: Str) -> Bool {
+  after.cases.all_changes(before.cases, (_, was, now) => {
+    case = now else return true
+    id = case.judge() else return true
+    was?.judge() is not none
+      or (user_id == ""
+        and after.judges.get(id) is some(judge)
+        and judge.is_eligible(case.filing.involved()))
+  })
+}
+
+fn days_are_whole(before: State, after: State) -> Bool {
+  after.days.all_changes(before.days, (date, _, _) => after.will_deal_all_of(date))
+    and after.cases.all_changes(before.cases, (_, _, now) => {
+      case = now else return true
+      after.will_deal_all_of(case.day)
+    })
+}
+
+fn State.will_deal_all_of(self, date: Date) -> Bool {
+  @days.get(date) is some(day)
+    and (not day.is_dealt() or @cases.count_by(it => it.waiting, date) == 0)
+}
+
+fn records_stay(before: State, after: State) -> Bool {
+  after.lists.all_old_rows(before.lists, _ => false)
+    and after.finished_decks.all_old_rows(before.finished_decks, _ => false)
+}
+
+fn outcomes_are_listed(before: State, after: State) -> Bool {
+  after.cases.all_changes(before.cases, (number, was, now) => {
+    case = now else return true
+    case.outcome is none
+      or case.outcome == was?.outcome
+      or after.lists.get((case.day, number))?.outcome == case.outcome
+  })
+}
+
+// A replay takes the lists' word for who had a conflict.
+fn conflicts_are_real(before: State, after: State) -> Bool {
+  after.lists.all_changes(before.lists, ((_, number), _, now) => {
+    entry = now else return true
+    if entry.conflicted.is_empty() { return true }
+
+    involved = (after.cases.get(number) else return false).filing.involved()
+    entry.conflicted.all(id => after.judges.read(id, judge => judge.is_eligible(involved)) == false)
+  })
+}
+
+fn turns_add_up(before: State, after: State) -> Bool {
+  gained = cases_gained(before, after)
+  gained.all((case_type, cases) => turns_follow(before, after, case_type, cases))
+    and after.dealers.all_changes(before.dealers, (case_type, _, _) => {
+      gained.has(case_type) or turns_follow(before, after, case_type, Map())
+    })
+}
+
+// Returns how many more live cases each judge has, for each type of case.
+fn cases_gained(before: State, after: State) -> Map<Text, Map<Text, Int>> {
+  var gained = Map<Text, Map<Text, Int>>()
+  _ = after.cases.all_changes(before.cases, (_, was, now) => {
+    if was is some(case) { tally(edit gained, case, -1) }
+    if now is some(case) { tally(edit gained, case, 1) }
+    true
+  })
+
+  gained
+}
+
+fn tally(edit gained: Map<Text, Map<Text, Int>>, case: Case, change: Int) {
+  judge = case.charged_to() else return
+  gained.get_or_insert(case.filing.case_type, Map()).get_or_insert(judge, 0) += change
+}
+
+fn turns_follow(before: State, after: State, case_type: Str, gained: Map<Text, Int>) -> Bool {
+  earlier = before.dealers.get(case_type) else Dealer()
+  after.dealers.read(case_type, dealer => dealer.accounts_for(earlier, gained)) else false
+}
+
+// A finished deck is shown with its seed, so the open one mustn't be among them.
+fn decks_are_in_step(before: State, after: State) -> Bool {
+  after.dealers.all_changes(before.dealers, (case_type, _, _) => {
+    after.finished_decks.count_under(case_type) == max(after.decks_started(case_type) - 1, 0)
+  })
+    and after.finished_decks.all_changes(before.finished_decks, ((case_type, number), _, _) => {
+      1 <= number < after.decks_started(case_type)
+    })
+}
+
+fn State.decks_started(self, case_type: Str) -> Int {
+  @dealers.read(case_type, dealer => dealer.decks_started()) else 0
+}
