@@ -24,10 +24,42 @@ pub fn add_job(edit router: http.Router<Text>) {
   )
 }
 
+// Whether each case is as it was, or else was waiting and has been dealt.
+spec fn are_dealt_properly(before: State, after: State) -> Bool {
+  every number: Int {
+    identical(after.cases.row(number), before.cases.row(number))
+      or is_dealt_properly(before, after, number)
+  }
+}
+
+spec fn is_dealt_properly(before: State, after: State, number: Int) -> Bool {
+  was = before.cases.row(number) else return false
+  case = after.cases.row(number) else return false
+  was.outcome is none
+    and case.outcome is not none
+    and identical(case, Case { ..was, outcome: case.outcome })
+    and if case.judge() is some(id) {
+      was.withdrawn is none and before.may_hear(id, case.filing)
+    } else {
+      was.withdrawn is not none or case.outcome is some(:referred(_))
+    }
+}
+
 fn deal_some(edit state: State, edit _tx: Tx, date: Date) {
+  claim are_dealt_properly(old state, state)
+
   roster = state.judges.all().to_map()
+  prove every id: Text { identical(roster.get(id), state.judges.row(id)) }
   started = Clock.monotonic()
-  for number in state.cases.all_with_key(it => it.waiting, date).limit(cases_per_change).keys() {
+  waiting = state.cases.all_with_key(it => it.waiting, date).limit(cases_per_change).keys()
+  for at, number in waiting {
+    invariant identical(state.judges, old state.judges)
+    invariant every later in at..waiting.size {
+      identical(state.cases.row(waiting[later]), (old state).cases.row(waiting[later]))
+    }
+
+    invariant are_dealt_properly(old state, state)
+
     deal_case(edit state, roster, number)
     if Clock.monotonic() - started > time_per_change { break }
   }
@@ -39,6 +71,12 @@ fn deal_some(edit state: State, edit _tx: Tx, date: Date) {
 }
 
 fn deal_case(edit state: State, roster: Map<Text, Judge>, number: Int) {
+  proved require every id: Text { identical(roster.get(id), state.judges.row(id)) }
+  proved require state.cases.row(number)?.outcome is none
+  claim identical(state.judges, old state.judges)
+  claim state.cases.differs_only_at(old state.cases, number)
+  claim is_dealt_properly(old state, state, number)
+
   var case = state.cases.get(number) else panic("a case that's waiting is there")
   bench = Bench(roster, case.filing.involved())
   outcome = decide(edit state, bench, number, case)
@@ -53,6 +91,7 @@ fn deal_case(edit state: State, roster: Map<Text, Judge>, number: Int) {
 fn decide(edit state: State, bench: Bench, number: Int, case: Case) -> Outcome {
   claim if result.judge() is some(judge) { bench.eligible.has(judge) }
   claim if case.withdrawn is none { result.judge() is not none or result is :referred(_) }
+  claim if case.withdrawn is not none { result is :withdrawn }
 
   // A refiled case returns to its judge, or to the first who's eligible if it's had several.
   claim every original: Int {

@@ -4,7 +4,7 @@ part state_rules
 import time { Date }
 import server/saved_state { Tx }
 import server/store
-import ./cases { Case, Outcome, Ruling }
+import ./cases { Case, Filing, Outcome, Ruling }
 import ./dealer { Dealer }
 import ./deck { FinishedDeck }
 import ./judges { Judge }
@@ -167,10 +167,11 @@ pub State is saved_state.Stored {
     kept_judges = tx.keeps_rule("a case's judge never changes", judges_stay(before, after))
     proved require kept_judges
 
-    tx.guard_rule(
+    kept_eligible = tx.keeps_rule(
       "only a closing assigns a case, and only to an eligible judge",
       assignments_are_proper(before, after, tx.user_id),
     )
+    proved require kept_eligible
 
     tx.guard_rule(
       "a day isn't over until each of its cases has an outcome",

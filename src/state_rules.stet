@@ -137,3 +137,7 @@ fn decks_are_in_step(before: State, after: State) -> Bool {
 fn State.decks_started(self, case_type: Str) -> Int {
   @dealers.read(case_type, dealer => dealer.decks_started()) else 0
 }
+
+pub spec fn State.may_hear(self, id: Text, filing: Filing) -> Bool {
+  @judges.row(id) is some(judge) and judge.is_eligible(filing.involved())
+}
