@@ -10,7 +10,7 @@ import ./disputes
 import ./judges { Bench, Judge }
 import ./precedents { Precedent }
 import ./relations
-import ./state { database, Entry, State }
+import ./state { database, Entry, State, refilings_return }
 
 // Other writers wait for a change, so a day is dealt in several. Cases with hundreds of parties
 // can be slow to match, and a change that ran too long would be stopped each time that it was
@@ -47,6 +47,8 @@ spec fn is_dealt_properly(before: State, after: State, number: Int) -> Bool {
 
 fn deal_some(edit state: State, edit _tx: Tx, date: Date) {
   claim are_dealt_properly(old state, state)
+  claim if disputes.agree_with_cases(old state) { disputes.agree_with_cases(state) }
+  claim if disputes.agree_with_cases(old state) { refilings_return(old state, state) }
 
   roster = state.judges.all().to_map()
   prove every id: Text { identical(roster.get(id), state.judges.row(id)) }
@@ -59,6 +61,8 @@ fn deal_some(edit state: State, edit _tx: Tx, date: Date) {
     }
 
     invariant are_dealt_properly(old state, state)
+    invariant if disputes.agree_with_cases(old state) { disputes.agree_with_cases(state) }
+    invariant if disputes.agree_with_cases(old state) { refilings_return(old state, state) }
 
     deal_case(edit state, roster, number)
     if Clock.monotonic() - started > time_per_change { break }
@@ -76,6 +80,10 @@ fn deal_case(edit state: State, roster: Map<Text, Judge>, number: Int) {
   claim identical(state.judges, old state.judges)
   claim state.cases.differs_only_at(old state.cases, number)
   claim is_dealt_properly(old state, state, number)
+  claim if disputes.agree_with_cases(old state) { disputes.agree_with_cases(state) }
+  claim if disputes.agree_with_cases(old state) {
+    state.cases.row(number) is some(case) and (old state).has_sent_back(case)
+  }
 
   var case = state.cases.get(number) else panic("a case that's waiting is there")
   bench = Bench(roster, case.filing.involved())

@@ -31,8 +31,11 @@ pub spec fn agree_with_cases(state: State) -> Bool {
   are_all_recorded and are_all_real
 }
 
-// This is optional so that a proof needn't show that comparing names always ends.
-pub fn parties_id(filing: Filing) -> Text? { Parties(filing).id }
+pub proof fn new_court_agrees() { claim agree_with_cases(State {}) }
+
+spec fn parties_id(filing: Filing) -> Text? {
+  if Parties(filing) returns _ { Parties(filing).id } else { none }
+}
 
 // Whether this case was dealt to the judge and withdrawn, and had the same parties as the filing.
 pub spec fn is_original(state: State, number: Int, judge: Text, filing: Filing) -> Bool {

@@ -7,6 +7,7 @@ import server/store
 import ./cases { Case, Filing, Outcome, Ruling }
 import ./dealer { Dealer }
 import ./deck { FinishedDeck }
+import ./disputes
 import ./judges { Judge }
 import ./parties { Parties }
 import ./schedule { Schedule }
@@ -196,5 +197,12 @@ pub State is saved_state.Stored {
       "a deck is finished just when another takes its place",
       decks_are_in_step(before, after),
     )
+
+    // These are only proved, and never run. The disputes agree with the cases in a new court, and
+    // in an older build's data once `disputes.catch_up` has run.
+    if not tx.skips_proof {
+      proved require if disputes.agree_with_cases(before) { disputes.agree_with_cases(after) }
+      proved require if disputes.agree_with_cases(before) { refilings_return(before, after) }
+    }
   }
 }

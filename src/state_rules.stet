@@ -139,5 +139,34 @@ fn State.decks_started(self, case_type: Str) -> Int {
 }
 
 pub spec fn State.may_hear(self, id: Text, filing: Filing) -> Bool {
-  @judges.row(id) is some(judge) and judge.is_eligible(filing.involved())
+  @judges.row(id) is some(judge)
+    and filing.involved() returns _
+    and judge.is_eligible(filing.involved())
+}
+
+// Each case that's decided goes back to its judge, if it's a refiling.
+pub spec fn refilings_return(before: State, after: State) -> Bool {
+  every number: Int {
+    if after.cases.row(number) is some(case)
+        and case.outcome is not none
+        and case.outcome != before.cases.row(number)?.outcome {
+      before.has_sent_back(case)
+    }
+  }
+}
+
+// If a withdrawn case had the same parties, and its judge may hear this one, then this one is a
+// refiling of that case, or of one like it that came earlier.
+pub spec fn State.has_sent_back(self, case: Case) -> Bool {
+  every original: Int {
+    every judge: Text {
+      if case.withdrawn is none
+          and disputes.is_original(self, original, judge, case.filing)
+          and @may_hear(judge, case.filing) {
+        case.outcome is some(:refiled(followed))
+          and followed.earlier_case <= original
+          and disputes.is_original(self, followed.earlier_case, followed.judge, case.filing)
+      }
+    }
+  }
 }
