@@ -6,11 +6,12 @@ import server/http
 import server/jobs
 import server/saved_state { Tx }
 import ./cases { Case, Drawn, Followed, Outcome, Referral }
+import ./dealer { Dealer }
 import ./disputes
 import ./judges { Bench, Judge }
 import ./precedents { Precedent }
 import ./relations
-import ./state { database, Entry, State, refilings_return }
+import ./state { database, Entry, State, keeps_turns, no_turn_is_lost, refilings_return }
 
 // Other writers wait for a change, so a day is dealt in several. Cases with hundreds of parties
 // can be slow to match, and a change that ran too long would be stopped each time that it was
@@ -45,8 +46,17 @@ spec fn is_dealt_properly(before: State, after: State, number: Int) -> Bool {
     }
 }
 
+// The judge who gets the case uses one turn, and any other turns come with a new deck.
+spec fn is_paid_for(before: Dealer, after: Dealer, outcome: Outcome) -> Bool {
+  after.decks_started() >= before.decks_started() and every judge: Text {
+    given = after.turns_owed(judge) - before.turns_owed(judge) + Int(outcome.judge() == judge)
+    given == 0 or (given > 0 and after.decks_started() > before.decks_started())
+  }
+}
+
 fn deal_some(edit state: State, edit _tx: Tx, date: Date) {
   claim are_dealt_properly(old state, state)
+  claim no_turn_is_lost(old state, state)
   claim if disputes.agree_with_cases(old state) { disputes.agree_with_cases(state) }
   claim if disputes.agree_with_cases(old state) { refilings_return(old state, state) }
 
@@ -54,6 +64,9 @@ fn deal_some(edit state: State, edit _tx: Tx, date: Date) {
   prove every id: Text { identical(roster.get(id), state.judges.row(id)) }
   started = Clock.monotonic()
   waiting = state.cases.all_with_key(it => it.waiting, date).limit(cases_per_change).keys()
+
+  // A dealer can be large, so each is copied out of its table just once for the whole batch.
+  var in_hand = Map<Text, Dealer>()
   for at, number in waiting {
     invariant identical(state.judges, old state.judges)
     invariant every later in at..waiting.size {
@@ -61,12 +74,30 @@ fn deal_some(edit state: State, edit _tx: Tx, date: Date) {
     }
 
     invariant are_dealt_properly(old state, state)
+    invariant identical(state.dealers, old state.dealers)
+    invariant every case_type: Text {
+      keeps_turns(
+        old state,
+        state,
+        case_type,
+        in_hand.get(case_type) else state.dealer_for(case_type),
+      )
+    }
+
     invariant if disputes.agree_with_cases(old state) { disputes.agree_with_cases(state) }
     invariant if disputes.agree_with_cases(old state) { refilings_return(old state, state) }
 
-    deal_case(edit state, roster, number)
+    case_type = state.cases.read(number, case => copy case.filing.case_type)
+      else panic("a case that's waiting is there")
+    if not in_hand.has(case_type) {
+      in_hand[case_type] = state.dealers.get(case_type) else Dealer()
+    }
+
+    deal_case(edit state, edit in_hand[case_type], roster, number)
     if Clock.monotonic() - started > time_per_change { break }
   }
+
+  put_back(edit state, in_hand)
 
   var day = state.days.get(date) else panic("a day that's due is there")
   is_done = state.cases.count_by(it => it.waiting, date) == 0
@@ -74,12 +105,38 @@ fn deal_some(edit state: State, edit _tx: Tx, date: Date) {
   state.days.put(date, day)
 }
 
-fn deal_case(edit state: State, roster: Map<Text, Judge>, number: Int) {
+fn put_back(edit state: State, in_hand: Map<Text, Dealer>) {
+  claim every case_type: Text {
+    identical(
+      state.dealers.row(case_type),
+      in_hand.get(case_type) else (old state).dealers.row(case_type),
+    )
+  }
+
+  for case_type, dealer in in_hand {
+    invariant every each: Text {
+      identical(
+        state.dealers.row(each),
+        if in_hand.has(each) and not _rest.has(each) {
+          in_hand.get(each)
+        } else {
+          (old state).dealers.row(each)
+        },
+      )
+    }
+
+    state.dealers.put(case_type, dealer)
+  }
+}
+
+fn deal_case(edit state: State, edit dealer: Dealer, roster: Map<Text, Judge>, number: Int) {
   proved require every id: Text { identical(roster.get(id), state.judges.row(id)) }
   proved require state.cases.row(number)?.outcome is none
   claim identical(state.judges, old state.judges)
   claim state.cases.differs_only_at(old state.cases, number)
   claim is_dealt_properly(old state, state, number)
+  claim state.cases.row(number)?.outcome is some(outcome)
+    and is_paid_for(old dealer, dealer, outcome)
   claim if disputes.agree_with_cases(old state) { disputes.agree_with_cases(state) }
   claim if disputes.agree_with_cases(old state) {
     state.cases.row(number) is some(case) and (old state).has_sent_back(case)
@@ -87,7 +144,7 @@ fn deal_case(edit state: State, roster: Map<Text, Judge>, number: Int) {
 
   var case = state.cases.get(number) else panic("a case that's waiting is there")
   bench = Bench(roster, case.filing.involved())
-  outcome = decide(edit state, bench, number, case)
+  outcome = decide(edit state, edit dealer, bench, number, case)
   case.outcome = outcome
   if outcome.judge() is some(judge) { disputes.record(edit state, number, case, judge) }
   entry = Entry { outcome, conflicted: bench.conflicted, ruling: case.rulings.last() }
@@ -96,7 +153,13 @@ fn deal_case(edit state: State, roster: Map<Text, Judge>, number: Int) {
 }
 
 // The parties come before what the filing says, or a refiling could name some other case.
-fn decide(edit state: State, bench: Bench, number: Int, case: Case) -> Outcome {
+fn decide(
+  edit state: State,
+  edit dealer: Dealer,
+  bench: Bench,
+  number: Int,
+  case: Case,
+) -> Outcome {
   claim if result.judge() is some(judge) { bench.eligible.has(judge) }
   claim if case.withdrawn is none { result.judge() is not none or result is :referred(_) }
   claim if case.withdrawn is not none { result is :withdrawn }
@@ -117,32 +180,36 @@ fn decide(edit state: State, bench: Bench, number: Int, case: Case) -> Outcome {
   // No case is drawn while a judge who has had the same dispute could take it.
   claim if result is :drawn(_) { disputes.is_new_to(old state, case.filing, bench.eligible) }
 
+  claim is_paid_for(old dealer, dealer, result)
+
   if case.withdrawn is not none { return :withdrawn }
 
   match disputes.route(state, case, bench.eligible) {
-    :follow(earlier) => follow(edit state, case, earlier)
+    :follow(earlier) => follow(edit dealer, earlier)
     :ask(earlier_cases) => :referred(Referral { reason: :several_earlier_judges, earlier_cases })
     :draw => match relations.route(state, case, bench.eligible) {
-      :follow(earlier) => follow(edit state, case, earlier)
+      :follow(earlier) => follow(edit dealer, earlier)
       :ask(earlier_cases) => :referred(Referral { reason: :unconfirmed_relation, earlier_cases })
-      :draw => draw(edit state, bench, number, case)
+      :draw => draw(edit state, edit dealer, bench, number, case)
     }
   }
 }
 
-fn follow(edit state: State, case: Case, earlier: Precedent) -> Outcome {
-  state.edit_dealer(case.filing.case_type, it => it.charge(earlier.judge))
+fn follow(edit dealer: Dealer, earlier: Precedent) -> Outcome {
+  claim is_paid_for(old dealer, dealer, result)
+
+  dealer.charge(earlier.judge)
   followed = Followed { judge: earlier.judge, earlier_case: earlier.case }
   if earlier.is_withdrawn { :refiled(followed) } else { :related(followed) }
 }
 
-fn draw(edit state: State, bench: Bench, number: Int, case: Case) -> Outcome {
+fn draw(edit state: State, edit dealer: Dealer, bench: Bench, number: Int, case: Case) -> Outcome {
+  claim is_paid_for(old dealer, dealer, result)
+
   case_type = case.filing.case_type
   fresh_seed = codec.hex(Random.bytes(32))
-  dealt = state.edit_dealer(
-    case_type,
-    it => it.deal(number, bench.shares, bench.barred, fresh_seed),
-  ) else return :referred(Referral { reason: :no_eligible_judge })
+  dealt = dealer.deal(number, bench.shares, bench.barred, fresh_seed)
+    else return :referred(Referral { reason: :no_eligible_judge })
   if dealt.finished is some(deck) { state.finished_decks.insert((case_type, deck.number), deck) }
 
   :drawn(Drawn { judge: dealt.draw.judge, deck: dealt.deck, skipped: dealt.draw.skipped })

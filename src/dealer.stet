@@ -24,6 +24,9 @@ pub fn Dealer.new() -> Dealer { Dealer {} }
 // This is private, since it tells which cards are left in the deck.
 fn Dealer.owed(self, judge: Str) -> Int { @turns.get(judge) else 0 }
 
+// A claim may read the turns, since it never runs.
+pub spec fn Dealer.turns_owed(self, judge: Text) -> Int { @owed(judge) }
+
 pub fn Dealer.decks_started(self) -> Int { @deck?.number else 0 }
 
 // Counts a case against a judge's turns, whether it was drawn or followed an earlier one.

@@ -118,9 +118,11 @@ pub fn State.book_next_closing(edit self, hours: Schedule, now: Moment) -> Date 
 }
 
 pub fn State.edit_dealer<T: Owned>(edit self, case_type: Str, change: fn(edit Dealer) -> T) -> T {
-  if not @dealers.has(case_type) { @dealers.insert(case_type, Dealer()) }
-  edit found = @dealers.get_to_edit(case_type) else panic("it's there by now")
-  change(edit found)
+  // A proof can't follow `get_to_edit`.
+  var dealer = @dealers.get(case_type) else Dealer()
+  outcome = change(edit dealer)
+  @dealers.put(case_type, dealer)
+  outcome
 }
 
 pub State is saved_state.Stored {
@@ -203,6 +205,7 @@ pub State is saved_state.Stored {
     if not tx.skips_proof {
       proved require if disputes.agree_with_cases(before) { disputes.agree_with_cases(after) }
       proved require if disputes.agree_with_cases(before) { refilings_return(before, after) }
+      proved require no_turn_is_lost(before, after)
     }
   }
 }

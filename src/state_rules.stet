@@ -170,3 +170,28 @@ pub spec fn State.has_sent_back(self, case: Case) -> Bool {
     }
   }
 }
+
+pub spec fn no_turn_is_lost(before: State, after: State) -> Bool {
+  every case_type: Text {
+    keeps_turns(before, after, case_type, after.dealer_for(case_type))
+  }
+}
+
+// Each turn that a judge was ever given is either still owed, or was used on a live case. So their
+// total never falls, and it can only rise with a new deck. `dealer` is the one for `after`.
+pub spec fn keeps_turns(before: State, after: State, case_type: Text, dealer: Dealer) -> Bool {
+  earlier = before.dealer_for(case_type)
+  dealer.decks_started() >= earlier.decks_started() and every judge: Text {
+    gained = after.live_cases(case_type, judge) - before.live_cases(case_type, judge)
+    given = dealer.turns_owed(judge) - earlier.turns_owed(judge) + gained
+    given == 0 or (given > 0 and dealer.decks_started() > earlier.decks_started())
+  }
+}
+
+pub spec fn State.dealer_for(self, case_type: Text) -> Dealer {
+  @dealers.row(case_type) else Dealer()
+}
+
+spec fn State.live_cases(self, case_type: Text, judge: Text) -> Int {
+  @cases.sum(case => Int(case.filing.case_type == case_type and case.charged_to() == judge))
+}
