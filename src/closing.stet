@@ -11,7 +11,10 @@ import ./disputes
 import ./judges { Bench, Judge }
 import ./precedents { Precedent }
 import ./relations
-import ./state { database, Entry, State, keeps_turns, no_turn_is_lost, refilings_return }
+import ./state {
+  database, Entry, State, conflicts_are_real, keeps_turns, names_conflicts, no_turn_is_lost,
+  refilings_return,
+}
 
 // Other writers wait for a change, so a day is dealt in several. Cases with hundreds of parties
 // can be slow to match, and a change that ran too long would be stopped each time that it was
@@ -57,6 +60,7 @@ spec fn is_paid_for(before: Dealer, after: Dealer, outcome: Outcome) -> Bool {
 fn deal_some(edit state: State, edit _tx: Tx, date: Date) {
   claim are_dealt_properly(old state, state)
   claim no_turn_is_lost(old state, state)
+  claim conflicts_are_real(old state, state)
   claim if disputes.agree_with_cases(old state) { disputes.agree_with_cases(state) }
   claim if disputes.agree_with_cases(old state) { refilings_return(old state, state) }
 
@@ -74,6 +78,7 @@ fn deal_some(edit state: State, edit _tx: Tx, date: Date) {
     }
 
     invariant are_dealt_properly(old state, state)
+    invariant conflicts_are_real(old state, state)
     invariant identical(state.dealers, old state.dealers)
     invariant every case_type: Text {
       keeps_turns(
@@ -135,6 +140,10 @@ fn deal_case(edit state: State, edit dealer: Dealer, roster: Map<Text, Judge>, n
   claim identical(state.judges, old state.judges)
   claim state.cases.differs_only_at(old state.cases, number)
   claim is_dealt_properly(old state, state, number)
+  claim (old state).cases.row(number) is some(case)
+    and state.lists.differs_only_at(old state.lists, (case.day, number))
+    and state.lists.row((case.day, number)) is some(entry)
+    and names_conflicts(entry, state.judges, case.filing)
   claim state.cases.row(number)?.outcome is some(outcome)
     and is_paid_for(old dealer, dealer, outcome)
   claim if disputes.agree_with_cases(old state) { disputes.agree_with_cases(state) }

@@ -189,8 +189,6 @@ pub State is saved_state.Stored {
       tx.keeps_rule("each outcome is on its day's list", outcomes_are_listed(before, after))
     proved require kept_lists
 
-    tx.guard_rule("a judge is only listed for a real conflict", conflicts_are_real(before, after))
-
     tx.guard_rule(
       "a judge loses one turn for each case, and none in any other way",
       turns_add_up(before, after),
@@ -206,6 +204,7 @@ pub State is saved_state.Stored {
       proved require if disputes.agree_with_cases(before) { disputes.agree_with_cases(after) }
       proved require if disputes.agree_with_cases(before) { refilings_return(before, after) }
       proved require no_turn_is_lost(before, after)
+      proved require conflicts_are_real(before, after)
     }
   }
 }

@@ -154,22 +154,17 @@ test "a withdrawal has to give back its turn, in its own type of case" {
     }
 }
 
-test "a day's list has each outcome, and only real conflicts" {
+test "a day's list has each outcome" {
+  rule = "each outcome is on its day's list"
   expect broken_by(state => {
     assign(edit state, 1, "a")
     state.lists.remove((today, 1))
-  }) == "each outcome is on its day's list"
+  }) == rule
 
-  for (outcome, conflicted, rule) in [
-    (Outcome.withdrawn, "b", "each outcome is on its day's list"),
-    (drawn_to("a"), "a", "a judge is only listed for a real conflict"),
-    (drawn_to("a"), "nobody", "a judge is only listed for a real conflict"),
-  ] {
-    expect broken_by(state => {
-      assign(edit state, 1, "a")
-      state.lists.put((today, 1), Entry { outcome, conflicted: [conflicted] })
-    }) == rule
-  }
+  expect broken_by(state => {
+    assign(edit state, 1, "a")
+    state.lists.put((today, 1), Entry { outcome: :withdrawn, conflicted: [] })
+  }) == rule
 }
 
 test "the open deck is never among the finished ones, and no other is missing" {

@@ -83,17 +83,6 @@ fn outcomes_are_listed(before: State, after: State) -> Bool {
   })
 }
 
-// A replay takes the lists' word for who had a conflict.
-fn conflicts_are_real(before: State, after: State) -> Bool {
-  after.lists.all_changes(before.lists, ((_, number), _, now) => {
-    entry = now else return true
-    if entry.conflicted.is_empty() { return true }
-
-    involved = (after.cases.get(number) else return false).filing.involved()
-    entry.conflicted.all(id => after.judges.read(id, judge => judge.is_eligible(involved)) == false)
-  })
-}
-
 fn turns_add_up(before: State, after: State) -> Bool {
   gained = cases_gained(before, after)
   gained.all((case_type, cases) => turns_follow(before, after, case_type, cases))
@@ -194,4 +183,26 @@ pub spec fn State.dealer_for(self, case_type: Text) -> Dealer {
 
 spec fn State.live_cases(self, case_type: Text, judge: Text) -> Int {
   @cases.sum(case => Int(case.filing.case_type == case_type and case.charged_to() == judge))
+}
+
+// A new line of a list has just the judges who have a conflict. A replay takes its word for that.
+pub spec fn conflicts_are_real(before: State, after: State) -> Bool {
+  every key: (Date, Int) {
+    if after.lists.row(key) is some(entry) and before.lists.row(key) is none {
+      before.cases.row(key.1) is some(case) and names_conflicts(entry, before.judges, case.filing)
+    }
+  }
+}
+
+pub spec fn names_conflicts(
+  entry: Entry,
+  roster: store.Table<Text, Judge>,
+  filing: Filing,
+) -> Bool {
+  filing.involved() returns _ and every id: Text {
+    entry.conflicted.has(id)
+      == (roster.row(id) is some(judge)
+        and judge.duty is not :retired
+        and not judge.is_eligible(filing.involved()))
+  }
 }
