@@ -8,7 +8,8 @@ limits src/main.stet
   may edit ($DATA or data) including $MORE_DATA
   // Dealing from a copy of a dealer would show its next cards, so no route may deal.
   only src/closing may use src/dealer.Dealer.deal
-  only src/state may use src/dealer.Dealer.accounts_for
+  // A route learns of a dealer only by `open_deck`, even if a Dealer or a Deck gets a new method.
+  only src/closing, src/state may use src/dealer.stet except src/dealer.Dealer.open_deck, src/dealer.Dealer.refund
   only src/main may use src/closing.stet
   only src/dealer may use src/deck.Deck.draw, src/deck.Deck.finish
   nobody may use saved_state.Tx.skip_proof

@@ -14,32 +14,34 @@ pub fn add_routes(edit router: http.Router<Text>) {
   router.read("GET /decks/:case_type/:number", replay)
 }
 
-data DeckSummary is Json { number: Int, commitment: Text }
+pub data DeckSummary is Json { number: Int, commitment: Text }
 
-data DeckList { open: DeckSummary?, finished: List<DeckSummary>, next: Text? }
+pub data DeckList { open: DeckSummary?, finished: List<DeckSummary>, next: Text? }
 DeckList is Json { writes_null = true }
 
 fn list(_: Auditor, request: Request, case_type: Slug, query: PageQuery) -> DeckList {
-  database.read(request, state => {
-    if not state.case_types.has(case_type) { fail error.not_found() }
+  database.read(request, state => decks_of(state, case_type, query))
+}
 
-    open = state.dealers.get(case_type)?.open_deck()
-    newest_first = state.finished_decks.all().under(case_type).reversed()
-    page = newest_first.page(query.from, query.limit, (_, each) => {
-      DeckSummary { number: each.number, commitment: each.commitment }
-    })
+pub fn decks_of(state: State, case_type: Text, query: PageQuery) -> DeckList {
+  if not state.case_types.has(case_type) { fail error.not_found() }
 
-    DeckList {
-      open: open.map(it => DeckSummary { number: it.number, commitment: it.commitment }),
-      finished: page.items,
-      next: page.next,
-    }
+  open = state.dealers.get(case_type)?.open_deck()
+  newest_first = state.finished_decks.all().under(case_type).reversed()
+  page = newest_first.page(query.from, query.limit, (_, each) => {
+    DeckSummary { number: each.number, commitment: each.commitment }
   })
+
+  DeckList {
+    open: open.map(it => DeckSummary { number: it.number, commitment: it.commitment }),
+    finished: page.items,
+    next: page.next,
+  }
 }
 
 // `cards` is shuffled afresh from the seed. `matches` says that dealing them again gives the same
 // draws, and that those agree with the cases and the days' lists.
-data Replay is Json {
+pub data Replay is Json {
   number: Int,
   commitment: Text,
   seed: Text,
@@ -50,9 +52,11 @@ data Replay is Json {
 }
 
 fn replay(_: Auditor, request: Request, case_type: Slug, number: Int) -> Replay {
-  database.read(request, state => {
-    replay_of(state, case_type, error.found(state.finished_decks.get((case_type, number))))
-  })
+  database.read(request, state => finished_deck(state, case_type, number))
+}
+
+pub fn finished_deck(state: State, case_type: Text, number: Int) -> Replay {
+  replay_of(state, case_type, error.found(state.finished_decks.get((case_type, number))))
 }
 
 fn replay_of(state: State, case_type: Text, finished: FinishedDeck) -> Replay {

@@ -4,7 +4,7 @@ import json { Json }
 import server/http { Request, Response, SignedIn }
 import server/verbs { Verbs }
 import ./access { Registrar }
-import ./state { database, CaseType, Slug, Title }
+import ./state { database, CaseType, Slug, State, Title }
 
 const max_case_types = 200
 
@@ -13,16 +13,18 @@ pub fn add_routes(edit router: http.Router<Text>) {
   router.write("PUT /case-types/:id", save)
 }
 
-data CaseTypeView is Json { id: Text, title: Text }
-data CaseTypeList is Json { case_types: List<CaseTypeView> }
+pub data CaseTypeView is Json { id: Text, title: Text }
+pub data CaseTypeList is Json { case_types: List<CaseTypeView> }
 
 fn list(_: SignedIn<Text>, request: Request) -> CaseTypeList {
-  database.read(request, state => {
-    rows = state.case_types.all()
-    CaseTypeList {
-      case_types: rows.map(row => CaseTypeView { id: row.key(), title: row.value().title }),
-    }
-  })
+  database.read(request, state => all_types(state))
+}
+
+pub fn all_types(state: State) -> CaseTypeList {
+  rows = state.case_types.all()
+  CaseTypeList {
+    case_types: rows.map(row => CaseTypeView { id: row.key(), title: row.value().title }),
+  }
 }
 
 data CaseTypeForm is Json { title: Title }

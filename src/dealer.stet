@@ -70,6 +70,14 @@ spec fn Dealer.record(self) -> [Draw] {
 // All that may be shown of the deck that's in use.
 pub data OpenDeck { number: Int, commitment: Text }
 
+// Whether both have a deck, with the same number and commitment. All else may differ.
+pub spec fn Dealer.looks_like(self, other: Dealer) -> Bool {
+  @deck is some(ours)
+    and other.deck is some(theirs)
+    and ours.number == theirs.number
+    and ours.commitment == theirs.commitment
+}
+
 pub fn Dealer.open_deck(self) -> OpenDeck? {
   @deck.map(it => OpenDeck { number: it.number, commitment: it.commitment })
 }

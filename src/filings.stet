@@ -11,7 +11,7 @@ import ./disputes
 import ./names { Name }
 import ./schedule { Schedule }
 import ./stamp { Stamp }
-import ./state { database, Slug }
+import ./state { database, Slug, State }
 
 const max_daily_filings_per_typist = 5_000
 
@@ -21,9 +21,9 @@ pub fn add_routes(edit router: http.Router<Text>) {
   router.write("POST /cases/:number/withdraw", withdraw)
 }
 
-type Status = waiting | assigned | referred | withdrawn
+pub type Status = waiting | assigned | referred | withdrawn
 
-data CaseView is Json {
+pub data CaseView is Json {
   number: Int,
   status: Status,
   judge: Text?,
@@ -79,21 +79,34 @@ fn enter(typist: Typist, request: Request, form: FilingForm) -> Response {
 }
 
 fn show(caller: SignedIn<Text>, request: Request, number: Int) -> CaseView {
-  database.read(request, state => case_view(number, access.case_to_read(state, caller, number)))
+  database.read(request, state => read_case(state, caller, number))
+}
+
+pub fn read_case(state: State, caller: SignedIn<Text>, number: Int) -> CaseView {
+  case_view(number, access.case_to_read(state, caller, number))
 }
 
 fn withdraw(caller: SignedIn<Text>, request: Request, number: Int) -> Response {
   database.write(request, caller, (state, tx) => {
-    var case = access.case_to_withdraw(state, caller, number)
-    if case.withdrawn is not none { fail error.conflict(code: "already_withdrawn") }
-
-    case.withdrawn = Stamp(tx)
-    state.cases.put(number, case)
-    if case.judge() is some(judge) {
-      state.edit_dealer(case.filing.case_type, it => it.refund(judge))
-      disputes.record(edit state, number, case, judge)
-    }
-
-    http.json_of(200, case_view(number, case))
+    http.json_of(200, withdraw_case(edit state, caller, number, Stamp(tx)))
   })
+}
+
+pub fn withdraw_case(
+  edit state: State,
+  caller: SignedIn<Text>,
+  number: Int,
+  signed: Stamp,
+) -> CaseView {
+  var case = access.case_to_withdraw(state, caller, number)
+  if case.withdrawn is not none { fail error.conflict(code: "already_withdrawn") }
+
+  case.withdrawn = signed
+  state.cases.put(number, case)
+  if case.judge() is some(judge) {
+    state.edit_dealer(case.filing.case_type, it => it.refund(judge))
+    disputes.record(edit state, number, case, judge)
+  }
+
+  case_view(number, case)
 }

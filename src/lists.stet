@@ -15,18 +15,20 @@ pub fn add_routes(edit router: http.Router<Text>) {
   router.read("GET /lists/:date", show_day)
 }
 
-data DayView is Json { date: Date, closed_at: Moment, cases: Int }
+pub data DayView is Json { date: Date, closed_at: Moment, cases: Int }
 
 fn list_days(_: Overseer, request: Request, query: PageQuery) -> Page<DayView> {
-  database.read(request, state => {
-    paging.page(state.days.all().reversed().page(query.from, query.limit, (date, day) => {
-      if not day.is_dealt() { return none }
-      DayView { date, closed_at: day.closes_at, cases: state.lists.count_under(date) }
-    }))
-  })
+  database.read(request, state => dealt_days(state, query))
 }
 
-data EntryView is Json {
+pub fn dealt_days(state: State, query: PageQuery) -> Page<DayView> {
+  paging.page(state.days.all().reversed().page(query.from, query.limit, (date, day) => {
+    if not day.is_dealt() { return none }
+    DayView { date, closed_at: day.closes_at, cases: state.lists.count_under(date) }
+  }))
+}
+
+pub data EntryView is Json {
   number: Int,
   outcome: Outcome,
   conflicted: List<Text>,
@@ -42,17 +44,15 @@ fn entry_view(state: State, number: Int, entry: Entry) -> EntryView {
 }
 
 fn show_day(_: Overseer, request: Request, date: Date, query: PageQuery) -> Page<EntryView> {
-  database.read(request, state => {
-    // A day that's still open gets the same answer as one with no cases.
-    if state.days.get(date)?.is_dealt() != true { fail error.not_found() }
+  database.read(request, state => entries_on(state, date, query))
+}
 
-    entries = state.lists.all().under(date)
-    paging.page(
-      entries.page(
-        query.from,
-        query.limit,
-        ((_, number), entry) => entry_view(state, number, entry),
-      )
-    )
-  })
+pub fn entries_on(state: State, date: Date, query: PageQuery) -> Page<EntryView> {
+  // A day that's still open gets the same answer as one with no cases.
+  if state.days.get(date)?.is_dealt() != true { fail error.not_found() }
+
+  entries = state.lists.all().under(date)
+  paging.page(
+    entries.page(query.from, query.limit, ((_, number), entry) => entry_view(state, number, entry))
+  )
 }

@@ -30,6 +30,7 @@ import ./lists
 import ./referrals
 import ./roster
 import ./schedule
+import ./secrecy
 import ./state { database }
 
 fn add_routes(edit router: http.Router<Text>) {

@@ -11,23 +11,25 @@ import ./cases { Filing, Referral, Ruling }
 import ./paging { Page, PageQuery }
 import ./schedule { Schedule }
 import ./stamp { Stamp }
-import ./state { database }
+import ./state { database, State }
 
 pub fn add_routes(edit router: http.Router<Text>) {
   router.read("GET /referrals", list)
   router.write("POST /referrals/:number/ruling", rule_on)
 }
 
-data ReferralView is Json { number: Int, day: Date, referral: Referral, filing: Filing }
+pub data ReferralView is Json { number: Int, day: Date, referral: Referral, filing: Filing }
 
 fn list(_: Overseer, request: Request, query: PageQuery) -> Page<ReferralView> {
-  database.read(request, state => {
-    referred = state.cases.all_by(it => it.referred)
-    paging.page(referred.page(query.from, query.limit, (number, case) => {
-      referral = case.open_referral() else panic("the index only has open referrals")
-      ReferralView { number, day: case.day, referral, filing: case.filing }
-    }))
-  })
+  database.read(request, state => open_referrals(state, query))
+}
+
+pub fn open_referrals(state: State, query: PageQuery) -> Page<ReferralView> {
+  referred = state.cases.all_by(it => it.referred)
+  paging.page(referred.page(query.from, query.limit, (number, case) => {
+    referral = case.open_referral() else panic("the index only has open referrals")
+    ReferralView { number, day: case.day, referral, filing: case.filing }
+  }))
 }
 
 data RulingForm is Json { follows: Int? }

@@ -9,7 +9,7 @@ import ./judges { Duty, Judge }
 import ./names { Name }
 import ./paging { Page, PageQuery }
 import ./stamp { Stamp }
-import ./state { database, RosterEdit, Slug }
+import ./state { database, RosterEdit, Slug, State }
 
 const max_judges = 300
 
@@ -19,18 +19,20 @@ pub fn add_routes(edit router: http.Router<Text>) {
   router.read("GET /roster-edits", list_edits)
 }
 
-data JudgeView is Json { id: Text, name: Text, duty: Duty, conflicts: List<Text> }
+pub data JudgeView is Json { id: Text, name: Text, duty: Duty, conflicts: List<Text> }
 
 fn judge_view(id: Str, judge: Judge) -> JudgeView {
   JudgeView { id, name: judge.name, duty: judge.duty, conflicts: judge.conflicts.keys() }
 }
 
 fn list(_: Overseer, request: Request, query: PageQuery) -> Page<JudgeView> {
-  database.read(request, state => {
-    paging.page(
-      state.judges.all().page(query.from, query.limit, (id, judge) => judge_view(id, judge))
-    )
-  })
+  database.read(request, state => all_judges(state, query))
+}
+
+pub fn all_judges(state: State, query: PageQuery) -> Page<JudgeView> {
+  paging.page(
+    state.judges.all().page(query.from, query.limit, (id, judge) => judge_view(id, judge))
+  )
 }
 
 type Conflicts = List<Name> where it.size <= 500, "must have at most 500 names"
@@ -52,12 +54,14 @@ fn save(registrar: Registrar, request: Request, id: Slug, form: JudgeForm) -> Re
   })
 }
 
-data EditView is Json { made: Stamp, judge: JudgeView }
+pub data EditView is Json { made: Stamp, judge: JudgeView }
 
 fn list_edits(_: Overseer, request: Request, query: PageQuery) -> Page<EditView> {
-  database.read(request, state => {
-    paging.page(state.roster_edits.all().page(query.from, query.limit, (_, row) => {
-      EditView { made: row.made, judge: judge_view(row.id, row.judge) }
-    }))
-  })
+  database.read(request, state => all_edits(state, query))
+}
+
+pub fn all_edits(state: State, query: PageQuery) -> Page<EditView> {
+  paging.page(state.roster_edits.all().page(query.from, query.limit, (_, row) => {
+    EditView { made: row.made, judge: judge_view(row.id, row.judge) }
+  }))
 }

@@ -1,0 +1,102 @@
+// Proves that no reply depends on an open deck, apart from its number and commitment. Nothing calls
+// this code.
+import error
+import time { Date }
+import server/http { SignedIn }
+import ./audit { DeckList, Replay }
+import ./case_types { CaseTypeList }
+import ./dealer { Dealer }
+import ./filings { CaseView }
+import ./lists { DayView, EntryView }
+import ./paging { Page, PageQuery }
+import ./referrals { ReferralView }
+import ./roster { EditView, JudgeView }
+import ./stamp { Stamp }
+import ./state { State }
+
+// Each GET route that reads the court's data. Add a case for a new one.
+pub type Get =
+  | case_types
+  | case(number: Int)
+  | days
+  | day(Date)
+  | referrals
+  | judges
+  | roster_edits
+  | decks(case_type: Text)
+  | deck(case_type: Text, number: Int)
+
+type Reply =
+  | case_types(CaseTypeList)
+  | case(CaseView)
+  | days(Page<DayView>)
+  | day(Page<EntryView>)
+  | referrals(Page<ReferralView>)
+  | judges(Page<JudgeView>)
+  | roster_edits(Page<EditView>)
+  | decks(DeckList)
+  | deck(Replay)
+  | refused(error.Error)
+
+fn reply_to(state: State, caller: SignedIn<Text>, get: Get, query: PageQuery) -> Reply {
+  match get {
+    :case_types => Reply.case_types(case_types.all_types(state))
+    :case(number) => :case(filings.read_case(state, caller, number))
+    :days => :days(lists.dealt_days(state, query))
+    :day(date) => :day(lists.entries_on(state, date, query))
+    :referrals => :referrals(referrals.open_referrals(state, query))
+    :judges => :judges(roster.all_judges(state, query))
+    :roster_edits => :roster_edits(roster.all_edits(state, query))
+    :decks(case_type) => :decks(audit.decks_of(state, case_type, query))
+    :deck(case_type, number) => :deck(audit.finished_deck(state, case_type, number))
+  } catch refusal {
+    :refused(refusal)
+  }
+}
+
+// The other dealer may have any seed, any cards in any order, and any turns.
+pub fn undealt_cards_change_no_get(
+  edit state: State,
+  caller: SignedIn<Text>,
+  get: Get,
+  query: PageQuery,
+  case_type: Text,
+  other: Dealer,
+) -> ProofOnly<Bool> fails nothing {
+  claim result
+
+  dealer = state.dealers.get(case_type) else return proof_only(true)
+  before = reply_to(state, caller, get, query)
+  state.dealers.put(case_type, other)
+  after = reply_to(state, caller, get, query)
+  proof_only(if dealer.looks_like(other) { identical(before, after) })
+}
+
+fn reply_to_withdrawal(
+  take state: State,
+  caller: SignedIn<Text>,
+  number: Int,
+  signed: Stamp,
+) -> Reply {
+  // allow(lost-edit): only the reply is compared.
+  :case(filings.withdraw_case(edit state, caller, number, signed) catch refusal {
+    return :refused(refusal)
+  })
+}
+
+// This is the only write that uses a dealer.
+pub fn undealt_cards_change_no_withdrawal(
+  edit state: State,
+  caller: SignedIn<Text>,
+  number: Int,
+  signed: Stamp,
+  case_type: Text,
+  other: Dealer,
+) -> ProofOnly<Bool> fails nothing {
+  claim result
+
+  before = reply_to_withdrawal(copy state, caller, number, signed)
+  state.dealers.put(case_type, other)
+  after = reply_to_withdrawal(copy state, caller, number, signed)
+  proof_only(identical(before, after))
+}
