@@ -82,3 +82,9 @@ test "no draw is certain while two judges could take the case" (turns: List<Turn
     expect left.can_reach(1, barred.union(Set.of([dealt.draw.judge]))) == (barred.size < 2)
   }
 }
+
+pub fn stack(edit dealer: Dealer, judge: Str) {
+  if edit dealer.deck is some(open) { deck.stack(edit open, judge) }
+}
+
+pub fn peek(dealer: Dealer) -> Text { deck.peek(dealer.deck else return "") }

@@ -63,3 +63,11 @@ test "a replay notices a record that's been tampered with" {
 
   expect not finished.replays()
 }
+
+// Puts this judge's undealt cards on top, and changes the seed. The commitment stays as it was.
+pub fn stack(edit deck: Deck, judge: Str) {
+  deck.undealt.sort_by(card => card != judge)
+  deck.seed = "stacked for {judge}"
+}
+
+pub fn peek(deck: Deck) -> Text { deck.undealt.join(" ") }

@@ -1,10 +1,14 @@
 // Tests of the whole server: failures, who can learn what, and searches for a request that breaks
 // a rule.
+import error
 import tasks
 import server/access_test { Customer }
+import server/http { Request, Response, SignedIn }
 import server/request_search
 import server/scenarios { Reply, anonymous, checkpoint, move_clock, wait }
 import server/two_worlds
+import server/verbs { Verbs }
+import ./dealer
 import ./scenes { Court, filing_form, hire, logged_in, open_court, pass_a_day, with_server }
 
 with scenarios
@@ -84,6 +88,89 @@ test "another typist can't tell what has been filed" {
       () => court.typist.post("/cases", filing_form("Ann v Acme")),
       () => court.typist.post("/cases", filing_form("State v Bo", "criminal")),
     )
+  })
+}
+
+// The real server, with two more routes, by which a cheat can stack the civil deck and look at it.
+fn serve_with_cheat() {
+  hours = settings.give(schedule.from_settings())
+  with saved_state.Store = database.open(), settings.Given = hours {
+    members.add_admin_from_env("ADMIN_NAME", "ADMIN_PASSWORD", database, role: Role.admin.rank)
+    http.serve(
+      "127.0.0.1",
+      scenarios.port,
+      http.Config { staff_role: Role.admin.rank },
+      sign_in,
+      http.coded_errors,
+      add_routes_with_cheat,
+      store: database.upkeep(),
+    )
+  }
+}
+
+fn add_routes_with_cheat(edit router: http.Router<Text>) {
+  add_routes(edit router)
+  router.write("POST /stack/:judge", stack_deck)
+  router.read("GET /undealt", show_undealt)
+}
+
+fn permit_cheat(request: Request) {
+  if request.header("x-cheat") is none { fail error.forbidden() }
+}
+
+fn stack_deck(caller: SignedIn<Text>, request: Request, judge: Str) -> Response {
+  permit_cheat(request)
+  database.write(request, caller, (state, _) => {
+    state.edit_dealer("civil", it => dealer.stack(edit it, judge))
+    http.empty(204)
+  })
+}
+
+fn show_undealt(_: SignedIn<Text>, request: Request) -> Response {
+  permit_cheat(request)
+  http.text(200, dealer.peek(error.found(database.state().dealers.get("civil"))))
+}
+
+fn main_with_cheat() -> u8 {
+  serve_with_cheat() catch _ { return 1 }
+  0
+}
+
+fn with_cheat(scene: fn()) {
+  scenarios.run(
+    main_with_cheat,
+    settings: ["ADMIN_NAME=admin", "ADMIN_PASSWORD=admin password"],
+    scene,
+  )
+}
+
+test "nobody can tell which cards come next, by any route" {
+  set_time_limit(5m)
+  two_worlds.run(with_cheat, worlds => {
+    court = open_court(["a", "b"])
+    (admin, cheat) = (logged_in("admin"), hire("cheat", "typist").with_header("x-cheat", "yes"))
+    first = court.file("Ann v Acme")
+    pass_a_day()
+
+    // This leaves a finished deck and an open one, and cases that are live, referred and waiting.
+    court.set_judge("c", "half", ["Acme"])
+    (live, referred) = (court.file("Bo v Acme"), court.file_related("Cy v Di", first))
+    pass_a_day()
+    _ = court.file("Ed v Flo")
+
+    worlds.also_get(["/decks/civil", "/decks/civil/1", "/decks/civil/2", "/lists/2027-03-02"])
+    _ = worlds.secretly_either(
+      owner: cheat,
+      outsiders: [court.registrar, court.auditor, court.typist, admin, anonymous()],
+      () => cheat.post("/stack/a", ""),
+      () => cheat.post("/stack/c", ""),
+    )
+
+    // The writes that the test makes up may all be refused.
+    court.withdraw(live)
+    court.set_judge("a", "full", ["Flo"])
+    expect court.rule_on(referred, none).status() == 200
+    expect court.file("Flo v Gus") == 5
   })
 }
 
