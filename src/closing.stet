@@ -64,6 +64,11 @@ fn deal_some(edit state: State, edit _tx: Tx, date: Date) {
   claim if disputes.agree_with_cases(old state) { disputes.agree_with_cases(state) }
   claim if disputes.agree_with_cases(old state) { refilings_return(old state, state) }
 
+  // Anyone who could guess a deck's seed would know its cards.
+  claim before Dealer.deal(_, _, _, _, seed) {
+    last Random.bytes(size) returned bytes and size >= 32 and seed == codec.hex(bytes)
+  }
+
   roster = state.judges.all().to_map()
   prove every id: Text { identical(roster.get(id), state.judges.row(id)) }
   started = Clock.monotonic()

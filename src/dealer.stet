@@ -129,6 +129,9 @@ pub fn Dealer.deal(
     done.number == (old self).decks_started() and identical(done.draws, (old self).record())
   }
 
+  // A new deck is shuffled by the seed that's passed in.
+  claim if @is_ahead_of(old self) { @deck is some(fresh) and fresh.has_seed(fresh_seed) }
+
   // If two judges could take the case, the deck held a card for a second one.
   claim if result is some(dealt) and shares.count((judge, _) => not barred.has(judge)) >= 2 {
     @deck is some(left)

@@ -26,6 +26,7 @@ pub Deck is store.Row
 // `counts` says how many cards each judge has.
 pub fn Deck.new(number: Int, seed: Str, take counts: Map<Text, Size>) -> Deck {
   claim every judge: Text { result.cards_left(judge) == (counts.get(judge) else 0) }
+  claim result.has_seed(seed) and result.cards() == shuffled(seed, counts)
 
   cards = shuffled(seed, counts)
   Deck { number, commitment: commit_to(seed, cards), seed, counts, undealt: cards }
@@ -33,6 +34,7 @@ pub fn Deck.new(number: Int, seed: Str, take counts: Map<Text, Size>) -> Deck {
 
 pub spec fn Deck.cards(self) -> [Text] { @undealt }
 pub spec fn Deck.cards_left(self, judge: Text) -> Int { @undealt.count_of(judge) }
+pub spec fn Deck.has_seed(self, seed: Str) -> Bool { @seed == seed }
 pub spec fn Deck.record(self) -> [Draw] { @draws }
 
 // A judge's cards are numbered from 1, and the deck is in the order of the hashes of "SEED JUDGE
