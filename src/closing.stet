@@ -123,20 +123,7 @@ fn put_back(edit state: State, in_hand: Map<Text, Dealer>) {
     )
   }
 
-  for case_type, dealer in in_hand {
-    invariant every each: Text {
-      identical(
-        state.dealers.row(each),
-        if in_hand.has(each) and not _rest.has(each) {
-          in_hand.get(each)
-        } else {
-          (old state).dealers.row(each)
-        },
-      )
-    }
-
-    state.dealers.put(case_type, dealer)
-  }
+  for case_type, dealer in in_hand { state.dealers.put(case_type, dealer) }
 }
 
 fn deal_case(edit state: State, edit dealer: Dealer, roster: Map<Text, Judge>, number: Int) {

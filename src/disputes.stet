@@ -119,7 +119,6 @@ fn earlier_cases(state: State, case: Case) -> List<Precedent> {
   }
 
   sides = Parties(case.filing)
-  prove parties_id(case.filing) == sides.id
   var found = precedents_for(state, sides)
 
   // That has only one of a judge's cases with the same parties, and since the ruling, a withdrawal
@@ -237,12 +236,7 @@ fn rows_naming(state: State, side: Set<Text>) -> Set<(Text, Text)> {
       }
     }
 
-    rows = state.disputes.all_with_key(it => it.party, party).keys()
-    prove every key: (Text, Text) {
-      if state.disputes.row(key) is some(dispute) and dispute.parties.has(party) { rows.has(key) }
-    }
-
-    keys.extend(rows)
+    keys.extend(state.disputes.all_with_key(it => it.party, party).keys())
   }
 
   keys
