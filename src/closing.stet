@@ -115,15 +115,15 @@ fn deal_some(edit state: State, edit _tx: Tx, date: Date) {
   state.days.put(date, day)
 }
 
-fn put_back(edit state: State, in_hand: Map<Text, Dealer>) {
+fn put_back(edit state: State, take in_hand: Map<Text, Dealer>) {
   claim every case_type: Text {
     identical(
       state.dealers.row(case_type),
-      in_hand.get(case_type) else (old state).dealers.row(case_type),
+      (old in_hand).get(case_type) else (old state).dealers.row(case_type),
     )
   }
 
-  for case_type, dealer in in_hand { state.dealers.put(case_type, dealer) }
+  for case_type, dealer in take in_hand { state.dealers.put(case_type, dealer) }
 }
 
 fn deal_case(edit state: State, edit dealer: Dealer, roster: Map<Text, Judge>, number: Int) {

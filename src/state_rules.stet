@@ -109,8 +109,10 @@ fn tally(edit gained: Map<Text, Map<Text, Int>>, case: Case, change: Int) {
 }
 
 fn turns_follow(before: State, after: State, case_type: Str, gained: Map<Text, Int>) -> Bool {
-  earlier = before.dealers.get(case_type) else Dealer()
-  after.dealers.read(case_type, dealer => dealer.accounts_for(earlier, gained)) else false
+  after.dealers.read(case_type, dealer => {
+    before.dealers.read(case_type, earlier => dealer.accounts_for(earlier, gained))
+      else dealer.accounts_for(Dealer(), gained)
+  }) else false
 }
 
 // A finished deck is shown with its seed, so the open one mustn't be among them.
