@@ -1,3 +1,4 @@
+import tasks
 import server/scenarios { move_clock, power_loss, start, wait }
 import ./scenes { filing_form, hire, open_court, pass_a_day, with_server }
 
@@ -89,5 +90,31 @@ test "spelling out a company's name doesn't hide a conflict" {
     pass_a_day()
     expect court.registrar.get("/lists/2027-03-01").json_at("items.0.conflicted") == `["a","b"]`
     expect court.outcome_of(number) == "drawn" and court.judge_of(number) == "c"
+  })
+}
+
+// The first deck gives a and b 8 turns each, and the second another 8.
+test "a case that's withdrawn twice at once gives back just the turn that it took" {
+  set_time_limit(120s)
+  is_dealt = each(false, true)
+  with_server(() => {
+    court = open_court(["a"])
+    court.set_judge("b", "full", ["Ann"])
+    for i in 1..=3 { _ = court.file("Ann v Firm {i}") }
+
+    if is_dealt { pass_a_day() }
+    statuses = simulate(only: [], () => {
+      tasks.map_index(2, _ => court.typist.post("/cases/2/withdraw", "").status())
+    })
+
+    expect statuses.sorted() == [200, 409]
+    pass_a_day()
+    for (duty, caption) in [("half", "Bo v Cy"), ("on_leave", "Di v Ed")] {
+      court.set_judge("c", duty)
+      _ = court.file(caption)
+      pass_a_day()
+    }
+
+    expect court.auditor.get("/decks/civil/2").json_at("counts") == `{"a":14,"b":16,"c":4}`
   })
 }
