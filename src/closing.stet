@@ -207,6 +207,18 @@ fn follow(edit dealer: Dealer, earlier: Precedent) -> Outcome {
 fn draw(edit state: State, edit dealer: Dealer, bench: Bench, number: Int, case: Case) -> Outcome {
   claim is_paid_for(old dealer, dealer, result)
 
+  // The dealer is told who's really on duty and barred, and its answer is the outcome.
+  claim before Dealer.deal(_, dealt_case, shares, barred, _) {
+    dealt_case == number and identical(shares, bench.shares) and identical(barred, bench.barred)
+  }
+
+  claim (result is :drawn(_)) == any judge, _ in bench.shares { not bench.barred.has(judge) }
+  claim if result is :drawn(drawn) {
+    dealer.record().last() is some(last)
+      and (last.case, last.judge, last.skipped) == (number, drawn.judge, drawn.skipped)
+      and drawn.deck == dealer.decks_started()
+  }
+
   case_type = case.filing.case_type
   fresh_seed = codec.hex(Random.bytes(32))
   dealt = dealer.deal(number, bench.shares, bench.barred, fresh_seed)

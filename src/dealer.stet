@@ -63,7 +63,7 @@ spec fn Dealer.is_ahead_of(self, earlier: Dealer) -> Bool {
   @decks_started() > earlier.decks_started()
 }
 
-spec fn Dealer.record(self) -> [Draw] {
+pub spec fn Dealer.record(self) -> [Draw] {
   if @deck is some(current) { current.record() } else { [] }
 }
 
