@@ -46,6 +46,8 @@ The service also does this:
 - In a matter with no defendants, the plaintiffs count as both sides.
 - A `related_to` case that's still to get its judge has the new one referred. One that was withdrawn
   with no judge is ignored.
+- A ruling between two judges holds even if the chosen case, or a copy of it, is withdrawn before
+  the next closing.
 - The registrar can't answer a `several_earlier_judges` referral with a fresh draw.
 - A referral that was made under earlier rules stays open until the registrar answers it. The next
   closing goes by today's rules, so the case may be drawn after all.

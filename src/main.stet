@@ -1,12 +1,13 @@
 // A service that deals each day's court filings to judges.
 //
 // What must never happen (NOTES.md has the rules), and what stops it:
-// - A case is left out, gets an ineligible judge or changes judge. `decide` in closing.stet has
+// - A case is left out, gets an ineligible judge or changes judge. `deal_some` in closing.stet has
 //   claims about that, and `State.rules` refuses to save it.
-// - A refiling wins a new judge. See `route` in precedents.stet, and disputes.stet, which feeds it.
-// - A skipped card is lost. A Dealer only takes a turn from the judge who gets the case.
-// - Someone sees an undealt card. A Deck's fields are private, and package.stet lets only the
-//   closing deal.
+// - A refiling wins a new judge. `State.rules` proves `refilings_return`, by the claims in
+//   disputes.stet and precedents.stet.
+// - A skipped card is lost. `State.rules` proves `no_turn_is_lost`, and counts the turns too.
+// - Someone sees an undealt card. A Deck's fields are private, package.stet lets only the closing
+//   deal, and secrecy.stet proves that replies don't depend on them.
 // - Someone steers a case. No input names its judge, the clock starts the closing, dealer.stet
 //   drops a deck whose answer is certain, and relations.stet doubts a claimed relation.
 // - Someone reads a sealed filing. See `case_to_read` in access.stet.
