@@ -123,7 +123,20 @@ fn put_back(edit state: State, take in_hand: Map<Text, Dealer>) {
     )
   }
 
-  for case_type, dealer in take in_hand { state.dealers.put(case_type, dealer) }
+  while in_hand.keys().last() is some(case_type) {
+    // Each dealer is either still in hand, or back in its table.
+    invariant every each: Text {
+      identical(
+        in_hand.get(each) else state.dealers.row(each),
+        (old in_hand).get(each) else (old state).dealers.row(each),
+      )
+    }
+
+    state.dealers.put(
+      case_type,
+      in_hand.swap_remove(case_type) else panic("that's one of its keys"),
+    )
+  }
 }
 
 fn deal_case(edit state: State, edit dealer: Dealer, roster: Map<Text, Judge>, number: Int) {
