@@ -71,6 +71,27 @@ test "setting the clock back doesn't reopen a day" {
   })
 }
 
+test "setting the clock back during a closing doesn't reopen its day, or stop it for good" {
+  with_server(() => {
+    court = open_court([])
+    for i in 1..=100 { _ = court.file("Ann v Firm {i}") }
+
+    move_clock(8h)
+    while court.judge_of(1) == "waiting" { wait(2ms) }
+    move_clock(-1h)
+    expect court.judge_of(1) == "referred" and court.judge_of(100) == "waiting"
+
+    court.set_judge("a", "full")
+    ruled_for = court.rule_on(1, none).text_at("day")
+    filed_for = court.typist.post("/cases", filing_form("Cy v Di")).text_at("day")
+    for _ in 0..2 { pass_a_day() }
+
+    expect court.registrar.get("/lists/2027-03-01").int_at("items.size") == 100
+    expect ruled_for == "2027-03-02" and filed_for == "2027-03-02"
+    for number in [1, 100, 101] { expect court.judge_of(number) == "a" }
+  })
+}
+
 test "a conflict with a placeholder bars a judge, even beside a real name" {
   with_server(() => {
     court = open_court([])
