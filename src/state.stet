@@ -181,6 +181,12 @@ pub State is saved_state.Stored {
       days_are_whole(before, after),
     )
 
+    kept_closed = tx.keeps_rule(
+      "no case joins a day whose closing has begun",
+      closed_days_stay_closed(before, after),
+    )
+    proved require kept_closed
+
     kept_records =
       tx.keeps_rule("a list or a finished deck never changes", records_stay(before, after))
     proved require kept_records

@@ -99,6 +99,15 @@ test "no case is left out of a closing" {
     == rule
 }
 
+test "no case joins a day whose closing has begun" {
+  rule = "no case joins a day whose closing has begun"
+  expect broken_by(state => state.cases.insert(4, sample_case())) == rule
+  expect broken_by(state => {
+    state.days.insert(today.with_day(2), Day(Moment.epoch()))
+    state.cases.insert(4, Case { ..sample_case(), day: today.with_day(2) })
+  }) == ""
+}
+
 test "a list or a finished deck never changes" {
   rule = "a list or a finished deck never changes"
   expect broken_by(state => state.lists.remove((today, 3))) == rule

@@ -69,6 +69,16 @@ fn State.will_deal_all_of(self, date: Date) -> Bool {
     and (not day.is_dealt() or @cases.count_by(it => it.waiting, date) == 0)
 }
 
+// A list has one line for a case, so a closing could never finish if one came back to it.
+fn closed_days_stay_closed(before: State, after: State) -> Bool {
+  after.cases.all_changes(before.cases, (_, was, now) => {
+    case = now else return true
+    case.outcome is not none
+      or (was is some(earlier) and earlier.outcome is none and earlier.day == case.day)
+      or before.lists.count_under(case.day) == 0
+  })
+}
+
 fn records_stay(before: State, after: State) -> Bool {
   after.lists.all_old_rows(before.lists, _ => false)
     and after.finished_decks.all_old_rows(before.finished_decks, _ => false)
