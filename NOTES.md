@@ -57,6 +57,8 @@ The service also does this:
 - What a judge on leave is owed waits for their return.
 - Every day of the week closes. A day with no cases has no list, and a closing that's missed while
   the server is down is made when it starts.
+- A day stays closed once its closing has begun, even if the clock is set back. What's left of that
+  closing waits until the clock reaches closing time again.
 - A day's closing time is fixed by its first case, so new settings apply from the next day.
 - A typist sees their own cases' judges, but not the roster or how a judge was chosen. Case numbers
   are consecutive, so they do tell a typist how many cases others have entered.

@@ -103,12 +103,14 @@ pub const database = saved_state.Database<State>.new()
 
 // Returns the first day that hasn't closed, and adds it if this is its first case.
 pub fn State.book_next_closing(edit self, hours: Schedule, now: Moment) -> Date {
+  claim @lists.count_under(result) == 0
+
   var date = hours.date_at(now)
   loop {
     day = @days.get(date) else Day(hours.closing_on(date))
 
-    // A day that's been dealt stays closed, even if the clock is set back.
-    if now < day.closes_at and not day.is_dealt() {
+    // Once its first case is dealt, a day stays closed, even if the clock is set back.
+    if now < day.closes_at and @lists.count_under(date) == 0 {
       if not @days.has(date) { @days.insert(date, day) }
       return date
     }
