@@ -36,3 +36,16 @@ test "typing a name without its accents doesn't hide a conflict or a refiling" {
     ("مُحَمَّد", "محمد"),
   ])
 }
+
+test "typing a name with other punctuation doesn't hide a conflict or a refiling" {
+  expect_matched([
+    ("J.R. Ewing", "Ewing, J. R."),
+    ("Wal-Mart Stores", "Walmart Stores"),
+    ("ATT", "AT&T"),
+    ("Sean O'Neil", "Sean O Neil"),
+    ("Mary A. Smith", "Mary A.Smith"),
+    ("Acme", "Acme Co.Ltd."),
+    ("Zed LLC", "Zed, L. L. C."),
+    ("D´Arcy", "Darcy"),
+  ])
+}
