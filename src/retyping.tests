@@ -1,8 +1,65 @@
-// A name that's typed another way, as README.md allows, goes through the whole server.
+// Typing a name another way, as README.md allows, never hides a conflict or a refiling.
+import unicode
 import server/scenarios
+import ./cases { Filing }
+import ./judges { Judge }
+import ./parties { Parties }
 import ./scenes { open_court, pass_a_day, with_server }
 
 with scenarios
+
+table Word | plain: Str | accented: Str {
+  o        | "O"        | "Ø"
+  l        | "L"        | "Ł"
+  c        | "C"        | "Ç"
+  co       | "Co"       | "Cô"
+  ltd      | "Ltd"      | "Ltđ"
+  wal      | "Wal"      | "Wał"
+  mart     | "Mart"     | "Mårt"
+  yildiz   | "Yildiz"   | "Yıldız"
+  ten      | "10"       | "１０"
+}
+
+const marks: List<Text> = [".", "'", "’", "‘", "´", "`", "-", "–", ",", "&", "/", "+", "(", "!"]
+
+// How one typist writes a word, and which of the marks comes after it.
+data Typing { has_accents: Bool, is_capitals: Bool, mark: u8? }
+
+data Piece { word: Word, ends_in_space: Bool, first: Typing, second: Typing }
+
+// `unmarked` is what goes after a word that has no mark.
+fn Piece.typed(self, how: Typing, unmarked: Str) -> Text {
+  word = if how.has_accents { @word.accented } else { @word.plain }
+  mark = if how.mark is some(choice) { marks[Int(choice) % marks.size][..] } else { unmarked }
+  space = if @ends_in_space { " " } else { "" }
+  "{if how.is_capitals { unicode.upper(word) } else { copy word }}{mark}{space}"
+}
+
+type Pieces = List<Piece> where 1 <= it.size <= 8
+
+fn against(defendant: Text) -> Filing {
+  Filing { case_type: "civil", plaintiffs: ["Ann"], defendants: [defendant], lawyers: [] }
+}
+
+fn expect_one_party(first: Text, second: Text) {
+  expect not Judge("A", :full, [first]).is_eligible(against(second).involved())
+  expect Parties(against(first)).share_a_dispute(Parties(against(second)))
+}
+
+test "any of a name's marks can be changed to another, or to a space" (pieces: Pieces) {
+  expect_one_party(
+    pieces.map(it => it.typed(it.first, " ")).join(""),
+    pieces.map(it => it.typed(it.second, " ")).join(""),
+  )
+}
+
+test "any of a name's marks can be left out, and its words reordered" (pieces: Pieces) {
+  second = pieces.map(it => it.typed(it.second, "")).join("")
+  expect_one_party(
+    pieces.map(it => it.typed(it.first, "")).join(""),
+    second.words().list().reversed().join(" "),
+  )
+}
 
 // Judge a has the first case of each pair, and the same name is a conflict of judge b's.
 fn expect_matched(pairs: [(Str, Str)]) {
