@@ -1,5 +1,5 @@
-// Starts the server on data that was saved before placeholders and the long company words were
-// ignored. The build of that time wrote these folders on 2027-01-07, with judges a, b and c.
+// Starts the server on data that was saved under earlier rules for comparing names. The builds of
+// the time wrote these folders on 2027-01-07, with judges a, b and c.
 import server/scenarios { power_loss, start, wait }
 import ./main
 import ./scenes { Court, logged_in, pass_a_day, staff_form }
@@ -15,6 +15,10 @@ const first_list: Str = embed "../test/old-data/two-cases-list.json"
 // v Firm N Limited", of which 1, 50 and 51 were dealt and withdrawn. Case 52, "Bank v Firm 51 Ltd",
 // is waiting for the next closing.
 const busy_day = embed "../test/old-data/busy-day/"
+
+// Judge a has conflicts with "Wal-Mart" and "Søren Møller". Cases 1 and 2, "Ann Lee v AT&T" and "Bo
+// Ray v Łukasz Wałęsa", were dealt and withdrawn.
+const marks_and_accents = embed "../test/old-data/marks-and-accents/"
 
 // The server isn't started yet.
 fn with_old_data(files: [(Str, [u8])], scene: fn()) {
@@ -57,6 +61,21 @@ test "cases and conflicts that were saved earlier are compared by today's rules"
       == ["refiled 1", "drawn", "related 2", "drawn", "drawn"]
     expect court.registrar.get("/lists/2027-03-01").json_at("items.3.conflicted") == `["a"]`
     expect court.registrar.get("/lists/2027-01-07").body == first_list
+  })
+}
+
+test "names that were saved earlier match without their marks and accents" {
+  with_old_data(marks_and_accents, () => {
+    start([])
+    court = hire_new_staff()
+    for caption in ["Ann Lee v ATT", "Bo Ray v Lukasz Walesa", "Walmart", "Soren Moller"] {
+      _ = court.file(caption)
+    }
+
+    pass_a_day()
+    expect court.outcome_of(3) == "refiled 1" and court.outcome_of(4) == "refiled 2"
+    list = court.registrar.get("/lists/2027-03-01")
+    for at in [2, 3] { expect list.json_at("items.{at}.conflicted") == `["a"]` }
   })
 }
 
