@@ -20,7 +20,7 @@
 7. Replaying a finished deck gives the judges that its cases really got.
 8. A placeholder beside a real name never changes which earlier case a filing follows.
 9. No judge is dealt a case with a party on their list of conflicts, whether its company word is
-   long, short or missing.
+   long, short or missing, and with or without its accents or punctuation.
 
 ## Other rules
 The owner has decided these:
@@ -39,7 +39,11 @@ The owner has decided these:
   conflict and withdraws the case, and it's filed again.
 
 The service also does this:
-- Saving a judge lists a conflict once, however many ways it's typed.
+- Saving a judge lists a conflict once, however many ways it's typed, unless one of those matches
+  more names, as "Wal-Mart" does beside "Walmart".
+- If punctuation joins or parts a name's words, as in "Wal-Mart" for "Walmart", the two cases are
+  the same dispute, and may not be the same parties. So that refiling returns to its judge by step
+  2, and is referred if another judge has had the dispute too.
 - Earlier cases are remembered for good, across all case types.
 - If a refiled case has had several judges, it goes to the first of them who is eligible now. That
   includes cases that earlier rules told apart, such as "Zed Company" and "Zed Co.".
@@ -64,4 +68,5 @@ The service also does this:
   are consecutive, so they do tell a typist how many cases others have entered.
 - Judges, case types and accounts are never removed. Saving a judge unchanged records no edit.
 - The limits are 300 judges with 500 conflicts each, 200 case types, 200 names in each of a filing's
-  lists, 200 bytes in a name, and 5,000 filings by one typist for one day.
+  lists, 200 bytes in a name (600 once signs such as ﷺ are spelled out), and 5,000 filings by one
+  typist for one day.

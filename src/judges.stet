@@ -18,17 +18,33 @@ pub table Duty   | share: Size {
 pub data Judge { name: Text, duty: Duty, conflicts: Set<Text>, conflict_keys: Set<Text> }
 
 pub Judge is store.Row {
+  version = 3
+  fn upgrade(take old: JudgeV2) -> Judge {
+    _ = old.conflict_keys  // They're made again, by today's rules.
+    judge_with(old.name, old.duty, old.conflicts.keys())
+  }
+}
+
+// Its keys are from when a name had only one reading, and kept letters such as ø.
+data JudgeV2 { name: Text, duty: Duty, conflicts: Set<Text>, conflict_keys: Set<Text> }
+
+pub JudgeV2 is store.Row {
   version = 2
-  fn upgrade(take old: JudgeV1) -> Judge { judge_with(old.name, old.duty, old.conflicts.values()) }
+
+  // The next upgrade makes the keys.
+  fn upgrade(take old: JudgeV1) -> JudgeV2 {
+    conflicts = Set.of(old.conflicts.values())
+    JudgeV2 { name: old.name, duty: old.duty, conflicts, conflict_keys: Set() }
+  }
 }
 
 // Its conflicts are under keys that still have words such as "company".
 data JudgeV1 { name: Text, duty: Duty, conflicts: Map<Text, Text> }
 pub JudgeV1 is store.Row
 
-// A conflict that's typed in several ways is listed once.
+// A conflict that's typed in several ways is listed once, if they match just the same names.
 pub fn Judge.new(name: Str, duty: Duty, conflicts: [Name]) -> Judge {
-  judge_with(name, duty, Map.of(conflicts, each => (names.key(each), each)).values())
+  judge_with(name, duty, Map.of(conflicts, each => (names.keys([each]), each)).values())
 }
 
 fn judge_with(name: Str, duty: Duty, conflicts: [Text]) -> Judge {

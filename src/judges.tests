@@ -9,3 +9,9 @@ test "a conflict with a company that's called by a company word bars the judge" 
   judge = Judge("Alvarez", :full, [each("The Limited", "The Limited, Inc.")])
   expect not judge.is_eligible(names.keys([each("The Limited", "The Limited Incorporated")]))
 }
+
+test "a conflict is only listed once if that loses no match" {
+  expect Judge("Alvarez", :full, ["Acme, Inc.", "ACME"]).conflicts.size == 1
+  judge = Judge("Alvarez", :full, ["Wal-Mart", "Wal Mart"])
+  expect not judge.is_eligible(names.keys(["Walmart"]))
+}

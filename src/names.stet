@@ -1,10 +1,13 @@
 // The names of people and companies. Names are compared by their keys, so that retyping one another
 // way doesn't hide a conflict or a refiling.
+import text_search
 import unicode
 
+// No script's letters more than triple in a key, but a sign such as ﷺ stands for a whole phrase.
+// A filing full of those could take longer than a closing has for one change.
 pub type Name = Text
-  where it.size <= 200 and not key(it).is_empty(),
-    "must have a letter or a digit, and at most 200 bytes"
+  where it.size <= 200 and 1 <= key(it).size <= 600,
+    "must have a letter or a digit, and at most 200 bytes, or 600 with its signs spelled out"
 
 table CompanyWord | short: Str {
   company         | "co"
@@ -21,26 +24,46 @@ fn is_filler(word: Str) -> Bool {
   word is "and" | "llc" | "llp" | "the" or company_word(word) is not none
 }
 
-// Ignores case, accents, punctuation, invisible characters, filler words and the order of words.
-pub fn key(name: Str) -> Text {
-  var plain = ""
-  for c in unicode.nfkd(unicode.fold_full(unicode.nfkd(name))).chars {
-    if is_ignored(c) { continue }
-    plain.push_char(if is_in_word(c) { c } else { ' ' })
-  }
+// A punctuation mark may stand for a space or for nothing, as in "Smith-Jones" and "Wal-Mart", so a
+// name is read in each of these ways.
+type Reading =
+  | usual   // Only periods and apostrophes are left out, so "A.C.M.E." is "Acme".
+  | joined  // Every mark is left out.
+  | parted  // Every mark is a space, but initials are one word, so "J. R." is "J.R.".
 
-  words = plain.words().list().sorted()
-  telling = words.filter(word => not is_filler(word))
-  if telling.is_empty() { words.join(" ") } else { telling.join(" ") }
+// Ignores case, accents, invisible characters, filler words and the order of words.
+pub fn key(name: Str) -> Text { key_of_words(Reading.usual.words_in(plain(name))) }
+
+// The keys that some names are matched by, in order and each once. Two names match if they share
+// one of `all`. `main` is from just one reading of each name.
+pub data Keys { main: List<Text>, all: List<Text> }
+
+pub fn Keys.new(names: [Text]) -> Keys {
+  by_name = names.map(name => readings(name))
+  Keys {
+    main: matched_by(by_name.map(it => it.first() else panic("a name has a reading"))),
+    all: matched_by(by_name.flat_map(it => it)),
+  }
 }
 
-// Returns the keys that these names are matched by, in order and each once. A name that's all
-// filler goes by each of its company words, since any of them could be the company's own name. So
-// "The Limited, Inc." matches "The Limited".
-pub fn keys(names: [Text]) -> List<Text> {
+pub fn keys(names: [Text]) -> List<Text> { matched_by(names.flat_map(name => readings(name))) }
+
+// Returns the name's key in each reading. No way of punctuating a placeholder, such as "John-Doe",
+// makes it a real name.
+fn readings(name: Str) -> List<Text> {
+  text = plain(name)
+  var wordings = Reading.all.map(reading => reading.words_in(text))
+  wordings.dedup()
+  var all = wordings.map(words => key_of_words(words))
+  if all.any(each => is_placeholder(each)) { all.retain(each => is_placeholder(each)) }
+  all
+}
+
+// A name that's all filler goes by each of its company words, since any of them could be the
+// company's own name. So "The Limited, Inc." matches "The Limited".
+fn matched_by(name_keys: [Text]) -> List<Text> {
   var all = List<Text>()
-  for name in names {
-    whole = key(name)
+  for whole in name_keys {
     kept = whole.words().filter_map(word => company_word(word))
     if kept.is_empty() { all.push(whole) }
     for word in kept { all.push(word.name) }
@@ -49,6 +72,59 @@ pub fn keys(names: [Text]) -> List<Text> {
   all.sort()
   all.dedup()
   all
+}
+
+// Returns the name without case, accents or invisible characters. It has "." for each period or
+// apostrophe, and "-" for any other mark.
+fn plain(name: Str) -> Text {
+  var text = ""
+  for c in folded(name).chars {
+    if unicode.is_default_ignorable(c) { continue }
+    if is_in_word(c) {
+      text.push_char(c)
+    } else if c is '.' | '\'' {
+      text.push('.')
+    } else {
+      text.push(if unicode.is_punctuation_or_symbol(c) { '-' } else { ' ' })
+    }
+  }
+
+  text
+}
+
+fn folded(name: Str) -> Text {
+  if name.is_ascii() { return name.lower_ascii() }
+
+  // Some keyboards type an apostrophe as ´, which NFKD would turn into a space.
+  text_search.fold(unicode.nfkd(unicode.fold_full(unicode.nfkd(name.replace("´", "'")))))
+}
+
+// Takes what `plain` returns, and leaves only words and spaces.
+fn Reading.words_in(self, text: Str) -> Text {
+  match self {
+    :usual => text.replace(".", "").replace("-", " ")
+    :joined => text.replace(".", "").replace("-", "")
+    :parted => with_initials_joined(text.replace(".", " ").replace("-", " "))
+  }
+}
+
+fn key_of_words(spaced: Str) -> Text {
+  words = spaced.words().list().sorted()
+  telling = words.filter(word => not is_filler(word))
+  if telling.is_empty() { words.join(" ") } else { telling.join(" ") }
+}
+
+// The order of words doesn't matter, so as separate ones "A.B." would match "B.A.".
+fn with_initials_joined(spaced: Str) -> Text {
+  var joined = "", follows_initial = false
+  for word in spaced.words() {
+    is_initial = word.char_count() == 1 and not is_number(word)
+    if not joined.is_empty() and not (is_initial and follows_initial) { joined.push(' ') }
+    joined.add(word)
+    follows_initial = is_initial
+  }
+
+  joined
 }
 
 const unnamed_words: List<Text> = ["doe", "does", "occupants", "unknown"]
@@ -65,12 +141,6 @@ pub fn is_placeholder(name_key: Str) -> Bool {
 }
 
 fn is_number(word: Str) -> Bool { word.char_list().all(c => unicode.is_digit(c)) }
-
-// These don't end a word, so "A.C.M.E." is "Acme" and "O'Neil" is "ONeil". The range is the
-// accents.
-fn is_ignored(c: Char) -> Bool {
-  c is '.' | '\'' | '’' | 'ʼ' | '\u{300}'..='\u{36f}' or unicode.is_default_ignorable(c)
-}
 
 // Many scripts write their vowels as marks.
 fn is_in_word(c: Char) -> Bool {

@@ -6,6 +6,22 @@ test "retyping a name doesn't change its key" {
   expect key("Smith-Jones & Sons") == key("Smith Jones and Sons")
 }
 
+test "no letter's capital has another key" {
+  for code in 0..0x2000 {
+    letter = "{Char.of(u32(code)) else continue}"
+    expect key("x{unicode.upper(letter)}") == key("x{letter}")
+  }
+}
+
+test "no accent or apostrophe changes a key" {
+  for code in 0x300..=0x36f {
+    // This one is a Greek letter, written under another.
+    if code != 0x345 { expect key("a{Char.of(u32(code)) else continue}b") == "ab" }
+  }
+
+  expect key("O{each("'", "’", "‘", "ʼ", "ʻ")}Neil") == "oneil"
+}
+
 test "a company word never matters, whether it's long, short or missing" (name: Name) {
   // A name that's all filler has nothing else to be known by.
   if key("x {name}") == "x" { return }
@@ -48,12 +64,30 @@ test "different names keep different keys" {
   expect key("Amy Lee") != key("May Lee")
   expect key("Unit 1") != key("Unit 2")
   expect key("राम") != key("रमा")
+  expect key("かとう") != key("がとう") and key("ไม้") != key("ไม่")
   expect key("The Co") == "co the"
+}
+
+test "reading a name's marks in several ways keeps different names apart" {
+  expect not are_matched("A.B.C. Corp.", "C.B.A. Corp.")
+  expect not are_matched("J.R. Ewing", "R. J. Ewing")
+  expect not are_matched("Ann Ali", "Anna Li")
+  expect not are_matched("Lot 1 2", "Lot 12")
+  expect not are_matched("Smith-Jones", "Smith")
+}
+
+test "a placeholder is one however it's punctuated" {
+  expect keys([each("John Doe", "John-Doe", "John.Doe", "Doe,John")]) == ["doe john"]
 }
 
 test "a name needs a letter or a digit" {
   expect Name.of(each("", " ", "...", "\u{200b}", "a".repeat(201))) is none
   expect Name.of(each("李", "3", "a".repeat(200))) is not none
+}
+
+test "a name may be long in any script, but can't be full of signs for whole phrases" {
+  expect Name.of(each("각".repeat(66), "ΐ".repeat(100), "Masjid Muhammad ﷺ")) is not none
+  expect Name.of("ﷺ".repeat(66)) is none
 }
 
 test "the order of two words never matters" (a: Text, b: Text) {

@@ -10,19 +10,17 @@ import ./names
 pub data Parties { id: Text, one_side: Set<Text>, other_side: Set<Text> }
 
 pub fn Parties.new(filing: Filing) -> Parties {
-  plaintiffs = compared(names.keys(filing.plaintiffs))
-  opposing = if filing.defendants.is_empty() {
-    filing.plaintiffs[..]
-  } else {
-    filing.defendants[..]
-  }
+  plaintiffs = names.Keys(filing.plaintiffs)
+  defendants = names.Keys(
+    if filing.defendants.is_empty() { filing.plaintiffs[..] } else { filing.defendants[..] }
+  )
 
-  defendants = compared(names.keys(opposing))
-  sides: List<List<Text>> = [plaintiffs, defendants]
+  // "Smith-Jones" has more keys than "Smith Jones", so the id goes by just their main ones.
+  sides: List<List<Text>> = [compared(plaintiffs.main), compared(defendants.main)]
   Parties {
     id: codec.hex(sha256.sha256(json.encode(sides.sorted()))),
-    one_side: Set.of(plaintiffs),
-    other_side: Set.of(defendants),
+    one_side: Set.of(compared(plaintiffs.all)),
+    other_side: Set.of(compared(defendants.all)),
   }
 }
 

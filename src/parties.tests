@@ -6,6 +6,7 @@ test "the same sides have the same id, however they're typed" {
   id = sides(["Ann Lee", "Bo"], ["Acme"]).id
   expect sides(["BO", "Lee, Ann", "Bo"], ["Acme, Inc."]).id == id
   expect sides(["Acme"], ["Ann Lee", "Bo"]).id == id
+  expect sides(["Ann-Lee", "Bo"], ["A.C.M.E."]).id == id
   expect sides(["Ann Lee"], ["Acme", "Bo"]).id != id
 }
 

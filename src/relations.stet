@@ -23,11 +23,15 @@ pub fn route(state: State, case: Case, eligible: Set<Text>) -> Route {
   judge = earlier.judge() else return if earlier.withdrawn is none { :ask([number]) } else { :draw }
   if not eligible.has(judge) { return :draw }
 
-  in_both = Parties(case.filing).everyone().intersection(Parties(earlier.filing).everyone())
-  is_confirmed = verdict == true
-    or in_both.any(
-      party => not names.is_placeholder(party) and disputes.has_had_only(state, party, judge)
-    )
+  its_parties = Parties(earlier.filing).everyone()
+  is_confirmed = verdict == true or (case.filing.plaintiffs + case.filing.defendants).any(party => {
+    keys = names.keys([party])
+    keys.any(key => its_parties.has(key))
+      and keys.all(
+        key => not names.is_placeholder(key) and disputes.has_had_only(state, key, judge)
+      )
+  })
+
   if not is_confirmed { return :ask([number]) }
 
   :follow(Precedent {

@@ -88,3 +88,14 @@ test "a shared placeholder doesn't confirm a relation" {
       == "unconfirmed_relation"
   })
 }
+
+test "a party who has had another judge under other punctuation doesn't confirm a relation" {
+  with_server(() => {
+    court = open_court(["a", "b"])
+    wanted = court.file_before("a", ["b"], "Ann v Wal-Mart")
+    _ = court.file_before("b", ["a"], "Bo v Walmart")
+    steered = court.file_related("Cy v Wal-Mart", wanted)
+    pass_a_day()
+    expect court.outcome_of(steered) == "referred [1]"
+  })
+}

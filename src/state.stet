@@ -94,9 +94,9 @@ pub type State {
 // The disputes are made from the cases. If the rules for comparing names change, save them and
 // their flag under new names, and they're made again at the next start.
 pub State is store.Tables {
-  disputes as "disputes_2"
-  are_disputes_complete as "are_disputes_2_complete"
-  removed = ["disputes"]
+  disputes as "disputes_3"
+  are_disputes_complete as "are_disputes_3_complete"
+  removed = ["disputes", "disputes_2", "are_disputes_2_complete"]
 }
 
 pub const database = saved_state.Database<State>.new()
