@@ -1,8 +1,27 @@
 # Notes
 
 ## Open questions about the spec
-- **Are Roman numerals numbers in a placeholder?** Today only digits are, so "Does I through X" counts
-  as a real name. Reading letters as numbers would make "Di Doe" a placeholder.
+- **Which other stand-ins are placeholders?** "Does I through X", "Unknown Spouse", "Unknown Tenant
+  #1", "Richard Roe" and "et al." count as real names. So all of a bank's cases that name one of
+  them go to one judge. A longer list of words would also catch some real names: reading letters as
+  numbers would make "Di Doe" a placeholder.
+- **Should a party who's named as a formality join cases?** Every "County v. Owner and United
+  States" is one dispute, and so is every "State v. John Doe", and every matter with no defendants
+  that names one agency. Each such group goes to one judge for good, and a very large one slows the
+  closing. The alternative is a list of such parties, kept by the registrar.
+- **Is a `related_to` confirmed if another party points to another judge?** If Eve has only had
+  judge a and Flo only judge b, the typist of "Eve v. Flo" gets either by naming that judge's case,
+  and nobody is asked. Referring it would stop that, and give the registrar more to rule on.
+- **Does a ruling outrank a later case with the same parties?** Today it doesn't. If a copy or a
+  counterclaim gets another judge while a case is referred, the case follows that one, though the
+  ruling is accepted. Keeping to the ruling would give the same parties two judges.
+- **Which refilings should still be recognized?** "Zed et al." or "Zed, P.C." for "Zed" gets a fresh
+  draw, and misses a conflict with Zed. A fresh draw also comes from adding a real name beside a
+  side's only placeholder, or "No. 1" after it. More filler words would catch the first two.
+- **How far may a typist tilt the odds?** Someone who follows the outcomes can count the cards that
+  are left, and all that's promised is that two judges have some. Withdrawing one judge's cases also
+  doubles that judge's cards in the next decks. Finishing decks sooner, or a lower cap on a judge's
+  cards, would even the odds and balance workloads more slowly.
 - **What's left of a name that's all filler, such as "The Limited, Inc."?** Each of its company
   words, long or short, since any could be the company's own name. So it matches "The Limited", and
   also "The Company, Inc.". That errs toward barring a judge or following an earlier case.
