@@ -1,37 +1,22 @@
 # Notes
 
 ## Open questions about the spec
-- **Which other stand-ins are placeholders?** "Does I through X", "Unknown Spouse", "Unknown Tenant
-  #1", "Richard Roe" and "et al." count as real names. So all of a bank's cases that name one of
-  them go to one judge. A longer list of words would also catch some real names: reading letters as
-  numbers would make "Di Doe" a placeholder.
-- **Should a party who's named as a formality join cases?** Every "County v. Owner and United
-  States" is one dispute, and so is every "State v. John Doe", and every matter with no defendants
-  that names one agency. Each such group goes to one judge for good, and a very large one slows the
-  closing. The alternative is a list of such parties, kept by the registrar.
-- **Is a `related_to` confirmed if another party points to another judge?** If Eve has only had
-  judge a and Flo only judge b, the typist of "Eve v. Flo" gets either by naming that judge's case,
-  and nobody is asked. Referring it would stop that, and give the registrar more to rule on.
-- **Does a ruling outrank a later case with the same parties?** Today it doesn't. If a copy or a
-  counterclaim gets another judge while a case is referred, the case follows that one, though the
-  ruling is accepted. Keeping to the ruling would give the same parties two judges.
-- **Which refilings should still be recognized?** "Zed et al." or "Zed, P.C." for "Zed" gets a fresh
-  draw, and misses a conflict with Zed. A fresh draw also comes from adding a real name beside a
-  side's only placeholder, or "No. 1" after it. More filler words would catch the first two.
-- **How far may a typist tilt the odds?** Someone who follows the outcomes can count the cards that
-  are left, and all that's promised is that two judges have some. Withdrawing one judge's cases also
-  doubles that judge's cards in the next decks. Finishing decks sooner, or a lower cap on a judge's
-  cards, would even the odds and balance workloads more slowly.
-- **What's left of a name that's all filler, such as "The Limited, Inc."?** Each of its company
-  words, long or short, since any could be the company's own name. So it matches "The Limited", and
-  also "The Company, Inc.". That errs toward barring a judge or following an earlier case.
-  Cases in which such a name has different company words are the same dispute, not the same parties.
+- **Should adding a party beside a listed name win a second draw while the first case is live?**
+  With "United States" listed, "Ann Lee v. United States & Di Orr" is drawn afresh if "Ann Lee v.
+  United States" hasn't been withdrawn by that closing. Ann can then withdraw the one whose judge
+  she likes less. Counting a name that's alone in either case would stop that, but one live "Bank v.
+  United States" would then bring all of that bank's foreclosures to its judge.
+- **Should a withdrawn case against just a listed name take all that come after it?** Once "Bank v.
+  United States" is dealt and withdrawn, each new "Bank v. Owner & United States" is a refiling of
+  it, for good. So a bank that likes that judge can keep them. A time limit, or referring all but
+  the first such refiling, would stop that.
 
 ## Rules that must always hold
 1. After closing, each of the day's cases has exactly one judge, who is eligible for it, or is
    referred to the registrar, unless it was withdrawn first. A case's judge never changes.
 2. A case that's withdrawn and refiled returns to its original judge, unless that judge is
-   disqualified, even if it was first filed under earlier rules for comparing names.
+   disqualified, even if it was first filed under earlier rules for comparing names. That holds
+   whatever is listed as a formal party, and whenever the list changed.
 3. A skipped card is never lost: its judge is still owed that turn.
 4. Nobody can see the undealt cards of a deck that's in use.
 5. Nobody can steer a case to a judge of their choice, short of falsifying the roster or a filing.
@@ -40,6 +25,9 @@
 8. A placeholder beside a real name never changes which earlier case a filing follows.
 9. No judge is dealt a case with a party on their list of conflicts, whether its company word is
    long, short or missing, and with or without its accents or punctuation.
+10. Unless the registrar rules, no two choices of `related_to` make one filing follow different
+    judges.
+11. Listing a name as a formal party never hides a conflict.
 
 ## Other rules
 The owner has decided these:
@@ -56,6 +44,20 @@ The owner has decided these:
   earlier case it follows.
 - If a conflict comes to light after the draw, the case keeps its judge. The registrar records the
   conflict and withdraws the case, and it's filed again.
+- A `related_to` is referred if any party of the filing points to another eligible judge.
+- A name can't show that it's a formality, so the registrar keeps a list of those. In step 2, a
+  listed name is shared only if it's alone in both cases, or in either if the earlier one is
+  withdrawn. It has no say in step 3, and the list has none in step 1.
+- The placeholder words and filler words are just those in README.md. The registrar can list other
+  stand-ins, such as "Unknown Spouse" or "Does I through X".
+- A name that's all filler goes by each of its company words. So "The Limited, Inc." matches "The
+  Limited", and also "The Company, Inc.". Cases in which it has different company words are the same
+  dispute, and not the same parties.
+- The same parties keep one judge, even if they're "State v. John Doe", and even against a ruling.
+  If a copy or a counterclaim gets a judge while a case is referred, the case follows that one.
+- Someone who follows the outcomes may count the cards that are left, and all that's promised is
+  that two judges have some. Withdrawing a judge's cases may double their cards in the next decks.
+- A very large group of cases may slow a closing.
 
 The service also does this:
 - Saving a judge lists a conflict once, however many ways it's typed, unless one of those matches
