@@ -1,5 +1,5 @@
 import server/scenarios
-import ./scenes { open_court, pass_a_day, with_server }
+import ./scenes { open_court, open_court_with_counsel, pass_a_day, with_server }
 
 with scenarios
 
@@ -97,5 +97,36 @@ test "a party who has had another judge under other punctuation doesn't confirm 
     steered = court.file_related("Cy v Wal-Mart", wanted)
     pass_a_day()
     expect court.outcome_of(steered) == "referred [1]"
+  })
+}
+
+test "a typist can't pick between the judges of two parties" {
+  (named, judge) = each((1, "a"), (2, "b"))
+  with_server(() => {
+    court = open_court_with_counsel()
+    _ = court.file_for("a", "Eve v Gus")
+    _ = court.file_for("b", "Flo v Hal")
+    joined = court.file_related("Eve v Flo", named)
+    pass_a_day()
+    expect court.outcome_of(joined) == "referred [{named}]"
+    expect court.registrar.get("/referrals").text_at("items.0.referral.reason")
+      == "unconfirmed_relation"
+
+    expect court.rule_on(joined, named).status() == 200
+    pass_a_day()
+    expect court.outcome_of(joined) == "related {named}" and court.judge_of(joined) == judge
+  })
+}
+
+test "a party whose only judge has retired doesn't stand in a relation's way" {
+  with_server(() => {
+    court = open_court_with_counsel()
+    _ = court.file_for("a", "Eve v Gus")
+    _ = court.file_for("b", "Flo v Hal")
+    pass_a_day()
+    court.set_judge("b", "retired")
+    joined = court.file_related("Eve v Flo", 1)
+    pass_a_day()
+    expect court.outcome_of(joined) == "related 1"
   })
 }

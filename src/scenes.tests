@@ -120,3 +120,18 @@ pub fn Court.file_before(self, judge: Str, others: [Str], caption: Str) -> Int {
 
   number
 }
+
+// Sets up judges a, b and c. Each has a conflict with the other two's lawyers, so a case that has
+// "Counsel a" can only go to a.
+pub fn open_court_with_counsel() -> Court {
+  court = open_court([])
+  court.set_judge("a", "full", ["Counsel b", "Counsel c"])
+  court.set_judge("b", "full", ["Counsel a", "Counsel c"])
+  court.set_judge("c", "full", ["Counsel a", "Counsel b"])
+  court
+}
+
+// Enters a case that only this judge of `open_court_with_counsel` may hear.
+pub fn Court.file_for(self, judge: Str, caption: Str) -> Int {
+  @file(caption, lawyers: ["Counsel {judge}"])
+}
