@@ -128,13 +128,16 @@ fn Model.by_relation(self, case: Filed) -> Verdict? {
   judge = named.judge else return if named.is_withdrawn { none } else { doubt }
   if not @may_hear(judge, case.suit) { return none }
 
-  is_confirmed = ruling is not none or (case.suit.plaintiffs + case.suit.defendants).any(party => {
-    party != placeholder and named.suit.names(party) and @has_had_only(party, judge)
+  parties = case.suit.plaintiffs + case.suit.defendants
+  is_backed = parties.any(party => named.suit.names(party) and @points_to(party, judge))
+  is_opposed = Seat.all.any(other => {
+    other != judge and @may_hear(other, case.suit) and parties.any(it => @points_to(it, other))
   })
 
-  if is_confirmed { :follow(named.number) } else { doubt }
+  if ruling is not none or (is_backed and not is_opposed) { :follow(named.number) } else { doubt }
 }
 
-fn Model.has_had_only(self, party: Text, judge: Seat) -> Bool {
-  @docket.all(case => case.judge is none or case.judge == judge or not case.suit.names(party))
+fn Model.points_to(self, party: Text, judge: Seat) -> Bool {
+  had = @docket.filter(case => case.suit.names(party)).filter_map(case => case.judge)
+  party != placeholder and had.has(judge) and had.all(seat => seat == judge)
 }

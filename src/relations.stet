@@ -1,6 +1,6 @@
 // A filing may say that it's related to an earlier case. If that were taken on trust, a typist
 // could pick any judge by naming one of their cases.
-import ./cases { Case }
+import ./cases { Case, Filing }
 import ./disputes
 import ./names
 import ./parties { Parties }
@@ -40,4 +40,16 @@ pub fn route(state: State, case: Case, eligible: Set<Text>) -> Route {
     is_withdrawn: earlier.withdrawn is not none,
     is_exact: false,
   })
+}
+
+// Unless the registrar rules, no two choices of `related_to` follow different judges.
+pub proof fn no_choice_of_judge(state: State, case: Case, eligible: Set<Text>, other_choice: Int) {
+  spec other = Case { ..case, filing: Filing { ..case.filing, related_to: other_choice } }
+
+  claim if route(state, case, eligible) is :follow(one)
+      and route(state, other, eligible) is :follow(another)
+      and case.verdict_on(one.case) != true
+      and other.verdict_on(another.case) != true {
+    one.judge == another.judge
+  }
 }

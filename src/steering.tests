@@ -1,0 +1,81 @@
+// Tries each way that a typist could enter a filing, on generated dockets. These tests have no
+// server, so they run many times.
+import time { Date }
+import ./cases { Case, Drawn, Filing }
+import ./disputes
+import ./precedents { Route }
+import ./relations
+import ./stamp { Stamp }
+import ./state { State }
+
+type Seat = a | b | c
+
+table Party | typed: Str {
+  eve       | "Eve"
+  flo       | "Flo"
+  gus       | "Gus"
+  doe       | "John Doe"
+  joined    | "Walmart"
+  marked    | "Wal-Mart"
+  parted    | "Wal Mart"
+}
+
+data Side { first: Party, second: Party? }
+data Suit { plaintiffs: Side, defendants: Side? }
+data Dealt { suit: Suit, judge: Seat, is_withdrawn: Bool }
+
+type Docket = List<Dealt> where it.size <= 6
+
+const signed = Stamp { by: "tia", at: Moment.epoch() }
+
+fn Side.parties(self) -> List<Party> { [some(@first), @second].filter_map(party => party) }
+
+fn new_case(plaintiffs: [Party], defendants: [Party]) -> Case {
+  filing = Filing {
+    case_type: "civil",
+    plaintiffs: plaintiffs.map(party => copy party.typed),
+    defendants: defendants.map(party => copy party.typed),
+    lawyers: [],
+  }
+
+  Case { filing, typist_id: "tia", entered: signed, day: Date { year: 1970, month: 1, day: 1 } }
+}
+
+fn Suit.case(self) -> Case {
+  new_case(@plaintiffs.parties(), @defendants?.parties() else [])
+}
+
+fn court_with(docket: [Dealt]) -> State {
+  var state = State {}
+  for at, dealt in docket {
+    var case = dealt.suit.case()
+    case.outcome = :drawn(Drawn { judge: dealt.judge.name, deck: 1, skipped: [] })
+    if dealt.is_withdrawn { case.withdrawn = signed }
+    disputes.record(edit state, at + 1, case, dealt.judge.name)
+    state.cases.insert(at + 1, case)
+  }
+
+  state
+}
+
+// Steps 1 to 3, as a closing takes them.
+fn route_of(state: State, case: Case, barred: Seat?) -> Route {
+  eligible: Set<Text> = Set.of(Seat.all.filter(seat => barred != seat).map(seat => "{seat.name}"))
+  by_parties = disputes.route(state, case, eligible)
+  if by_parties is :draw { relations.route(state, case, eligible) } else { by_parties }
+}
+
+test "no two choices of related_to follow different judges" (
+  docket: Docket,
+  suit: Suit,
+  barred: Seat?,
+) {
+  state = court_with(docket)
+  var case = suit.case(), followed = Set<Text>()
+  for number in 1..=docket.size {
+    case.filing.related_to = number
+    if route_of(state, case, barred) is :follow(earlier) { followed.add(earlier.judge) }
+  }
+
+  expect followed.size <= 1
+}
