@@ -257,7 +257,17 @@ fn appearances(state: State, side: Set<Text>) -> Int {
   side.map(party => state.disputes.count_by(it => it.party, party)).sum()
 }
 
-// Whether all of this party's cases went to this judge.
-pub fn has_had_only(state: State, party: Str, judge: Str) -> Bool {
-  state.disputes.all_with_key(it => it.party, party).all(row => row.key().1 == judge)
+// Returns the judge of all of a party's cases, under any of its name's keys. It's none if the party
+// has had no judge, or several.
+pub fn only_judge(state: State, keys: [Text]) -> Text? {
+  var only: Text? = none
+  for key in keys {
+    for row in state.disputes.all_with_key(it => it.party, key) {
+      judge = row.key().1
+      if only is some(known) and known != judge { return none }
+      only = judge
+    }
+  }
+
+  only
 }

@@ -7,11 +7,18 @@ import ./parties { Parties }
 import ./precedents { Precedent, Route }
 import ./state { State }
 
-// The relation holds if the two cases share a named party who has only ever been before that one
-// judge, since there's then no other judge to have picked. Otherwise the registrar is asked.
+// The relation holds if a party of both cases points to the earlier one's judge, and no party
+// points to another eligible judge, since there's then no other to have picked. Otherwise the
+// registrar is asked.
 pub fn route(state: State, case: Case, eligible: Set<Text>) -> Route {
   claim if result is :follow(followed) {
     eligible.has(followed.judge) and case.filing.related_to == followed.case
+  }
+
+  claim if result is :follow(followed) and case.verdict_on(followed.case) != true {
+    found = leads(state, case.filing.plaintiffs + case.filing.defendants)
+    (any lead in found { lead.judge == followed.judge })
+      and every lead in found { lead.judge == followed.judge or not eligible.has(lead.judge) }
   }
 
   number = case.filing.related_to else return :draw
@@ -23,16 +30,14 @@ pub fn route(state: State, case: Case, eligible: Set<Text>) -> Route {
   judge = earlier.judge() else return if earlier.withdrawn is none { :ask([number]) } else { :draw }
   if not eligible.has(judge) { return :draw }
 
-  its_parties = Parties(earlier.filing).everyone()
-  is_confirmed = verdict == true or (case.filing.plaintiffs + case.filing.defendants).any(party => {
-    keys = names.keys([party])
-    keys.any(key => its_parties.has(key))
-      and keys.all(
-        key => not names.is_placeholder(key) and disputes.has_had_only(state, key, judge)
-      )
-  })
-
-  if not is_confirmed { return :ask([number]) }
+  if verdict is none {
+    found = leads(state, case.filing.plaintiffs + case.filing.defendants)
+    its_parties = Parties(earlier.filing).everyone()
+    is_backed =
+      found.any(lead => lead.judge == judge and lead.keys.any(key => its_parties.has(key)))
+    is_opposed = found.any(lead => lead.judge != judge and eligible.has(lead.judge))
+    if not is_backed or is_opposed { return :ask([number]) }
+  }
 
   :follow(Precedent {
     case: number,
@@ -42,12 +47,24 @@ pub fn route(state: State, case: Case, eligible: Set<Text>) -> Route {
   })
 }
 
+// A party who points to a judge, by its name's keys.
+data Lead { keys: List<Text>, judge: Text }
+
+// A party points to a judge if it has only ever had that one, unless it's a placeholder.
+fn leads(state: State, parties: [Text]) -> List<Lead> {
+  parties.filter_map(party => {
+    keys = names.keys([party])
+    if keys.any(key => names.is_placeholder(key)) { return none }
+    Lead { judge: try disputes.only_judge(state, keys), keys }
+  })
+}
+
 // Unless the registrar rules, no two choices of `related_to` follow different judges.
 pub proof fn no_choice_of_judge(state: State, case: Case, eligible: Set<Text>, other_choice: Int) {
   spec other = Case { ..case, filing: Filing { ..case.filing, related_to: other_choice } }
 
-  claim if route(state, case, eligible) is :follow(one)
-      and route(state, other, eligible) is :follow(another)
+  claim if route(state, case, eligible) returns :follow(one)
+      and route(state, other, eligible) returns :follow(another)
       and case.verdict_on(one.case) != true
       and other.verdict_on(another.case) != true {
     one.judge == another.judge
