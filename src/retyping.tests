@@ -4,7 +4,7 @@ import server/scenarios
 import ./cases { Filing }
 import ./judges { Judge }
 import ./parties { Parties }
-import ./scenes { open_court, pass_a_day, with_server }
+import ./scenes { open_court, open_court_with_counsel, pass_a_day, with_server }
 
 with scenarios
 
@@ -105,4 +105,20 @@ test "typing a name with other punctuation doesn't hide a conflict or a refiling
     ("Zed LLC", "Zed, L. L. C."),
     ("D´Arcy", "Darcy"),
   ])
+}
+
+// "Wal Mart" and "Walmart" don't match each other, but each matches "Wal-Mart".
+test "a case's own punctuation counts, though an earlier one had the same parties" {
+  with_server(() => {
+    court = open_court_with_counsel()
+    for caption in ["Ann v Wal Mart", "Ann v Wal-Mart"] { _ = court.file_for("a", caption) }
+
+    wanted = court.file_for("b", "Flo v Hal")
+    pass_a_day()
+    for number in 1..=2 { court.withdraw(number) }
+
+    (steered, again) = (court.file_related("Flo v Walmart", wanted), court.file("Ann v Walmart"))
+    pass_a_day()
+    expect (court.outcome_of(steered), court.outcome_of(again)) == ("referred [3]", "refiled 2")
+  })
 }
