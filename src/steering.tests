@@ -3,6 +3,7 @@
 import time { Date }
 import ./cases { Case, Drawn, Filing }
 import ./disputes
+import ./names
 import ./precedents { Route }
 import ./relations
 import ./stamp { Stamp }
@@ -27,6 +28,11 @@ data Dealt { suit: Suit, judge: Seat, is_withdrawn: Bool }
 type Docket = List<Dealt> where it.size <= 6
 
 const signed = Stamp { by: "tia", at: Moment.epoch() }
+
+// By README.md, "Wal-Mart" matches the other two, which don't match each other.
+fn Party.matches(self, other: Party) -> Bool {
+  self == other or (self, other) is (:marked, :joined | :parted) | (:joined | :parted, :marked)
+}
 
 fn Side.parties(self) -> List<Party> { [some(@first), @second].filter_map(party => party) }
 
@@ -78,4 +84,29 @@ test "no two choices of related_to follow different judges" (
   }
 
   expect followed.size <= 1
+}
+
+fn against_eve(party: Party) -> Suit {
+  Suit {
+    plaintiffs: Side { first: party, second: none },
+    defendants: Side { first: :eve, second: none },
+  }
+}
+
+test "each of a judge's cases is found by its own names, whatever came before or after it" (
+  earlier: List<(Party, Bool)>,
+  party: Party,
+) {
+  docket = earlier.map(((name, is_withdrawn)) => Dealt {
+    suit: against_eve(name),
+    judge: :a,
+    is_withdrawn,
+  })
+
+  state = court_with(docket)
+  is_known = earlier.any(((name, _)) => name.matches(party))
+  expect (route_of(state, against_eve(party).case(), none) is :follow(_)) == is_known
+  if party is not :eve {
+    expect (disputes.only_judge(state, names.keys([party.typed])) == "a") == is_known
+  }
 }
