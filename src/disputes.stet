@@ -3,7 +3,7 @@ import server/rules
 import ./cases { Case, Filing }
 import ./parties { Parties }
 import ./precedents { Precedent, Route }
-import ./state { database, Dispute, State }
+import ./state { database, Dispute, DisputeKey, State }
 
 // This many of the largest rows still fit in one change.
 const cases_per_change = 10
@@ -13,13 +13,13 @@ const cases_per_change = 10
 pub spec fn agree_with_cases(state: State) -> Bool {
   are_all_recorded = every number: Int {
     if state.cases.row(number) is some(case) and case.judge() is some(judge) {
-      parties_id(case.filing) is some(id)
-        and state.disputes.row((id, judge)) is some(dispute)
+      Parties(case.filing) returns _
+        and state.disputes.row(key_for(Parties(case.filing), judge)) is some(dispute)
         and (case.withdrawn is none or (dispute.is_withdrawn and dispute.case <= number))
     }
   }
 
-  are_all_real = every key: (Text, Text) {
+  are_all_real = every key: DisputeKey {
     if state.disputes.row(key) is some(dispute) {
       state.cases.row(dispute.case) is some(case)
         and parties_id(case.filing) == key.0
@@ -45,10 +45,12 @@ pub spec fn is_original(state: State, number: Int, judge: Text, filing: Filing) 
     and parties_id(case.filing) == parties_id(filing)
 }
 
+pub fn key_for(sides: Parties, judge: Str) -> DisputeKey { (sides.id, copy judge, sides.spelling) }
+
 // Call this when a case gets its judge, and again when it's withdrawn.
 pub fn record(edit state: State, number: Int, case: Case, judge: Str) {
   sides = Parties(case.filing)
-  key = (sides.id, copy judge)
+  key = key_for(sides, judge)
   new = Dispute { parties: sides, case: number, is_withdrawn: case.withdrawn is not none }
   if state.disputes.get(key) is some(known) and not outranks(new, known) { return }
   state.disputes.put(key, new)
@@ -112,7 +114,7 @@ fn earlier_cases(state: State, case: Case) -> List<Precedent> {
     }
   }
 
-  claim every key: (Text, Text) {
+  claim every key: DisputeKey {
     if state.disputes.row(key) is some(dispute) and bears_on(key, dispute, Parties(case.filing)) {
       any each in result { each.judge == key.1 }
     }
@@ -131,10 +133,11 @@ fn earlier_cases(state: State, case: Case) -> List<Precedent> {
   prove every original: Int {
     every judge: Text {
       if agree_with_cases(state) and is_original(state, original, judge, case.filing) {
-        state.disputes.row((sides.id, judge)) is some(dispute)
+        state.cases.row(original) is some(withdrawn)
+          and state.disputes.row(key_for(Parties(withdrawn.filing), judge)) is some(dispute)
           and dispute.is_withdrawn
           and dispute.case <= original
-          and found.has(precedent_from((sides.id, judge), dispute, sides))
+          and found.has(precedent_from(key_for(Parties(withdrawn.filing), judge), dispute, sides))
       }
     }
   }
@@ -144,7 +147,7 @@ fn earlier_cases(state: State, case: Case) -> List<Precedent> {
 
 // Whether none of these judges has a row for the same parties, or for the same dispute.
 pub spec fn is_new_to(state: State, filing: Filing, judges: Set<Text>) -> Bool {
-  every key: (Text, Text) {
+  every key: DisputeKey {
     if state.disputes.row(key) is some(dispute) and bears_on(key, dispute, Parties(filing)) {
       not judges.has(key.1)
     }
@@ -154,7 +157,7 @@ pub spec fn is_new_to(state: State, filing: Filing, judges: Set<Text>) -> Bool {
 // Returns the earlier cases that share a dispute with these parties.
 fn precedents_for(state: State, sides: Parties) -> List<Precedent> {
   // The search misses none of them.
-  claim every key: (Text, Text) {
+  claim every key: DisputeKey {
     if state.disputes.row(key) is some(dispute) and bears_on(key, dispute, sides) {
       result.has(precedent_from(key, dispute, sides))
     }
@@ -162,7 +165,7 @@ fn precedents_for(state: State, sides: Parties) -> List<Precedent> {
 
   // It finds nothing else.
   claim every each in result {
-    any key: (Text, Text) {
+    any key: DisputeKey {
       state.disputes.row(key) is some(dispute)
         and bears_on(key, dispute, sides)
         and each == precedent_from(key, dispute, sides)
@@ -186,18 +189,18 @@ fn precedents_for(state: State, sides: Parties) -> List<Precedent> {
   found
 }
 
-fn bears_on(key: (Text, Text), dispute: Dispute, sides: Parties) -> Bool {
+fn bears_on(key: DisputeKey, dispute: Dispute, sides: Parties) -> Bool {
   key.0 == sides.id or dispute.parties.share_a_dispute(sides)
 }
 
-fn precedent_from(key: (Text, Text), dispute: Dispute, sides: Parties) -> Precedent {
+fn precedent_from(key: DisputeKey, dispute: Dispute, sides: Parties) -> Precedent {
   Dispute { case, is_withdrawn, .. } = dispute
   Precedent { case, judge: key.1, is_withdrawn, is_exact: key.0 == sides.id }
 }
 
 // Returns the keys of the rows that are worth reading.
-fn candidates(state: State, sides: Parties) -> List<(Text, Text)> {
-  claim every key: (Text, Text) {
+fn candidates(state: State, sides: Parties) -> List<DisputeKey> {
+  claim every key: DisputeKey {
     if state.disputes.row(key) is some(dispute) and bears_on(key, dispute, sides) {
       result.has(key)
     }
@@ -209,7 +212,7 @@ fn candidates(state: State, sides: Parties) -> List<(Text, Text)> {
 
   // Those include these, but a proof can't tell who a row's parties are from their hash.
   same = state.disputes.all().under(sides.id).keys()
-  prove every key: (Text, Text) {
+  prove every key: DisputeKey {
     if state.disputes.row(key) is not none and key.0 == sides.id { same.has(key) }
   }
 
@@ -217,17 +220,17 @@ fn candidates(state: State, sides: Parties) -> List<(Text, Text)> {
   keys.keys()
 }
 
-fn rows_naming(state: State, side: Set<Text>) -> Set<(Text, Text)> {
+fn rows_naming(state: State, side: Set<Text>) -> Set<DisputeKey> {
   claim every party in side {
-    every key: (Text, Text) {
+    every key: DisputeKey {
       if state.disputes.row(key) is some(dispute) and dispute.parties.has(party) { result.has(key) }
     }
   }
 
-  var keys = Set<(Text, Text)>()
+  var keys = Set<DisputeKey>()
   for party in side {
     invariant every done in side {
-      every key: (Text, Text) {
+      every key: DisputeKey {
         if not _rest.has(done)
             and state.disputes.row(key) is some(dispute)
             and dispute.parties.has(done) {

@@ -6,8 +6,9 @@ import ./cases { Filing }
 import ./names
 
 // `id` is the same for two cases just if their sides are, whichever one is suing. In a matter with
-// no defendants, the plaintiffs stand for both sides.
-pub data Parties { id: Text, one_side: Set<Text>, other_side: Set<Text> }
+// no defendants, the plaintiffs stand for both sides. Cases with one id may still match different
+// names, as "Wal-Mart" and "Wal Mart" do, and then their `spelling` differs.
+pub data Parties { id: Text, spelling: [u8; 32], one_side: Set<Text>, other_side: Set<Text> }
 
 pub fn Parties.new(filing: Filing) -> Parties {
   plaintiffs = names.Keys(filing.plaintiffs)
@@ -17,10 +18,12 @@ pub fn Parties.new(filing: Filing) -> Parties {
 
   // "Smith-Jones" has more keys than "Smith Jones", so the id goes by just their main ones.
   sides: List<List<Text>> = [compared(plaintiffs.main), compared(defendants.main)]
+  spelled: List<List<Text>> = [compared(plaintiffs.all), compared(defendants.all)]
   Parties {
     id: codec.hex(sha256.sha256(json.encode(sides.sorted()))),
-    one_side: Set.of(compared(plaintiffs.all)),
-    other_side: Set.of(compared(defendants.all)),
+    spelling: sha256.sha256(json.encode(spelled.sorted())),
+    one_side: Set.of(spelled[0]),
+    other_side: Set.of(spelled[1]),
   }
 }
 

@@ -61,14 +61,17 @@ pub DayIndexes is store.Indexes<Date, Day> {
 // `ruling` is what sent it to this closing, if an earlier one had referred it.
 pub data Entry { outcome: Outcome, conflicted: List<Text>, ruling: Ruling? = none }
 
-// Stands for all of one judge's cases that have these parties. `case` is the first that was
-// withdrawn, or else the first of all.
+// The parties' id, the judge, and the parties' spelling.
+pub type DisputeKey = (Text, Text, [u8; 32])
+
+// Stands for all of one judge's cases that have these parties, spelled this way. `case` is the
+// first that was withdrawn, or else the first of all.
 pub data Dispute { parties: Parties, case: Int, is_withdrawn: Bool }
 
 pub data DisputeIndexes { party: store.Index<Text> }
 
-pub DisputeIndexes is store.Indexes<(Text, Text), Dispute> {
-  fn add_keys(edit self, _key: (Text, Text), dispute: Dispute) {
+pub DisputeIndexes is store.Indexes<DisputeKey, Dispute> {
+  fn add_keys(edit self, _key: DisputeKey, dispute: Dispute) {
     claim every party: Text {
       @party.has(party) == ((old self).party.has(party) or dispute.parties.has(party))
     }
@@ -84,8 +87,7 @@ pub type State {
   pub cases: store.Table<Int, Case, store.InMemory, CaseIndexes> = store.Table(),  // the same
   pub days: store.Table<Date, Day, store.InMemory, DayIndexes> = store.Table(),
   pub lists: store.Table<(Date, Int), Entry> = store.Table(),  // by day and case
-  // by the parties' id and the judge
-  pub disputes: store.Table<(Text, Text), Dispute, store.InMemory, DisputeIndexes> = store.Table(),
+  pub disputes: store.Table<DisputeKey, Dispute, store.InMemory, DisputeIndexes> = store.Table(),
   pub are_disputes_complete: Bool = false,  // See `disputes.catch_up`.
   pub dealers: store.Table<Text, Dealer> = store.Table(),  // by case type
   pub finished_decks: store.Table<(Text, Int), FinishedDeck> = store.Table(),  // by type and number
@@ -94,9 +96,11 @@ pub type State {
 // The disputes are made from the cases. If the rules for comparing names change, save them and
 // their flag under new names, and they're made again at the next start.
 pub State is store.Tables {
-  disputes as "disputes_3"
-  are_disputes_complete as "are_disputes_3_complete"
-  removed = ["disputes", "disputes_2", "are_disputes_2_complete"]
+  disputes as "disputes_4"
+  are_disputes_complete as "are_disputes_4_complete"
+  removed = [
+    "disputes", "disputes_2", "are_disputes_2_complete", "disputes_3", "are_disputes_3_complete",
+  ]
 }
 
 pub const database = saved_state.Database<State>.new()

@@ -34,7 +34,7 @@ fn judges_are_remembered(before: State, after: State) -> Bool {
     and after.cases.all_changes(before.cases, (_, _, now) => {
       case = now else return true
       judge = case.judge() else return true
-      after.disputes.get((Parties(case.filing).id, judge)) is some(dispute)
+      after.disputes.get(disputes.key_for(Parties(case.filing), judge)) is some(dispute)
         and (dispute.is_withdrawn or case.withdrawn is none)
     })
 }
