@@ -61,7 +61,8 @@ The owner has decided these:
 
 The service also does this:
 - Saving a judge lists a conflict once, however many ways it's typed, unless one of those matches
-  more names, as "Wal-Mart" does beside "Walmart".
+  more names, as "Wal-Mart" does beside "Walmart". So does saving the formal parties, and the same
+  names in another order aren't a change.
 - If punctuation joins or parts a name's words, as in "Wal-Mart" for "Walmart", the two cases are
   the same dispute, and may not be the same parties. So that refiling returns to its judge by step
   2, and is referred if another judge has had the dispute too.

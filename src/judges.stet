@@ -42,9 +42,8 @@ pub JudgeV2 is store.Row {
 data JudgeV1 { name: Text, duty: Duty, conflicts: Map<Text, Text> }
 pub JudgeV1 is store.Row
 
-// A conflict that's typed in several ways is listed once, if they match just the same names.
 pub fn Judge.new(name: Str, duty: Duty, conflicts: [Name]) -> Judge {
-  judge_with(name, duty, Map.of(conflicts, each => (names.keys([each]), each)).values())
+  judge_with(name, duty, names.without_repeats(conflicts))
 }
 
 fn judge_with(name: Str, duty: Duty, conflicts: [Text]) -> Judge {

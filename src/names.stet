@@ -48,6 +48,11 @@ pub fn Keys.new(names: [Text]) -> Keys {
 
 pub fn keys(names: [Text]) -> List<Text> { matched_by(names.flat_map(name => readings(name))) }
 
+// A name that's typed in several ways is kept once, if they match just the same names.
+pub fn without_repeats(names: [Name]) -> List<Text> {
+  Map.of(names, name => (keys([name]), name)).values()
+}
+
 // Returns the name's key in each reading. No way of punctuating a placeholder, such as "John-Doe",
 // makes it a real name.
 fn readings(name: Str) -> List<Text> {

@@ -1,5 +1,6 @@
-import server/scenarios
-import ./scenes { hire, judge_form, with_server }
+import tasks
+import server/scenarios { power_loss, start }
+import ./scenes { hire, judge_form, names_form, open_court, with_server }
 
 with scenarios
 
@@ -35,5 +36,60 @@ test "a judge's entry has to be whole" {
     expect registrar.put("/judges/a", `{"name":"A","duty":"full"}`).status() == 400
     expect registrar.put("/judges/a", judge_form("a", "double")).status() == 400
     expect registrar.put("/judges/a", judge_form("a", "full", ["?"])).status() == 400
+  })
+}
+
+test "the registrar keeps the formal parties, and auditors see each change" {
+  with_server(() => {
+    court = open_court(["a", "b", "c"])
+    expect court.registrar.get("/formal-parties").body == `{"names":[]}`
+    court.list_formal([])
+    for _ in 0..2 { court.list_formal(["United States"]) }
+
+    edits = court.auditor.get("/roster-edits")
+    expect edits.int_at("items.size") == 4 and edits.text_at("items.3.made.by") == "reg"
+    expect edits.json_at("items.3")
+      == "\{\"made\":{edits.json_at("items.3.made")},\"formal_parties\":[\"United States\"]\}"
+    expect not edits.json_at("items.2").contains("formal_parties")
+
+    too_many: List<Text> = List.filled_by(501, at => "Agency {at}")
+    for form in [names_form(too_many.map(it => it[..])), names_form(["..."]), "\{\}"] {
+      expect court.registrar.put("/formal-parties", form).status() == 400
+    }
+
+    for client in [court.auditor, court.typist] {
+      expect client.put("/formal-parties", names_form(["MERS"])).status() == 403
+    }
+
+    expect court.typist.get("/formal-parties").status() == 403
+
+    power_loss()
+    start([])
+    expect court.auditor.get("/formal-parties").body == `{"names":["United States"]}`
+    court.list_formal(too_many[..500].map(it => it[..]))
+    expect court.auditor.get("/formal-parties").int_at("names.size") == 500
+  })
+}
+
+test "a formal party is listed once, and another order isn't a change" {
+  with_server(() => {
+    court = open_court([])
+    court.list_formal(["MERS", "Mers, Inc.", "United States"])
+    saved = court.auditor.get("/formal-parties")
+    expect saved.body == `{"names":["Mers, Inc.","United States"]}`
+    court.list_formal(["United States", "Mers, Inc."])
+    expect court.auditor.get("/formal-parties").body == saved.body
+    expect court.auditor.get("/roster-edits").int_at("items.size") == 1
+  })
+}
+
+test "of lists that are saved at the same time, each is recorded and the last one stands" {
+  with_server(() => {
+    court = open_court([])
+    _ = simulate(only: [], () => tasks.map_index(2, at => court.list_formal(["Agency {at}"])))
+    edits = court.auditor.get("/roster-edits")
+    expect edits.int_at("items.size") == 2
+    expect edits.json_at("items.1.formal_parties")
+      == court.auditor.get("/formal-parties").json_at("names")
   })
 }

@@ -48,6 +48,12 @@ pub fn Court.set_judge(self, id: Str, duty: Str, conflicts: [Str] = []) {
   expect @registrar.put("/judges/{id}", judge_form(id, duty, conflicts)).status() == 200
 }
 
+pub fn names_form(names: [Str]) -> Text { json.object().put("names", names).finish() }
+
+pub fn Court.list_formal(self, names: [Str]) {
+  expect @registrar.put("/formal-parties", names_form(names)).status() == 200
+}
+
 // Turns a caption such as "Ann & Bo v Cy" into the body of a filing.
 pub fn filing_form(
   caption: Str,

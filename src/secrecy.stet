@@ -10,7 +10,7 @@ import ./filings { CaseView }
 import ./lists { DayView, EntryView }
 import ./paging { Page, PageQuery }
 import ./referrals { ReferralView }
-import ./roster { EditView, JudgeView }
+import ./roster { EditView, FormalView, JudgeView }
 import ./stamp { Stamp }
 import ./state { State }
 
@@ -22,6 +22,7 @@ pub type Get =
   | day(Date)
   | referrals
   | judges
+  | formal_parties
   | roster_edits
   | decks(case_type: Text)
   | deck(case_type: Text, number: Int)
@@ -33,6 +34,7 @@ type Reply =
   | day(Page<EntryView>)
   | referrals(Page<ReferralView>)
   | judges(Page<JudgeView>)
+  | formal_parties(FormalView)
   | roster_edits(Page<EditView>)
   | decks(DeckList)
   | deck(Replay)
@@ -46,6 +48,7 @@ fn reply_to(state: State, caller: SignedIn<Text>, get: Get, query: PageQuery) ->
     :day(date) => :day(lists.entries_on(state, date, query))
     :referrals => :referrals(referrals.open_referrals(state, query))
     :judges => :judges(roster.all_judges(state, query))
+    :formal_parties => :formal_parties(roster.formal_view(state))
     :roster_edits => :roster_edits(roster.all_edits(state, query))
     :decks(case_type) => :decks(audit.decks_of(state, case_type, query))
     :deck(case_type, number) => :deck(audit.finished_deck(state, case_type, number))

@@ -8,6 +8,7 @@ import ./cases { Case, Filing, Outcome, Ruling }
 import ./dealer { Dealer }
 import ./deck { FinishedDeck }
 import ./disputes
+import ./formal_parties { FormalParties }
 import ./judges { Judge }
 import ./parties { Parties }
 import ./schedule { Schedule }
@@ -24,8 +25,20 @@ pub type Title = Text where 1 <= it.size <= 200
 
 pub data CaseType { title: Title }
 
-// A judge's entry, as an edit left it.
-pub data RosterEdit { id: Text, judge: Judge, made: Stamp }
+// A judge's entry or the list of formal parties, as an edit left it.
+pub type Edited = judge(id: Text, Judge) | formal_parties(names: Set<Text>)
+
+pub data RosterEdit { edited: Edited, made: Stamp }
+
+pub RosterEdit is store.Row {
+  version = 2
+  fn upgrade(take old: RosterEditV1) -> RosterEdit {
+    RosterEdit { edited: :judge(old.id, old.judge), made: old.made }
+  }
+}
+
+data RosterEditV1 { id: Text, judge: Judge, made: Stamp }
+pub RosterEditV1 is store.Row
 
 pub data CaseIndexes {
   entered_by: store.Index<(Text, Date)>,
@@ -83,6 +96,7 @@ pub DisputeIndexes is store.Indexes<DisputeKey, Dispute> {
 pub type State {
   pub case_types: store.Table<Text, CaseType> = store.Table(),
   pub judges: store.Table<Text, Judge> = store.Table(),
+  pub formal_parties: Frozen<FormalParties> = Frozen.of(FormalParties {}),
   pub roster_edits: store.Table<Int, RosterEdit> = store.Table(),  // numbered from 1
   pub cases: store.Table<Int, Case, store.InMemory, CaseIndexes> = store.Table(),  // the same
   pub days: store.Table<Date, Day, store.InMemory, DayIndexes> = store.Table(),
@@ -104,6 +118,10 @@ pub State is store.Tables {
 }
 
 pub const database = saved_state.Database<State>.new()
+
+pub fn State.record_edit(edit self, take edited: Edited, made: Stamp) {
+  @roster_edits.insert(@roster_edits.size() + 1, RosterEdit { edited, made })
+}
 
 // Returns the first day that hasn't closed, and adds it if this is its first case.
 pub fn State.book_next_closing(edit self, hours: Schedule, now: Moment) -> Date {
@@ -141,6 +159,7 @@ pub State is saved_state.Stored {
     State {
       case_types: _,
       judges: _,
+      formal_parties: _,
       roster_edits: _,
       cases: _,
       days: _,
@@ -157,6 +176,12 @@ pub State is saved_state.Stored {
     kept_roster =
       tx.keeps_rule("each edit of the roster is recorded", edits_are_recorded(before, after))
     proved require kept_roster
+
+    kept_formal = tx.keeps_rule(
+      "each change of the formal parties is recorded",
+      formal_parties_are_recorded(before, after),
+    )
+    proved require kept_formal
 
     kept_edits =
       tx.keeps_rule("the record of the roster's edits never changes", edits_stay(before, after))

@@ -7,7 +7,7 @@ const today = Date { year: 1970, month: 1, day: 1 }
 
 fn put_judge(edit state: State, id: Str, judge: Judge) {
   state.judges.put(id, judge)
-  state.roster_edits.insert(state.roster_edits.size() + 1, RosterEdit { id, judge, made: signed })
+  state.record_edit(:judge(id, judge), signed)
 }
 
 fn sample_court() -> State {
@@ -63,6 +63,19 @@ test "the roster can't be changed without a record" {
   expect broken_by(state => state.roster_edits.remove(1))
     == "the record of the roster's edits never changes"
   expect broken_by(state => state.case_types.remove("civil")) == "a case type is never removed"
+}
+
+test "the formal parties can't be changed without a record" {
+  recorded = each("MERS", "United States", "")
+  broken = broken_by(state => {
+    state.formal_parties = Frozen.of(FormalParties(["MERS"]))
+    if recorded != "" {
+      state.record_edit(:formal_parties(Set.of([copy recorded])), signed)
+    }
+  })
+
+  expect broken
+    == if recorded == "MERS" { "" } else { "each change of the formal parties is recorded" }
 }
 
 test "a filing is never changed or removed" {

@@ -8,9 +8,17 @@ fn types_stay(before: State, after: State) -> Bool {
 fn edits_are_recorded(before: State, after: State) -> Bool {
   after.judges.all_changes(before.judges, (id, _, judge) => {
     after.roster_edits.get(before.roster_edits.size() + 1) is some(record)
-      and record.id == id
-      and judge == some(record.judge)
+      and record.edited is :judge(recorded_id, recorded)
+      and recorded_id == id
+      and judge == some(recorded)
   })
+}
+
+fn formal_parties_are_recorded(before: State, after: State) -> Bool {
+  after.formal_parties == before.formal_parties
+    or (after.roster_edits.get(before.roster_edits.size() + 1) is some(record)
+      and record.edited is :formal_parties(recorded)
+      and recorded == after.formal_parties.names)
 }
 
 fn edits_stay(before: State, after: State) -> Bool {

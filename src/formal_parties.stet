@@ -1,0 +1,10 @@
+// The names that captions carry as a formality, such as "United States" in a foreclosure. A name
+// can't show that it's one, so the registrar lists them.
+import ./names { Name }
+
+// `names` is as they were typed.
+pub data FormalParties { names: Set<Text> = Set(), keys: Set<Text> = Set() }
+
+pub fn FormalParties.new(listed: [Name]) -> FormalParties {
+  FormalParties { names: Set.of(names.without_repeats(listed)), keys: Set.of(names.keys(listed)) }
+}
