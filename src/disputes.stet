@@ -1,5 +1,6 @@
 // Remembers which judges have had which parties' cases, for as long as the court runs.
 import server/rules
+import ./captions { Caption }
 import ./cases { Case, Filing }
 import ./parties { Parties }
 import ./precedents { Precedent, Route }
@@ -115,18 +116,18 @@ fn earlier_cases(state: State, case: Case) -> List<Precedent> {
   }
 
   claim every key: DisputeKey {
-    if state.disputes.row(key) is some(dispute) and bears_on(key, dispute, Parties(case.filing)) {
+    if state.disputes.row(key) is some(dispute) and bears_on(key, dispute, Caption(case.filing)) {
       any each in result { each.judge == key.1 }
     }
   }
 
-  sides = Parties(case.filing)
-  var found = precedents_for(state, sides)
+  caption = Caption(case.filing)
+  var found = precedents_for(state, caption)
 
   // That has only one of a judge's cases with the same parties, and since the ruling, a withdrawal
   // may have changed which.
   if case.rulings.last()?.follows is some(chosen)
-      and precedent_numbered(state, chosen, sides) is some(earlier) {
+      and precedent_numbered(state, chosen, caption) is some(earlier) {
     found.push(earlier)
   }
 
@@ -137,7 +138,7 @@ fn earlier_cases(state: State, case: Case) -> List<Precedent> {
           and state.disputes.row(key_for(Parties(withdrawn.filing), judge)) is some(dispute)
           and dispute.is_withdrawn
           and dispute.case <= original
-          and found.has(precedent_from(key_for(Parties(withdrawn.filing), judge), dispute, sides))
+          and found.has(precedent_from(key_for(Parties(withdrawn.filing), judge), dispute, caption))
       }
     }
   }
@@ -148,18 +149,18 @@ fn earlier_cases(state: State, case: Case) -> List<Precedent> {
 // Whether none of these judges has a row for the same parties, or for the same dispute.
 pub spec fn is_new_to(state: State, filing: Filing, judges: Set<Text>) -> Bool {
   every key: DisputeKey {
-    if state.disputes.row(key) is some(dispute) and bears_on(key, dispute, Parties(filing)) {
+    if state.disputes.row(key) is some(dispute) and bears_on(key, dispute, Caption(filing)) {
       not judges.has(key.1)
     }
   }
 }
 
 // Returns the earlier cases that share a dispute with these parties.
-fn precedents_for(state: State, sides: Parties) -> List<Precedent> {
+fn precedents_for(state: State, caption: Caption) -> List<Precedent> {
   // The search misses none of them.
   claim every key: DisputeKey {
-    if state.disputes.row(key) is some(dispute) and bears_on(key, dispute, sides) {
-      result.has(precedent_from(key, dispute, sides))
+    if state.disputes.row(key) is some(dispute) and bears_on(key, dispute, caption) {
+      result.has(precedent_from(key, dispute, caption))
     }
   }
 
@@ -167,53 +168,53 @@ fn precedents_for(state: State, sides: Parties) -> List<Precedent> {
   claim every each in result {
     any key: DisputeKey {
       state.disputes.row(key) is some(dispute)
-        and bears_on(key, dispute, sides)
-        and each == precedent_from(key, dispute, sides)
+        and bears_on(key, dispute, caption)
+        and each == precedent_from(key, dispute, caption)
     }
   }
 
-  worth_reading = candidates(state, sides)
+  worth_reading = candidates(state, caption)
   var found = List<Precedent>()
   for at, key in worth_reading {
     invariant every done in worth_reading[..at] {
-      if state.disputes.row(done) is some(dispute) and bears_on(done, dispute, sides) {
-        found.has(precedent_from(done, dispute, sides))
+      if state.disputes.row(done) is some(dispute) and bears_on(done, dispute, caption) {
+        found.has(precedent_from(done, dispute, caption))
       }
     }
 
     _ = state.disputes.read(key, dispute => {
-      if bears_on(key, dispute, sides) { found.push(precedent_from(key, dispute, sides)) }
+      if bears_on(key, dispute, caption) { found.push(precedent_from(key, dispute, caption)) }
     })
   }
 
   found
 }
 
-fn bears_on(key: DisputeKey, dispute: Dispute, sides: Parties) -> Bool {
-  key.0 == sides.id or dispute.parties.share_a_dispute(sides)
+fn bears_on(key: DisputeKey, dispute: Dispute, caption: Caption) -> Bool {
+  key.0 == caption.id or caption.shares_a_dispute(dispute.parties)
 }
 
-fn precedent_from(key: DisputeKey, dispute: Dispute, sides: Parties) -> Precedent {
+fn precedent_from(key: DisputeKey, dispute: Dispute, caption: Caption) -> Precedent {
   Dispute { case, is_withdrawn, .. } = dispute
-  Precedent { case, judge: key.1, is_withdrawn, is_exact: key.0 == sides.id }
+  Precedent { case, judge: key.1, is_withdrawn, is_exact: key.0 == caption.id }
 }
 
 // Returns the keys of the rows that are worth reading.
-fn candidates(state: State, sides: Parties) -> List<DisputeKey> {
+fn candidates(state: State, caption: Caption) -> List<DisputeKey> {
   claim every key: DisputeKey {
-    if state.disputes.row(key) is some(dispute) and bears_on(key, dispute, sides) {
+    if state.disputes.row(key) is some(dispute) and bears_on(key, dispute, caption) {
       result.has(key)
     }
   }
 
   // Each has someone from both sides, so search by the side that's been in court less often.
-  is_first_rarer = appearances(state, sides.one_side) <= appearances(state, sides.other_side)
-  var keys = rows_naming(state, if is_first_rarer { sides.one_side } else { sides.other_side })
+  is_first_rarer = appearances(state, caption.one_side) <= appearances(state, caption.other_side)
+  var keys = rows_naming(state, if is_first_rarer { caption.one_side } else { caption.other_side })
 
   // Those include these, but a proof can't tell who a row's parties are from their hash.
-  same = state.disputes.all().under(sides.id).keys()
+  same = state.disputes.all().under(caption.id).keys()
   prove every key: DisputeKey {
-    if state.disputes.row(key) is not none and key.0 == sides.id { same.has(key) }
+    if state.disputes.row(key) is not none and key.0 == caption.id { same.has(key) }
   }
 
   keys.extend(same)
@@ -246,14 +247,14 @@ fn rows_naming(state: State, side: Set<Text>) -> Set<DisputeKey> {
 }
 
 // Returns one earlier case, if it has a judge and shares a dispute with these parties.
-fn precedent_numbered(state: State, number: Int, sides: Parties) -> Precedent? {
+fn precedent_numbered(state: State, number: Int, caption: Caption) -> Precedent? {
   case = try state.cases.get(number)
   judge = try case.judge()
   its_sides = Parties(case.filing)
-  if not its_sides.share_a_dispute(sides) { return none }
+  if not caption.shares_a_dispute(its_sides) { return none }
 
   is_withdrawn = case.withdrawn is not none
-  Precedent { case: number, judge, is_withdrawn, is_exact: its_sides.id == sides.id }
+  Precedent { case: number, judge, is_withdrawn, is_exact: its_sides.id == caption.id }
 }
 
 fn appearances(state: State, side: Set<Text>) -> Int {

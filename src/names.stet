@@ -34,17 +34,16 @@ type Reading =
 // Ignores case, accents, invisible characters, filler words and the order of words.
 pub fn key(name: Str) -> Text { key_of_words(Reading.usual.words_in(plain(name))) }
 
-// The keys that some names are matched by, in order and each once. Two names match if they share
-// one of `all`. `main` is from just one reading of each name.
+// The keys that a name is matched by, in order and each once. Two names match if they share one of
+// `all`. `main` is from just one reading.
 pub data Keys { main: List<Text>, all: List<Text> }
 
-pub fn Keys.new(names: [Text]) -> Keys {
-  by_name = names.map(name => readings(name))
-  Keys {
-    main: matched_by(by_name.map(it => it.first() else panic("a name has a reading"))),
-    all: matched_by(by_name.flat_map(it => it)),
-  }
+pub fn Keys.new(name: Str) -> Keys {
+  each_reading = readings(name)
+  Keys { main: matched_by(each_reading.first_items(1)), all: matched_by(each_reading) }
 }
+
+pub fn Keys.is_placeholder(self) -> Bool { @all.any(key => is_placeholder(key)) }
 
 pub fn keys(names: [Text]) -> List<Text> { matched_by(names.flat_map(name => readings(name))) }
 

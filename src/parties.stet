@@ -1,62 +1,77 @@
 // The two sides of a case, by their names' keys.
 import codec
-import json
+import json { Json }
 import sha256
 import ./cases { Filing }
 import ./names
 
+// The keys of one party's name.
+pub type Party = List<Text>
+
 // `id` is the same for two cases just if their sides are, whichever one is suing. In a matter with
 // no defendants, the plaintiffs stand for both sides. Cases with one id may still match different
 // names, as "Wal-Mart" and "Wal Mart" do, and then their `spelling` differs.
-pub data Parties { id: Text, spelling: [u8; 32], one_side: Set<Text>, other_side: Set<Text> }
+pub data Parties { id: Text, spelling: [u8; 32], one_side: List<Party>, other_side: List<Party> }
 
 pub fn Parties.new(filing: Filing) -> Parties {
-  plaintiffs = names.Keys(filing.plaintiffs)
-  defendants = names.Keys(
-    if filing.defendants.is_empty() { filing.plaintiffs[..] } else { filing.defendants[..] }
-  )
+  defendants = if filing.defendants.is_empty() {
+    filing.plaintiffs[..]
+  } else {
+    filing.defendants[..]
+  }
+
+  one = compared(filing.plaintiffs.map(name => names.Keys(name)))
+  other = compared(defendants.map(name => names.Keys(name)))
+  (one_side, other_side) =
+    (in_order(one.map(name => name.all)), in_order(other.map(name => name.all)))
 
   // "Smith-Jones" has more keys than "Smith Jones", so the id goes by just their main ones.
-  sides: List<List<Text>> = [compared(plaintiffs.main), compared(defendants.main)]
-  spelled: List<List<Text>> = [compared(plaintiffs.all), compared(defendants.all)]
-  Parties {
-    id: codec.hex(sha256.sha256(json.encode(sides.sorted()))),
-    spelling: sha256.sha256(json.encode(spelled.sorted())),
-    one_side: Set.of(spelled[0]),
-    other_side: Set.of(spelled[1]),
-  }
+  id = digest(
+    in_order(one.flat_map(name => name.main)),
+    in_order(other.flat_map(name => name.main)),
+  )
+  Parties { id: codec.hex(id), spelling: digest(one_side, other_side), one_side, other_side }
 }
 
-// Returns the keys that a side is compared by. Anyone can add "John Doe" to a caption, so a
+fn in_order<T: Ordered + Copy + Owned>(take items: List<T>) -> List<T> {
+  items.sort()
+  items.dedup()
+  items
+}
+
+// It's the same whichever side comes first.
+fn digest<T: Json + Ordered + Copy>(one: List<T>, other: List<T>) -> [u8; 32] {
+  sides: List<List<T>> = [one, other]
+  sha256.sha256(json.encode(sides.sorted()))
+}
+
+// Returns the names that a side is compared by. Anyone can add "John Doe" to a caption, so a
 // placeholder only counts if there's nothing else to know the side by.
-fn compared(side: [Text]) -> List<Text> {
-  claim every key in side { names.is_placeholder(key) or result.has(key) }
-  claim if side.all(key => names.is_placeholder(key)) {
+fn compared(side: [names.Keys]) -> List<names.Keys> {
+  claim every name in side { name.is_placeholder() or result.has(name) }
+  claim if side.all(name => name.is_placeholder()) {
     result == side
   } else {
-    every key in result { side.has(key) and not names.is_placeholder(key) }
+    every name in result { side.has(name) and not name.is_placeholder() }
   }
 
-  real = side.filter(key => not names.is_placeholder(key))
+  real = side.filter(name => not name.is_placeholder())
   if real.is_empty() { side } else { real }
 }
 
-pub fn Parties.everyone(self) -> Set<Text> { @one_side.union(@other_side) }
-
-pub spec fn Parties.has(self, party: Text) -> Bool {
-  @one_side.has(party) or @other_side.has(party)
-}
-
-// Whether the same two parties face each other in both cases. One shared party isn't enough, or
-// every prosecution would go to one judge.
-pub fn Parties.share_a_dispute(self, other: Parties) -> Bool {
-  claim result == any one in @one_side {
-    any opponent in @other_side {
-      (other.one_side.has(one) and other.other_side.has(opponent))
-        or (other.one_side.has(opponent) and other.other_side.has(one))
-    }
+pub fn keys_of(side: [Party]) -> Set<Text> {
+  claim every key: Text {
+    result.has(key) == any party in side { party.has(key) }
   }
 
-  (@one_side.has_any(other.one_side) and @other_side.has_any(other.other_side))
-    or (@one_side.has_any(other.other_side) and @other_side.has_any(other.one_side))
+  var keys = Set<Text>()
+  for party in side { keys.extend(party) }
+
+  keys
+}
+
+pub fn Parties.everyone(self) -> Set<Text> { keys_of(@one_side).union(keys_of(@other_side)) }
+
+pub spec fn Parties.has(self, key: Text) -> Bool {
+  (any party in @one_side { party.has(key) }) or any party in @other_side { party.has(key) }
 }

@@ -10,17 +10,6 @@ test "the same sides have the same id, however they're typed" {
   expect sides(["Ann Lee"], ["Acme", "Bo"]).id != id
 }
 
-test "two cases share a dispute if the same two parties face each other" {
-  case = sides(["Ann", "Bo"], ["Acme"])
-  expect case.share_a_dispute(sides(["Ann"], ["Acme", "Zed"]))
-  expect case.share_a_dispute(sides(["Acme"], ["Bo"]))
-  expect case.share_a_dispute(sides(["Ann", "Acme"], []))
-  expect not case.share_a_dispute(sides(["Cy"], ["Acme"]))
-  expect not case.share_a_dispute(sides(["Ann", "Bo"], ["Zed"]))
-  expect not case.share_a_dispute(sides(["Ann"], []))
-  expect sides(["Ann"], []).share_a_dispute(sides(["Ann", "Bo"], []))
-}
-
 type Person = ann | bo | john | samuel_doe
 type Unnamed = doe | does | occupants | unknown
 type Qualifier = all | any | heirs | inclusive | jane | john | other | persons | through | the
@@ -43,10 +32,10 @@ fn Side.typed(self) -> List<Text> { @placeholders.map(it => it.typed()) + @real(
 test "placeholders beside a real name don't change a case's parties" (one: Side, other: Side) {
   expect sides(one.typed(), other.typed()) == sides(one.real(), other.real())
   expect sides(one.typed(), []) == sides(one.real(), [])
-  expect sides(one.typed(), other.typed()).one_side == Set.of(names.keys(one.real()))
+  expect keys_of(sides(one.typed(), other.typed()).one_side) == Set.of(names.keys(one.real()))
 }
 
 test "a side that has only placeholders keeps them all" (unnamed: List<Placeholder>) {
   typed = unnamed.map(it => it.typed())
-  expect sides(typed, ["Acme"]).one_side == Set.of(names.keys(typed))
+  expect keys_of(sides(typed, ["Acme"]).one_side) == Set.of(names.keys(typed))
 }

@@ -53,9 +53,9 @@ data Lead { keys: List<Text>, judge: Text }
 // A party points to a judge if it has only ever had that one, unless it's a placeholder.
 fn leads(state: State, parties: [Text]) -> List<Lead> {
   parties.filter_map(party => {
-    keys = names.keys([party])
-    if keys.any(key => names.is_placeholder(key)) { return none }
-    Lead { judge: try disputes.only_judge(state, keys), keys }
+    keys = names.Keys(party)
+    if keys.is_placeholder() { return none }
+    Lead { judge: try disputes.only_judge(state, keys.all), keys: keys.all }
   })
 }
 

@@ -1,6 +1,7 @@
 // Typing a name another way, as README.md allows, never hides a conflict or a refiling.
 import unicode
 import server/scenarios
+import ./captions { Caption }
 import ./cases { Filing }
 import ./judges { Judge }
 import ./parties { Parties }
@@ -43,7 +44,7 @@ fn against(defendant: Text) -> Filing {
 
 fn expect_one_party(first: Text, second: Text) {
   expect not Judge("A", :full, [first]).is_eligible(against(second).involved())
-  expect Parties(against(first)).share_a_dispute(Parties(against(second)))
+  expect Caption(against(first)).shares_a_dispute(Parties(against(second)))
 }
 
 test "any of a name's marks can be changed to another, or to a space" (pieces: Pieces) {

@@ -1,0 +1,18 @@
+fn filing(plaintiffs: [Text], defendants: [Text]) -> Filing {
+  Filing { case_type: "civil", plaintiffs, defendants, lawyers: [] }
+}
+
+fn is_one_dispute(new: Filing, earlier: Filing) -> Bool {
+  Caption(new).shares_a_dispute(Parties(earlier))
+}
+
+test "two cases share a dispute if the same two parties face each other" {
+  case = filing(["Ann", "Bo"], ["Acme"])
+  expect is_one_dispute(case, filing(["Ann"], ["Acme", "Zed"]))
+  expect is_one_dispute(case, filing(["Acme"], ["Bo"]))
+  expect is_one_dispute(case, filing(["Ann", "Acme"], []))
+  expect not is_one_dispute(case, filing(["Cy"], ["Acme"]))
+  expect not is_one_dispute(case, filing(["Ann", "Bo"], ["Zed"]))
+  expect not is_one_dispute(case, filing(["Ann"], []))
+  expect is_one_dispute(filing(["Ann"], []), filing(["Ann", "Bo"], []))
+}
