@@ -79,6 +79,9 @@ The service also does this:
   closing goes by today's rules, so the case may be drawn after all.
 - A case that's withdrawn before closing isn't dealt. It's unsealed and listed with the others.
 - Eligibility goes by the roster at closing. Every judge hears every type of case.
+- A change of the formal parties during a closing applies to the cases that are still to be dealt.
+- A ruling between two judges lapses if a change of the formal parties leaves the chosen case
+  outside the dispute. The next closing takes the steps again.
 - A new deck adds a round of turns, each judge's share, only if some judge is owed less than theirs.
 - What a judge on leave is owed waits for their return.
 - Every day of the week closes. A day with no cases has no list, and a closing that's missed while

@@ -1,38 +1,95 @@
-// Compares a new case's parties with those of earlier cases.
+// Compares a new case's parties with those of earlier cases, by the list of formal parties as it
+// stands. A name is a principal of its side if it isn't listed, or if it's alone there, which means
+// that the side has no unlisted name.
 import ./cases { Filing }
+import ./formal_parties { FormalParties }
 import ./parties { Parties, Party }
 
-// `id` is that of the new case's parties, and each side has all of its names' keys.
-pub data Caption { id: Text, one_side: Set<Text>, other_side: Set<Text> }
+// The keys of all of a side's names, and those of just its principals.
+pub data Side { keys: Set<Text>, principals: Set<Text> }
 
-pub fn Caption.new(filing: Filing) -> Caption {
-  sides = Parties(filing)
-  Caption {
-    id: sides.id,
-    one_side: parties.keys_of(sides.one_side),
-    other_side: parties.keys_of(sides.other_side),
-  }
+// `id` is that of the new case's parties.
+pub data Caption { id: Text, one_side: Side, other_side: Side, formal: Frozen<FormalParties> }
+
+pub fn Caption.new(filing: Filing, formal: Frozen<FormalParties>) -> Caption {
+  Parties { id, one_side, other_side, .. } = Parties(filing)
+  Caption { id, one_side: Side(one_side, formal), other_side: Side(other_side, formal), formal }
 }
 
-// Whether the same two parties face each other in both cases. One shared party isn't enough, or
-// every prosecution would go to one judge.
-pub fn Caption.shares_a_dispute(self, earlier: Parties) -> Bool {
-  claim result == any one in @one_side {
-    any opponent in @other_side {
-      (is_on(earlier.one_side, one) and is_on(earlier.other_side, opponent))
-        or (is_on(earlier.one_side, opponent) and is_on(earlier.other_side, one))
-    }
+fn Side.new(names: [Party], formal: FormalParties) -> Side {
+  claim every key: Text { result.keys.has(key) == is_on(names, key) }
+  claim every key: Text {
+    result.principals.has(key) == is_principal(names, key, formal)
   }
 
-  (shares_a_party(@one_side, earlier.one_side) and shares_a_party(@other_side, earlier.other_side))
-    or (shares_a_party(@one_side, earlier.other_side)
-      and shares_a_party(@other_side, earlier.one_side))
+  unlisted = names.filter(party => not formal.has(party))
+  Side {
+    keys: parties.keys_of(names),
+    principals: parties.keys_of(if unlisted.is_empty() { names } else { unlisted[..] }),
+  }
 }
 
 spec fn is_on(side: [Party], key: Text) -> Bool {
   any party in side { party.has(key) }
 }
 
-fn shares_a_party(side: Set<Text>, earlier: [Party]) -> Bool {
-  earlier.any(party => party.any(key => side.has(key)))
+spec fn is_principal(side: [Party], key: Text, formal: FormalParties) -> Bool {
+  any party in side {
+    party.has(key) and (not formal.has(party) or every each in side { formal.has(each) })
+  }
+}
+
+// Whether the same two parties face each other in both cases. One shared party isn't enough, or
+// every prosecution would go to one judge.
+pub fn Caption.shares_a_dispute(self, earlier: Parties, is_withdrawn: Bool) -> Bool {
+  claim result == any one in @one_side.keys {
+    any opponent in @other_side.keys {
+      (@is_shared(one, @one_side, earlier.one_side, is_withdrawn)
+          and @is_shared(opponent, @other_side, earlier.other_side, is_withdrawn))
+        or (@is_shared(one, @one_side, earlier.other_side, is_withdrawn)
+          and @is_shared(opponent, @other_side, earlier.one_side, is_withdrawn))
+    }
+  }
+
+  // Whatever is listed, adding parties to a withdrawn case never makes it a new dispute.
+  claim if is_withdrawn
+      and @one_side.has_all_of(earlier.one_side)
+      and @other_side.has_all_of(earlier.other_side) {
+    result
+  }
+
+  (@shares_a_party(@one_side, earlier.one_side, is_withdrawn)
+      and @shares_a_party(@other_side, earlier.other_side, is_withdrawn))
+    or (@shares_a_party(@one_side, earlier.other_side, is_withdrawn)
+      and @shares_a_party(@other_side, earlier.one_side, is_withdrawn))
+}
+
+spec fn Caption.is_shared(
+  self,
+  key: Text,
+  side: Side,
+  earlier: [Party],
+  is_withdrawn: Bool,
+) -> Bool {
+  (is_ours, is_theirs) = (side.principals.has(key), is_principal(earlier, key, @formal))
+  is_on(earlier, key) and ((is_ours and is_theirs) or (is_withdrawn and (is_ours or is_theirs)))
+}
+
+spec fn Side.has_all_of(self, earlier: [Party]) -> Bool {
+  not earlier.is_empty() and every party in earlier {
+    any key in party { @keys.has(key) }
+  }
+}
+
+// The party has to be a principal in both cases. In one is enough if the earlier case is withdrawn,
+// or adding a party beside a listed name, or dropping one, would win a fresh draw.
+fn Caption.shares_a_party(self, side: Side, earlier: [Party], is_withdrawn: Bool) -> Bool {
+  claim result == any key in side.keys { @is_shared(key, side, earlier, is_withdrawn) }
+
+  are_all_listed = earlier.all(party => @formal.has(party))
+  earlier.any(party => party.any(key => {
+    if not side.keys.has(key) { return false }
+    (is_ours, is_theirs) = (side.principals.has(key), are_all_listed or not @formal.has(party))
+    if is_withdrawn { is_ours or is_theirs } else { is_ours and is_theirs }
+  }))
 }

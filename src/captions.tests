@@ -3,7 +3,7 @@ fn filing(plaintiffs: [Text], defendants: [Text]) -> Filing {
 }
 
 fn is_one_dispute(new: Filing, earlier: Filing) -> Bool {
-  Caption(new).shares_a_dispute(Parties(earlier))
+  Caption(new, Frozen.of(FormalParties {})).shares_a_dispute(Parties(earlier), is_withdrawn: false)
 }
 
 test "two cases share a dispute if the same two parties face each other" {

@@ -116,12 +116,13 @@ fn earlier_cases(state: State, case: Case) -> List<Precedent> {
   }
 
   claim every key: DisputeKey {
-    if state.disputes.row(key) is some(dispute) and bears_on(key, dispute, Caption(case.filing)) {
+    if state.disputes.row(key) is some(dispute)
+        and bears_on(key, dispute, Caption(case.filing, state.formal_parties)) {
       any each in result { each.judge == key.1 }
     }
   }
 
-  caption = Caption(case.filing)
+  caption = Caption(case.filing, state.formal_parties)
   var found = precedents_for(state, caption)
 
   // That has only one of a judge's cases with the same parties, and since the ruling, a withdrawal
@@ -149,7 +150,8 @@ fn earlier_cases(state: State, case: Case) -> List<Precedent> {
 // Whether none of these judges has a row for the same parties, or for the same dispute.
 pub spec fn is_new_to(state: State, filing: Filing, judges: Set<Text>) -> Bool {
   every key: DisputeKey {
-    if state.disputes.row(key) is some(dispute) and bears_on(key, dispute, Caption(filing)) {
+    if state.disputes.row(key) is some(dispute)
+        and bears_on(key, dispute, Caption(filing, state.formal_parties)) {
       not judges.has(key.1)
     }
   }
@@ -191,7 +193,7 @@ fn precedents_for(state: State, caption: Caption) -> List<Precedent> {
 }
 
 fn bears_on(key: DisputeKey, dispute: Dispute, caption: Caption) -> Bool {
-  key.0 == caption.id or caption.shares_a_dispute(dispute.parties)
+  key.0 == caption.id or caption.shares_a_dispute(dispute.parties, dispute.is_withdrawn)
 }
 
 fn precedent_from(key: DisputeKey, dispute: Dispute, caption: Caption) -> Precedent {
@@ -208,8 +210,10 @@ fn candidates(state: State, caption: Caption) -> List<DisputeKey> {
   }
 
   // Each has someone from both sides, so search by the side that's been in court less often.
-  is_first_rarer = appearances(state, caption.one_side) <= appearances(state, caption.other_side)
-  var keys = rows_naming(state, if is_first_rarer { caption.one_side } else { caption.other_side })
+  is_first_rarer =
+    appearances(state, caption.one_side.keys) <= appearances(state, caption.other_side.keys)
+  var keys =
+    rows_naming(state, if is_first_rarer { caption.one_side.keys } else { caption.other_side.keys })
 
   // Those include these, but a proof can't tell who a row's parties are from their hash.
   same = state.disputes.all().under(caption.id).keys()
@@ -251,9 +255,9 @@ fn precedent_numbered(state: State, number: Int, caption: Caption) -> Precedent?
   case = try state.cases.get(number)
   judge = try case.judge()
   its_sides = Parties(case.filing)
-  if not caption.shares_a_dispute(its_sides) { return none }
-
   is_withdrawn = case.withdrawn is not none
+  if not caption.shares_a_dispute(its_sides, is_withdrawn) { return none }
+
   Precedent { case: number, judge, is_withdrawn, is_exact: its_sides.id == caption.id }
 }
 

@@ -8,3 +8,6 @@ pub data FormalParties { names: Set<Text> = Set(), keys: Set<Text> = Set() }
 pub fn FormalParties.new(listed: [Name]) -> FormalParties {
   FormalParties { names: Set.of(names.without_repeats(listed)), keys: Set.of(names.keys(listed)) }
 }
+
+// `name_keys` is the keys of one name, which is listed if it matches any name on the list.
+pub fn FormalParties.has(self, name_keys: [Text]) -> Bool { name_keys.any(key => @keys.has(key)) }

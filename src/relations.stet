@@ -50,11 +50,12 @@ pub fn route(state: State, case: Case, eligible: Set<Text>) -> Route {
 // A party who points to a judge, by its name's keys.
 data Lead { keys: List<Text>, judge: Text }
 
-// A party points to a judge if it has only ever had that one, unless it's a placeholder.
+// A party points to a judge if it has only ever had that one, unless it's a placeholder or is
+// listed as a formal party.
 fn leads(state: State, parties: [Text]) -> List<Lead> {
   parties.filter_map(party => {
     keys = names.Keys(party)
-    if keys.is_placeholder() { return none }
+    if keys.is_placeholder() or state.formal_parties.has(keys.all) { return none }
     Lead { judge: try disputes.only_judge(state, keys.all), keys: keys.all }
   })
 }

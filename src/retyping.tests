@@ -3,6 +3,7 @@ import unicode
 import server/scenarios
 import ./captions { Caption }
 import ./cases { Filing }
+import ./formal_parties { FormalParties }
 import ./judges { Judge }
 import ./parties { Parties }
 import ./scenes { open_court, open_court_with_counsel, pass_a_day, with_server }
@@ -44,7 +45,8 @@ fn against(defendant: Text) -> Filing {
 
 fn expect_one_party(first: Text, second: Text) {
   expect not Judge("A", :full, [first]).is_eligible(against(second).involved())
-  expect Caption(against(first)).shares_a_dispute(Parties(against(second)))
+  expect Caption(against(first), Frozen.of(FormalParties {}))
+    .shares_a_dispute(Parties(against(second)), is_withdrawn: false)
 }
 
 test "any of a name's marks can be changed to another, or to a space" (pieces: Pieces) {
