@@ -30,20 +30,6 @@ fn Suit.has_sides_of(self, other: Suit) -> Bool {
   ours == theirs or ours == (theirs.1, theirs.0)
 }
 
-// Returns each pair of parties who face each other, both ways round.
-fn Suit.opponents(self) -> Set<(Text, Text)> {
-  (suing, sued) = @sides()
-  var pairs = Set<(Text, Text)>()
-  for one in suing {
-    for other in sued {
-      pairs.add((one, other))
-      pairs.add((other, one))
-    }
-  }
-
-  pairs
-}
-
 fn Suit.names(self, party: Text) -> Bool { @plaintiffs.has(party) or @defendants.has(party) }
 
 pub type Reason = no_eligible_judge | several_earlier_judges | unconfirmed_relation
@@ -68,7 +54,7 @@ pub data Filed {
 }
 
 // Case n is `docket[n - 1]`.
-pub data Model { roster: Map<Seat, Seated>, docket: List<Filed> = [] }
+pub data Model { roster: Map<Seat, Seated>, docket: List<Filed> = [], formal: List<Text> = [] }
 
 fn Model.may_hear(self, judge: Seat, suit: Suit) -> Bool {
   seated = @roster[judge]
@@ -98,12 +84,29 @@ fn first_of(cases: [Filed]) -> Int? {
   (cases.first_where(case => case.is_withdrawn) else cases.first())?.number
 }
 
+fn Model.is_alone_on(self, side: Set<Text>) -> Bool {
+  not side.any(name => name != placeholder and not @formal.has(name))
+}
+
+fn Model.share_a_name(self, side: Set<Text>, earlier: Set<Text>, is_withdrawn: Bool) -> Bool {
+  times_alone = Int(@is_alone_on(side)) + Int(@is_alone_on(earlier))
+  side.any(name => {
+    earlier.has(name) and (not @formal.has(name) or times_alone >= if is_withdrawn { 1 } else { 2 })
+  })
+}
+
+fn Model.is_same_dispute(self, suit: Suit, earlier: Filed) -> Bool {
+  ((suing, sued), (one, other)) = (suit.sides(), earlier.suit.sides())
+  [(one, other), (other, one)].any(((first, second)) => {
+    @share_a_name(suing, first, earlier.is_withdrawn) and @share_a_name(sued, second, earlier.is_withdrawn)
+  })
+}
+
 fn Model.by_parties(self, case: Filed) -> Verdict? {
-  opponents = case.suit.opponents()
   earlier = @docket.filter(other => {
     other.judge is some(seat)
       and @may_hear(seat, case.suit)
-      and other.suit.opponents().has_any(opponents)
+      and (other.suit.has_sides_of(case.suit) or @is_same_dispute(case.suit, other))
   })
 
   if first_of(earlier.filter(other => other.suit.has_sides_of(case.suit))) is some(number) {
@@ -139,5 +142,5 @@ fn Model.by_relation(self, case: Filed) -> Verdict? {
 
 fn Model.points_to(self, party: Text, judge: Seat) -> Bool {
   had = @docket.filter(case => case.suit.names(party)).filter_map(case => case.judge)
-  party != placeholder and had.has(judge) and had.all(seat => seat == judge)
+  party != placeholder and not @formal.has(party) and had.has(judge) and had.all(seat => seat == judge)
 }

@@ -36,6 +36,7 @@ type Step =
   | file_strangers(Batch, Kind, lawyer: Party?)  // enough of these use up a deck
   | withdraw(u8)
   | set_judge(Seat, Workload, conflict: Party?, Suffix?)
+  | list_formal(List<Party>, Suffix?)
   | rule_on(u8, follows: u8?)
   | rule_on_referrals(choice: u8?)
   | close
@@ -245,6 +246,10 @@ fn Play.take_step(edit self, step: Step) {
       @court.set_judge(seat.name, duty.name, typed(conflicts, suffix).map(it => it[..]))
       @model.roster[seat] = Seated { duty, conflict: conflicts.first() }
     }
+    :list_formal(listed, suffix) => {
+      @model.formal = listed.map(party => "{party.name}")
+      @court.list_formal(typed(@model.formal, suffix).map(it => it[..]))
+    }
     :rule_on(choice, follows) => @rule_on(@pick_case(choice) else return, @pick_case(follows))
     :rule_on_referrals(choice) => {
       @close()
@@ -306,6 +311,45 @@ test "any history after a ruling between two judges keeps them too" (choice: u8,
   set_time_limit(5m)
   model = play_out(two_judges + [:rule_on_referrals(choice)] + later.first_items(12))
   expect model.docket[2].rulings[0].earlier_cases == [1, 2]
+}
+
+// With only three parties, most of a history's cases have one in common.
+type Regular = Int where 0 <= it < 3
+
+data Crowded {
+  plaintiffs: (Regular, Regular),
+  defendants: (Regular, Regular),
+  related_to: u8?,
+  then_withdraw: u8?,
+  then_list: List<Regular>?,
+}
+
+fn side_of(regulars: (Regular, Regular)) -> Side {
+  Side { first: Party.all[regulars.0], second: Party.all[regulars.1] }
+}
+
+fn Crowded.steps(self) -> List<Step> {
+  var steps: List<Step> = [
+    :file(side_of(@plaintiffs), side_of(@defendants), Details { related_to: @related_to }),
+    :close,
+  ]
+  if @then_withdraw is some(choice) { steps.push(:withdraw(choice)) }
+  if @then_list is some(listed) {
+    steps.push(:list_formal(listed.map(at => Party.all[at]), none))
+  }
+
+  steps
+}
+
+test "any history of a few parties, some of them listed, keeps them too" (
+  listed: Regular,
+  cases: List<Crowded>,
+) {
+  set_time_limit(5m)
+  _ = play_out(
+    [Step.list_formal([Party.all[listed]], none)]
+      + cases.first_items(12).flat_map(case => case.steps())
+  )
 }
 
 // The first deck gives a and b 8 turns each, and adding c starts a second one with another round.

@@ -3,8 +3,9 @@
 import time { Date }
 import ./cases { Case, Drawn, Filing }
 import ./disputes
-import ./names
-import ./precedents { Route }
+import ./formal_parties { FormalParties }
+import ./names { Name }
+import ./precedents { Precedent, Route }
 import ./relations
 import ./stamp { Stamp }
 import ./state { State }
@@ -51,8 +52,9 @@ fn Suit.case(self) -> Case {
   new_case(@plaintiffs.parties(), @defendants?.parties() else [])
 }
 
-fn court_with(docket: [Dealt]) -> State {
+fn court_with(docket: [Dealt], listed: [Party] = []) -> State {
   var state = State {}
+  state.formal_parties = Frozen.of(FormalParties(listed.map(party => Name(copy party.typed))))
   for at, dealt in docket {
     var case = dealt.suit.case()
     case.outcome = :drawn(Drawn { judge: dealt.judge.name, deck: 1, skipped: [] })
@@ -75,8 +77,9 @@ test "no two choices of related_to follow different judges" (
   docket: Docket,
   suit: Suit,
   barred: Seat?,
+  listed: List<Party>,
 ) {
-  state = court_with(docket)
+  state = court_with(docket, listed)
   var case = suit.case(), followed = Set<Text>()
   for number in 1..=docket.size {
     case.filing.related_to = number
@@ -109,4 +112,33 @@ test "each of a judge's cases is found by its own names, whatever came before or
   if party is not :eve {
     expect (disputes.only_judge(state, names.keys([party.typed])) == "a") == is_known
   }
+}
+
+// How one side of a withdrawn case is filed again.
+data Refiling { spelling: Party, added: Party?, drops_second: Bool }
+
+// By README.md, adding a real name beside a side's only placeholder makes a new dispute, and so
+// does replacing its only unlisted one. So a side is cut or added to, and not both.
+fn Side.refiled(self, how: Refiling) -> List<Party> {
+  var parties =
+    @parties().map(party => if party.matches(how.spelling) { how.spelling } else { party })
+  if @first is :doe { return parties }
+  if how.drops_second { return [parties[0]] }
+  if how.added is some(party) { parties.push(party) }
+  parties
+}
+
+test "whatever is listed, a withdrawn case that's respelled, cut or added to returns to its judge" (
+  plaintiffs: (Side, Refiling),
+  defendants: (Side, Refiling),
+  listed: List<Party>,
+  others: Docket,
+) {
+  suit = Suit { plaintiffs: plaintiffs.0, defendants: defendants.0 }
+  original = Dealt { suit, judge: :a, is_withdrawn: true }
+  again = new_case(plaintiffs.0.refiled(plaintiffs.1), defendants.0.refiled(defendants.1))
+  expect route_of(court_with([original], listed), again, none) is :follow(Precedent { case: 1, .. })
+
+  // Other judges may have had the dispute too, but that never wins a fresh draw.
+  expect route_of(court_with(others + [original], listed), again, none) is not :draw
 }
