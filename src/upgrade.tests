@@ -20,6 +20,11 @@ const busy_day = embed "../test/old-data/busy-day/"
 // Ray v Łukasz Wałęsa", were dealt and withdrawn.
 const marks_and_accents = embed "../test/old-data/marks-and-accents/"
 
+// Cases 1 and 2 are "Bank v Ann Lee & MERS" and "Bank v Bo Ray & MERS", and 2 followed 1.
+const formal_party = embed "../test/old-data/formal-party/"
+const formal_party_list: Str = embed "../test/old-data/formal-party-list.json"
+const formal_party_edits: Str = embed "../test/old-data/formal-party-edits.json"
+
 // The server isn't started yet.
 fn with_old_data(files: [(Str, [u8])], scene: fn()) {
   scenarios.run(
@@ -76,6 +81,23 @@ test "names that were saved earlier match without their marks and accents" {
     expect court.outcome_of(3) == "refiled 1" and court.outcome_of(4) == "refiled 2"
     list = court.registrar.get("/lists/2027-03-01")
     for at in [2, 3] { expect list.json_at("items.{at}.conflicted") == `["a"]` }
+  })
+}
+
+test "the formal parties apply to cases that were saved before there was a list" {
+  with_old_data(formal_party, () => {
+    start([])
+    court = hire_new_staff()
+    expect court.auditor.get("/formal-parties").body == `{"names":[]}`
+    expect court.auditor.get("/roster-edits").body == formal_party_edits
+    court.list_formal(["Mers, Inc."])
+    expect court.registrar.post("/cases/1/withdraw", "").status() == 200
+    for owner in ["Cy Fox", "Ann Lee"] { _ = court.file("Bank v {owner} & MERS") }
+
+    pass_a_day()
+    expect court.outcome_of(3) == "drawn" and court.outcome_of(4) == "refiled 1"
+    expect court.registrar.get("/lists/2027-01-07").body == formal_party_list
+    expect court.auditor.get("/roster-edits").json_at("items.3.formal_parties") == `["Mers, Inc."]`
   })
 }
 
