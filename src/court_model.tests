@@ -98,7 +98,8 @@ fn Model.share_a_name(self, side: Set<Text>, earlier: Set<Text>, is_withdrawn: B
 fn Model.is_same_dispute(self, suit: Suit, earlier: Filed) -> Bool {
   ((suing, sued), (one, other)) = (suit.sides(), earlier.suit.sides())
   [(one, other), (other, one)].any(((first, second)) => {
-    @share_a_name(suing, first, earlier.is_withdrawn) and @share_a_name(sued, second, earlier.is_withdrawn)
+    @share_a_name(suing, first, earlier.is_withdrawn)
+      and @share_a_name(sued, second, earlier.is_withdrawn)
   })
 }
 
@@ -142,5 +143,8 @@ fn Model.by_relation(self, case: Filed) -> Verdict? {
 
 fn Model.points_to(self, party: Text, judge: Seat) -> Bool {
   had = @docket.filter(case => case.suit.names(party)).filter_map(case => case.judge)
-  party != placeholder and not @formal.has(party) and had.has(judge) and had.all(seat => seat == judge)
+  party != placeholder
+    and not @formal.has(party)
+    and had.has(judge)
+    and had.all(seat => seat == judge)
 }

@@ -11,7 +11,7 @@ pub type Party = List<Text>
 // `id` is the same for two cases just if their sides are, whichever one is suing. In a matter with
 // no defendants, the plaintiffs stand for both sides. Cases with one id may still match different
 // names, as "Wal-Mart" and "Wal Mart" do, and then their `spelling` differs.
-pub data Parties { id: Text, spelling: [u8; 32], one_side: List<Party>, other_side: List<Party> }
+pub data Parties { id: Text, spelling: u64, one_side: List<Party>, other_side: List<Party> }
 
 pub fn Parties.new(filing: Filing) -> Parties {
   defendants = if filing.defendants.is_empty() {
@@ -30,7 +30,10 @@ pub fn Parties.new(filing: Filing) -> Parties {
     in_order(one.flat_map(name => name.main)),
     in_order(other.flat_map(name => name.main)),
   )
-  Parties { id: codec.hex(id), spelling: digest(one_side, other_side), one_side, other_side }
+
+  // This is part of a row's key, and a longer one would slow the search of a large dispute.
+  spelling = digest(one_side, other_side).be64(0) else panic("a digest has 32 bytes")
+  Parties { id: codec.hex(id), spelling, one_side, other_side }
 }
 
 fn in_order<T: Ordered + Copy + Owned>(take items: List<T>) -> List<T> {

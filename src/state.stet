@@ -75,7 +75,7 @@ pub DayIndexes is store.Indexes<Date, Day> {
 pub data Entry { outcome: Outcome, conflicted: List<Text>, ruling: Ruling? = none }
 
 // The parties' id, the judge, and the parties' spelling.
-pub type DisputeKey = (Text, Text, [u8; 32])
+pub type DisputeKey = (Text, Text, u64)
 
 // Stands for all of one judge's cases that have these parties, spelled this way. `case` is the
 // first that was withdrawn, or else the first of all.
