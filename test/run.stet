@@ -1,5 +1,5 @@
-// Runs a day of the built server, on real sockets, files and clocks, with the largest roster entry
-// and filing that it takes.
+// Runs a day of the built server, on real sockets, files and clocks, with the largest roster entry,
+// list of formal parties and filing that it takes.
 import clock
 import exec
 import json { Json }
@@ -53,6 +53,12 @@ fn set_up_court(registrar: web.Client) {
   _ = registrar.request("/case-types/civil", web.Request {
     method: "PUT",
     body: :json(`{"title":"Civil"}`),
+  })
+
+  // The largest filing's plaintiffs are all listed.
+  _ = registrar.request("/formal-parties", web.Request {
+    method: "PUT",
+    body: :json(json.object().put("names", long_names("p", 500)).finish()),
   })
 
   for i in 0..10 {
