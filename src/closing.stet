@@ -49,6 +49,31 @@ spec fn is_dealt_properly(before: State, after: State, number: Int) -> Bool {
     }
 }
 
+spec fn keeps_records(before: State, after: State) -> Bool {
+  keeps_lists = every key: (Date, Int) {
+    before.lists.row(key) is none or identical(after.lists.row(key), before.lists.row(key))
+  }
+
+  keeps_decks = every key: (Text, Int) {
+    before.finished_decks.row(key) is none
+      or identical(after.finished_decks.row(key), before.finished_decks.row(key))
+  }
+
+  keeps_lists and keeps_decks
+}
+
+spec fn lists_new_outcomes(before: State, after: State) -> Bool {
+  every number: Int {
+    identical(after.cases.row(number), before.cases.row(number)) or is_listed(after, number)
+  }
+}
+
+spec fn is_listed(state: State, number: Int) -> Bool {
+  state.cases.row(number) is some(case)
+    and state.lists.row((case.day, number)) is some(entry)
+    and identical(case.outcome, some(entry.outcome))
+}
+
 // The judge who gets the case uses one turn, and any other turns come with a new deck.
 spec fn is_paid_for(before: Dealer, after: Dealer, outcome: Outcome) -> Bool {
   after.decks_started() >= before.decks_started() and every judge: Text {
@@ -59,6 +84,7 @@ spec fn is_paid_for(before: Dealer, after: Dealer, outcome: Outcome) -> Bool {
 
 fn deal_some(edit state: State, edit _tx: Tx, date: Date) {
   claim are_dealt_properly(old state, state)
+  claim keeps_records(old state, state) and lists_new_outcomes(old state, state)
   claim no_turn_is_lost(old state, state)
   claim conflicts_are_real(old state, state)
   claim if disputes.agree_with_cases(old state) { disputes.agree_with_cases(state) }
@@ -83,6 +109,7 @@ fn deal_some(edit state: State, edit _tx: Tx, date: Date) {
     }
 
     invariant are_dealt_properly(old state, state)
+    invariant keeps_records(old state, state) and lists_new_outcomes(old state, state)
     invariant conflicts_are_real(old state, state)
     invariant identical(state.dealers, old state.dealers)
     invariant every case_type: Text {
@@ -107,7 +134,14 @@ fn deal_some(edit state: State, edit _tx: Tx, date: Date) {
     if Clock.monotonic() - started > time_per_change { break }
   }
 
+  spec held = in_hand
   put_back(edit state, in_hand)
+  prove every case_type: Text {
+    identical(
+      state.dealer_for(case_type),
+      held.get(case_type) else (old state).dealer_for(case_type),
+    )
+  }
 
   var day = state.days.get(date) else panic("a day that's due is there")
   is_done = state.cases.count_by(it => it.waiting, date) == 0
@@ -145,6 +179,7 @@ fn deal_case(edit state: State, edit dealer: Dealer, roster: Map<Text, Judge>, n
   claim identical(state.judges, old state.judges)
   claim state.cases.differs_only_at(old state.cases, number)
   claim is_dealt_properly(old state, state, number)
+  claim keeps_records(old state, state) and is_listed(state, number)
   claim (old state).cases.row(number) is some(case)
     and state.lists.differs_only_at(old state.lists, (case.day, number))
     and state.lists.row((case.day, number)) is some(entry)
