@@ -4,12 +4,13 @@
 // - A case is left out, gets an ineligible judge or changes judge. `deal_some` in closing.stet has
 //   claims about that, and `State.rules` refuses to save it.
 // - A refiling wins a new judge. `State.rules` proves `refilings_return`, by the claims in
-//   disputes.stet and precedents.stet.
+//   disputes.stet and precedents.stet. captions.stet covers one that adds parties.
 // - A skipped card is lost. `State.rules` proves `no_turn_is_lost`, and counts the turns too.
 // - Someone sees an undealt card. A Deck's fields are private, package.stet lets only the closing
 //   deal, and secrecy.stet proves that replies don't depend on them.
 // - Someone steers a case. No input names its judge, the clock starts the closing, dealer.stet
-//   drops a deck whose answer is certain, and relations.stet doubts a claimed relation.
+//   drops a deck whose answer is certain, and relations.stet proves that `related_to` is no choice
+//   of judge.
 // - Someone reads a sealed filing. See `case_to_read` in access.stet.
 
 import cores
