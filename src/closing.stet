@@ -134,19 +134,29 @@ fn deal_some(edit state: State, edit _tx: Tx, date: Date) {
     if Clock.monotonic() - started > time_per_change { break }
   }
 
+  spec dealt = state
   spec held = in_hand
   put_back(edit state, in_hand)
-  prove every case_type: Text {
-    identical(
-      state.dealer_for(case_type),
-      held.get(case_type) else (old state).dealer_for(case_type),
-    )
-  }
 
   var day = state.days.get(date) else panic("a day that's due is there")
   is_done = state.cases.count_by(it => it.waiting, date) == 0
   day.due = if is_done { none } else { day.due.map(due => due + 1ms) }
   state.days.put(date, day)
+  proof turns_are_put_back(old state, dealt, held, state)
+}
+
+// Inside `deal_some`, this takes a long search that doesn't always succeed.
+proof fn turns_are_put_back(before: State, dealt: State, held: Map<Text, Dealer>, after: State) {
+  require identical(after.cases, dealt.cases)
+  require every case_type: Text {
+    keeps_turns(before, dealt, case_type, held.get(case_type) else dealt.dealer_for(case_type))
+  }
+
+  require every case_type: Text {
+    identical(after.dealers.row(case_type), held.get(case_type) else dealt.dealers.row(case_type))
+  }
+
+  claim no_turn_is_lost(before, after)
 }
 
 fn put_back(edit state: State, take in_hand: Map<Text, Dealer>) {
