@@ -1,33 +1,31 @@
 # Notes
 
 ## Open questions about the spec
-- **Should adding a party beside a listed name win a second draw while the first case is live?**
-  With "United States" listed, "Ann Lee v. United States & Di Orr" is drawn afresh if "Ann Lee v.
-  United States" hasn't been withdrawn by that closing. Ann can then withdraw the one whose judge
-  she likes less. Counting a name that's alone in either case would stop that, but one live "Bank v.
-  United States" would then bring all of that bank's foreclosures to its judge.
-- **Should a withdrawn case against just a listed name take all that come after it?** Once "Bank v.
-  United States" is dealt and withdrawn, each new "Bank v. Owner & United States" is a refiling of
-  it, for good. So a bank that likes that judge can keep them. A time limit, or referring all but
-  the first such refiling, would stop that.
+None.
 
 ## Rules that must always hold
 1. After closing, each of the day's cases has exactly one judge, who is eligible for it, or is
-   referred to the registrar, unless it was withdrawn first. A case's judge never changes.
+   referred to the registrar, unless it was withdrawn first. A case loses its judge only by a
+   recorded recusal, and only a closing gives it another.
 2. A case that's withdrawn and refiled returns to its original judge, unless that judge is
    disqualified, even if it was first filed under earlier rules for comparing names. That holds
    whatever is listed as a formal party, and whenever the list changed.
 3. A skipped card is never lost: its judge is still owed that turn.
 4. Nobody can see the undealt cards of a deck that's in use.
-5. Nobody can steer a case to a judge of their choice, short of falsifying the roster or a filing.
+5. Nobody can steer a case to a judge of their choice, short of falsifying the roster, a filing or a
+   recusal.
 6. Until closing, nobody sees a filing but the typist who entered it.
-7. Replaying a finished deck gives the judges that its cases really got.
+7. Replaying a finished deck gives the judge that each draw really gave, even if the case has since
+   moved.
 8. A placeholder beside a real name never changes which earlier case a filing follows.
 9. No judge is dealt a case with a party on their list of conflicts, whether its company word is
    long, short or missing, and with or without its accents or punctuation.
 10. Unless the registrar rules, no two choices of `related_to` make one filing follow different
     judges.
 11. Listing a name as a formal party never hides a conflict.
+12. A judge who's recused from a case is never again given it, or any case with the same parties,
+    whatever is withdrawn, ruled, listed or edited afterward.
+13. No recusal loses or doubles a turn, or stops an honest deck from matching.
 
 ## Other rules
 The owner has decided these:
@@ -42,12 +40,17 @@ The owner has decided these:
   matches two judges' cases is referred, even if one of those was withdrawn.
 - The registrar never names a judge. They send a referred case to the next closing, and say which
   earlier case it follows.
-- If a conflict comes to light after the draw, the case keeps its judge. The registrar records the
-  conflict and withdraws the case, and it's filed again.
+- If a judge retires or finds a conflict after the draw, the registrar records a recusal, which is
+  taken as true. The cases that it names go to the next closing, and editing the roster moves none.
+- A recused judge is ineligible for good for the same parties and the same dispute, and the case no
+  longer counts as theirs.
 - A `related_to` is referred if any party of the filing points to another eligible judge.
 - A name can't show that it's a formality, so the registrar keeps a list of those. In step 2, a
   listed name is shared only if it's alone in both cases, or in either if the earlier one is
   withdrawn. It has no say in step 3, and the list has none in step 1.
+- Adding a party beside a listed name that's alone wins a second draw while the first case is live.
+  And a withdrawn case against just a listed name takes every later one that adds a party beside it.
+  The captions can't tell either from honest cases.
 - The placeholder words and filler words are just those in README.md. The registrar can list other
   stand-ins, such as "Unknown Spouse" or "Does I through X".
 - A name that's all filler goes by each of its company words. So "The Limited, Inc." matches "The
@@ -55,6 +58,7 @@ The owner has decided these:
   dispute, and not the same parties.
 - The same parties keep one judge, even if they're "State v. John Doe", and even against a ruling.
   If a copy or a counterclaim gets a judge while a case is referred, the case follows that one.
+  A recusal that names only some of their cases does part them.
 - Someone who follows the outcomes may count the cards that are left, and all that's promised is
   that two judges have some. Withdrawing a judge's cases may double their cards in the next decks.
 - A very large group of cases may slow a closing.
@@ -79,6 +83,11 @@ The service also does this:
   closing goes by today's rules, so the case may be drawn after all.
 - A case that's withdrawn before closing isn't dealt. It's unsealed and listed with the others.
 - Eligibility goes by the roster at closing. Every judge hears every type of case.
+- Whether a case has the same dispute as a recused one is decided at its own closing, by the formal
+  parties then, and by whether the recused case has been withdrawn by then.
+- A recusal's limit of 1,000 numbers is tested before repeats are dropped.
+- A recused case's line on a list shows its last ruling, if it ever had one, since that still holds.
+- A recused case doesn't count toward its typist's filings for the day that it's sent to.
 - A change of the formal parties during a closing applies to the cases that are still to be dealt.
 - A ruling between two judges lapses if a change of the formal parties leaves the chosen case
   outside the dispute. The next closing takes the steps again.
