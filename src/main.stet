@@ -29,6 +29,7 @@ import ./closing
 import ./disputes
 import ./filings
 import ./lists
+import ./recusals
 import ./referrals
 import ./roster
 import ./schedule
@@ -41,6 +42,7 @@ fn add_routes(edit router: http.Router<Text>) {
   case_types.add_routes(edit router)
   filings.add_routes(edit router)
   lists.add_routes(edit router)
+  recusals.add_routes(edit router)
   referrals.add_routes(edit router)
   roster.add_routes(edit router)
   closing.add_job(edit router)

@@ -9,6 +9,7 @@ import ./dealer { Dealer }
 import ./filings { CaseView }
 import ./lists { DayView, EntryView }
 import ./paging { Page, PageQuery }
+import ./recusals { LiveCaseView }
 import ./referrals { ReferralView }
 import ./roster { EditView, FormalView, JudgeView }
 import ./stamp { Stamp }
@@ -22,6 +23,7 @@ pub type Get =
   | day(Date)
   | referrals
   | judges
+  | live_cases(judge: Text)
   | formal_parties
   | roster_edits
   | decks(case_type: Text)
@@ -34,6 +36,7 @@ type Reply =
   | day(Page<EntryView>)
   | referrals(Page<ReferralView>)
   | judges(Page<JudgeView>)
+  | live_cases(Page<LiveCaseView>)
   | formal_parties(FormalView)
   | roster_edits(Page<EditView>)
   | decks(DeckList)
@@ -48,6 +51,7 @@ fn reply_to(state: State, caller: SignedIn<Text>, get: Get, query: PageQuery) ->
     :day(date) => :day(lists.entries_on(state, date, query))
     :referrals => :referrals(referrals.open_referrals(state, query))
     :judges => :judges(roster.all_judges(state, query))
+    :live_cases(judge) => :live_cases(recusals.live_cases_of(state, judge, query))
     :formal_parties => :formal_parties(roster.formal_view(state))
     :roster_edits => :roster_edits(roster.all_edits(state, query))
     :decks(case_type) => :decks(audit.decks_of(state, case_type, query))

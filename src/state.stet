@@ -45,6 +45,7 @@ pub data CaseIndexes {
   waiting: store.Index<Date>,
   referred: store.Index<Date>,
   drawn_from: store.Index<(Text, Int)>,  // a deck's type and number
+  charged_to: store.Index<Text>,
 }
 
 pub CaseIndexes is store.Indexes<Int, Case> {
@@ -53,6 +54,7 @@ pub CaseIndexes is store.Indexes<Int, Case> {
     if case.outcome is none { @waiting.add(case.day) }
     if case.open_referral() is not none { @referred.add(case.day) }
     if case.outcome is some(:drawn(drawn)) { @drawn_from.add((case.filing.case_type, drawn.deck)) }
+    if case.charged_to() is some(judge) { @charged_to.add(judge) }
   }
 }
 
