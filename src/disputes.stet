@@ -23,13 +23,22 @@ pub spec fn agree_with_cases(state: State) -> Bool {
   are_all_real = every key: DisputeKey {
     if state.disputes.row(key) is some(dispute) {
       state.cases.row(dispute.case) is some(case)
-        and parties_id(case.filing) == key.0
-        and case.judge() == key.1
+        and key_of(case) == key
         and (case.withdrawn is not none or not dispute.is_withdrawn)
     }
   }
 
-  are_all_recorded and are_all_real
+  has_each_key = every number: Int {
+    state.dispute_keys.row(number)
+      == if state.cases.row(number) is some(case) { key_of(case) } else { none }
+  }
+
+  are_all_recorded and are_all_real and has_each_key
+}
+
+spec fn key_of(case: Case) -> DisputeKey? {
+  judge = try case.judge()
+  if Parties(case.filing) returns _ { key_for(Parties(case.filing), judge) } else { none }
 }
 
 pub proof fn new_court_agrees() { claim agree_with_cases(State {}) }
@@ -52,13 +61,28 @@ pub fn key_for(sides: Parties, judge: Str) -> DisputeKey { (sides.id, copy judge
 pub fn record(edit state: State, number: Int, case: Case, judge: Str) {
   sides = Parties(case.filing)
   key = key_for(sides, judge)
+  state.dispute_keys.put(number, key)
   new = Dispute { parties: sides, case: number, is_withdrawn: case.withdrawn is not none }
   if state.disputes.get(key) is some(known) and not outranks(new, known) { return }
   state.disputes.put(key, new)
 }
 
-// Records the cases that were dealt under earlier rules for comparing names. It has to end before
-// a closing starts. Recording a case twice does no harm, so after a crash it just begins again.
+// Call this when a live case loses its judge. Its row goes on to stand for the others, if any.
+pub fn forget(edit state: State, number: Int) {
+  key = state.dispute_keys.get(number) else panic("a case that has a judge is recorded")
+  state.dispute_keys.remove(number)
+  dispute = state.disputes.get(key) else panic("a case that has a judge is recorded")
+  if dispute.case != number { return }
+
+  // None of them is withdrawn, or the row would have named that one.
+  match state.dispute_keys.all_with_key(it => it.row, key).limit(1).keys().first() {
+    some(next) => state.disputes.put(key, Dispute { ..dispute, case: next })
+    none => state.disputes.remove(key)
+  }
+}
+
+// Records the cases that an older build dealt. It has to end before the server listens. Recording a
+// case twice does no harm, so after a crash it just begins again.
 pub fn catch_up() {
   if database.state().are_disputes_complete { return }
 

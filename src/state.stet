@@ -95,6 +95,15 @@ pub DisputeIndexes is store.Indexes<DisputeKey, Dispute> {
   }
 }
 
+pub data DisputeKeyIndexes { row: store.Index<DisputeKey> }
+
+pub DisputeKeyIndexes is store.Indexes<Int, DisputeKey> {
+  fn add_keys(edit self, _number: Int, key: DisputeKey) { @row.add(key) }
+}
+
+// The row of the disputes that stands for each case, by the case's number.
+pub type DisputeKeys = store.Table<Int, DisputeKey, store.InMemory, DisputeKeyIndexes>
+
 pub type State {
   pub case_types: store.Table<Text, CaseType> = store.Table(),
   pub judges: store.Table<Text, Judge> = store.Table(),
@@ -104,18 +113,20 @@ pub type State {
   pub days: store.Table<Date, Day, store.InMemory, DayIndexes> = store.Table(),
   pub lists: store.Table<(Date, Int), Entry> = store.Table(),  // by day and case
   pub disputes: store.Table<DisputeKey, Dispute, store.InMemory, DisputeIndexes> = store.Table(),
+  pub dispute_keys: DisputeKeys = store.Table(),
   pub are_disputes_complete: Bool = false,  // See `disputes.catch_up`.
   pub dealers: store.Table<Text, Dealer> = store.Table(),  // by case type
   pub finished_decks: store.Table<(Text, Int), FinishedDeck> = store.Table(),  // by type and number
 }
 
-// The disputes are made from the cases. If the rules for comparing names change, save them and
-// their flag under new names, and they're made again at the next start.
+// The disputes and their keys are made from the cases. If the rules for comparing names change,
+// save them and their flag under new names, and they're made again at the next start.
 pub State is store.Tables {
   disputes as "disputes_4"
-  are_disputes_complete as "are_disputes_4_complete"
+  are_disputes_complete as "are_disputes_5_complete"
   removed = [
     "disputes", "disputes_2", "are_disputes_2_complete", "disputes_3", "are_disputes_3_complete",
+    "are_disputes_4_complete",
   ]
 }
 
@@ -167,6 +178,7 @@ pub State is saved_state.Stored {
       days: _,
       lists: _,
       disputes: _,
+      dispute_keys: _,
       are_disputes_complete: _,
       dealers: _,
       finished_decks: _,

@@ -130,6 +130,8 @@ test "a list or a finished deck never changes" {
 test "the judge of a case's parties is never forgotten" {
   rule = "the judge of a case's parties is never forgotten"
   expect broken_by(state => state.disputes.clear()) == rule
+  expect broken_by(state => state.dispute_keys.clear()) == rule
+  expect broken_by(state => disputes.forget(edit state, 3)) == rule
   expect broken_by(state => edit_case(edit state, 3, case => case.withdrawn = signed)) == rule
 }
 

@@ -36,13 +36,19 @@ fn filings_stay(before: State, after: State) -> Bool {
 
 // Otherwise a refiling wouldn't be recognized.
 fn judges_are_remembered(before: State, after: State) -> Bool {
-  after.disputes.all_changes(before.disputes, (_, was, now) => {
-    now is some(dispute) and (dispute.is_withdrawn or was?.is_withdrawn != true)
+  after.disputes.all_changes(before.disputes, (key, was, now) => {
+    (now is not none or after.dispute_keys.count_by(it => it.row, key) == 0)
+      and (now?.is_withdrawn == true or was?.is_withdrawn != true)
   })
-    and after.cases.all_changes(before.cases, (_, _, now) => {
+    and after.dispute_keys.all_changes(before.dispute_keys, (number, _, key) => {
+      key?.1 == after.cases.get(number)?.judge()
+    })
+    and after.cases.all_changes(before.cases, (number, _, now) => {
       case = now else return true
       judge = case.judge() else return true
-      after.disputes.get(disputes.key_for(Parties(case.filing), judge)) is some(dispute)
+      key = disputes.key_for(Parties(case.filing), judge)
+      after.dispute_keys.get(number) == key
+        and after.disputes.get(key) is some(dispute)
         and (dispute.is_withdrawn or case.withdrawn is none)
     })
 }

@@ -114,6 +114,29 @@ test "each of a judge's cases is found by its own names, whatever came before or
   }
 }
 
+test "forgetting a judge's live cases leaves the disputes as if they'd never had them" (
+  earlier: List<(Party, Seat, Bool)>,
+  choices: List<u8>,
+) {
+  var state = court_with(earlier.map(((name, judge, is_withdrawn)) => {
+    Dealt { suit: against_eve(name), judge, is_withdrawn }
+  }))
+
+  for choice in choices {
+    number = Int(choice) % (earlier.size + 1)
+    if state.cases.get(number)?.charged_to() is none { continue }
+    disputes.forget(edit state, number)
+    state.cases.remove(number)
+  }
+
+  var rest = State {}
+  for (number, case) in state.cases.all().to_list() {
+    disputes.record(edit rest, number, case, case.judge() else panic("each has a judge"))
+  }
+
+  expect state.disputes.all().to_list() == rest.disputes.all().to_list()
+}
+
 // How one side of a withdrawn case is filed again.
 data Refiling { spelling: Party, added: Party?, drops_second: Bool }
 
