@@ -63,7 +63,11 @@ pub fn Outcome.judge(self) -> Text? {
   }
 }
 
-// `day` is the day at whose closing it's dealt, and `outcome` is none until then.
+// A judge who was recused from a case, with the closing and the outcome that had given it to them.
+pub data FormerJudge { judge: Text, day: Date, outcome: Outcome }
+
+// `day` is the day at whose closing it's dealt, and `outcome` is none until then. A ruling or a
+// recusal sends it to another closing.
 pub data Case {
   filing: Filing,
   typist_id: Text,
@@ -72,16 +76,21 @@ pub data Case {
   outcome: Outcome? = none,
   rulings: List<Ruling> = [],
   withdrawn: Stamp? = none,
+  former_judges: List<FormerJudge> = [],  // oldest first
 }
 
 pub fn Case.judge(self) -> Text? { (try @outcome).judge() }
 
-// The judge who has used a turn on this case. Withdrawing it gives the turn back.
+// The judge who has used a turn on this case. A withdrawal or a recusal gives the turn back.
 pub fn Case.charged_to(self) -> Text? {
   if @withdrawn is none { @judge() } else { none }
 }
 
-pub fn Case.is_sealed(self) -> Bool { @outcome is none and @rulings.is_empty() }
+pub fn Case.recused(self) -> List<Text> { @former_judges.map(former => former.judge) }
+
+pub fn Case.is_sealed(self) -> Bool {
+  @outcome is none and @rulings.is_empty() and @former_judges.is_empty()
+}
 
 pub fn Case.open_referral(self) -> Referral? {
   if @withdrawn is none and @outcome is some(:referred(referral)) { referral } else { none }

@@ -202,11 +202,17 @@ fn deal_case(edit state: State, edit dealer: Dealer, roster: Map<Text, Judge>, n
   }
 
   var case = state.cases.get(number) else panic("a case that's waiting is there")
-  bench = Bench(roster, case.filing.involved())
+  bench = Bench(roster, case.filing.involved(), Set.of(case.recused()))
   outcome = decide(edit state, edit dealer, bench, number, case)
   case.outcome = outcome
   if outcome.judge() is some(judge) { disputes.record(edit state, number, case, judge) }
-  entry = Entry { outcome, conflicted: bench.conflicted, ruling: case.rulings.last() }
+  entry = Entry {
+    outcome,
+    conflicted: bench.conflicted,
+    ruling: case.rulings.last(),
+    recused: case.recused(),
+  }
+
   state.lists.insert((case.day, number), entry)
   state.cases.put(number, case)
 }

@@ -36,11 +36,13 @@ pub fn Dealer.charge(edit self, judge: Str) {
   @turns.get_or_insert(judge, 0) -= 1
 }
 
-// Gives back the turn that a withdrawn case took.
-pub fn Dealer.refund(edit self, judge: Str) {
-  claim every each: Text { @owed(each) == (old self).owed(each) + Int(each == judge) }
+// Gives back the turn that a case took, once it's withdrawn or its judge is recused.
+pub fn Dealer.refund(edit self, judge: Str, cases: Int = 1) {
+  claim every each: Text {
+    @owed(each) == (old self).owed(each) + if each == judge { cases } else { 0 }
+  }
 
-  @turns.get_or_insert(judge, 0) += 1
+  @turns.get_or_insert(judge, 0) += cases
 }
 
 // Whether the turns have moved since `before` only by one for each case that a judge has gained or

@@ -67,9 +67,11 @@ pub type Bench {
 }
   claim every id, _ in @shares { @barred.has(id) or @eligible.has(id) }
 
-pub fn Bench.new(roster: Map<Text, Judge>, involved: [Text]) -> Bench {
+// To be among the `recused` counts as a conflict.
+pub fn Bench.new(roster: Map<Text, Judge>, involved: [Text], recused: Set<Text>) -> Bench {
   claim every id: Text {
-    result.eligible.has(id) == (roster.get(id) is some(judge) and judge.is_eligible(involved))
+    result.eligible.has(id)
+      == (roster.get(id) is some(judge) and judge.is_eligible(involved) and not recused.has(id))
   }
 
   // Nobody on duty is left out of the decks, or barred without cause.
@@ -86,7 +88,7 @@ pub fn Bench.new(roster: Map<Text, Judge>, involved: [Text]) -> Bench {
     result.conflicted.has(id)
       == (roster.get(id) is some(judge)
         and judge.duty is not :retired
-        and not judge.is_eligible(involved))
+        and (not judge.is_eligible(involved) or recused.has(id)))
   }
 
   claim every id in result.barred { result.conflicted.has(id) }
@@ -97,7 +99,7 @@ pub fn Bench.new(roster: Map<Text, Judge>, involved: [Text]) -> Bench {
       not _rest.has(barred) and not bench.eligible.has(barred)
     }
 
-    if judge.is_eligible(involved) {
+    if judge.is_eligible(involved) and not recused.has(id) {
       bench.eligible.add(id)
     } else if judge.duty is not :retired {
       bench.conflicted.push(id)

@@ -33,14 +33,24 @@ pub data EntryView is Json {
   outcome: Outcome,
   conflicted: List<Text>,
   ruling: Ruling?,
+  recused: List<Text>?,
   filing: Filing,
   entered: Stamp,
 }
 
 fn entry_view(state: State, number: Int, entry: Entry) -> EntryView {
   case = state.cases.get(number) else panic("a case is never removed")
-  Entry { outcome, conflicted, ruling } = entry
-  EntryView { number, outcome, conflicted, ruling, filing: case.filing, entered: case.entered }
+  Entry { outcome, conflicted, ruling, .. } = entry
+  recused: List<Text>? = if entry.recused.is_empty() { none } else { entry.recused }
+  EntryView {
+    number,
+    outcome,
+    conflicted,
+    ruling,
+    recused,
+    filing: case.filing,
+    entered: case.entered,
+  }
 }
 
 fn show_day(_: Overseer, request: Request, date: Date, query: PageQuery) -> Page<EntryView> {

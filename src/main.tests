@@ -9,7 +9,9 @@ import server/scenarios { Reply, anonymous, checkpoint, move_clock, wait }
 import server/two_worlds
 import server/verbs { Verbs }
 import ./dealer
-import ./scenes { Court, filing_form, hire, logged_in, open_court, pass_a_day, with_server }
+import ./scenes {
+  Court, filing_form, hire, logged_in, open_court, pass_a_day, recusal_form, with_server,
+}
 
 with scenarios
 
@@ -73,6 +75,10 @@ test "the registrar and the auditors can't tell that a case has been filed" {
       outsiders: [court.registrar, court.auditor, anonymous()],
       () => court.typist.post("/cases", filing_form("Ann v Acme")),
     )
+
+    for outsider in [court.registrar, court.auditor, anonymous()] {
+      _ = outsider.post("/judges/a/recusals", recusal_form([1]))
+    }
   })
 }
 
@@ -168,6 +174,7 @@ test "nobody can tell which cards come next, by any route" {
 
     // The writes that the test makes up may all be refused.
     court.withdraw(live)
+    expect court.recuse(court.judge_of(first), [first]).status() == 200
     court.set_judge("a", "full", ["Flo"])
     expect court.rule_on(referred, none).status() == 200
     expect court.file("Flo v Gus") == 5
@@ -218,6 +225,7 @@ fn set_up_staff(name: Str) -> Customer {
   pass_a_day()
   court.withdraw(first)
   _ = court.rule_on(referred, none)
+  _ = court.recuse(court.judge_of(referred + 1), [referred + 1])
   _ = court.file("{name} v Bo")
 
   Customer {

@@ -1,15 +1,23 @@
-// The routes by which a judge steps aside from their cases.
+// The routes by which a judge steps aside from their cases. The registrar sends those to the next
+// closing, and can never name their new judge.
 import error
 import json { Json }
-import server/http { Request }
+import settings
+import time { Date }
+import server/http { Request, Response }
 import server/verbs { Verbs }
-import ./access { Overseer }
-import ./cases { Filing }
+import ./access { Overseer, Registrar }
+import ./cases { Filing, FormerJudge }
+import ./disputes
 import ./paging { Page, PageQuery }
-import ./state { database, Slug, State }
+import ./schedule { Schedule }
+import ./stamp { Stamp }
+import ./state { database, Recusal, Slug, State }
 
 pub fn add_routes(edit router: http.Router<Text>) {
   router.read("GET /judges/:id/cases", list_cases)
+  router.write("POST /judges/:id/recusals", recuse)
+  router.read("GET /recusals", list)
 }
 
 // `disqualified` says that the judge wouldn't be eligible for the case now.
@@ -26,4 +34,64 @@ pub fn live_cases_of(state: State, id: Text, query: PageQuery) -> Page<LiveCaseV
     disqualified = not judge.is_eligible(case.filing.involved())
     LiveCaseView { number, filing: case.filing, disqualified }
   }))
+}
+
+type Numbers = List<Int> where 1 <= it.size <= 1_000, "must have 1 to 1,000 numbers"
+type Reason = Text where not it.is_blank() and it.size <= 500, "can't be blank, or over 500 bytes"
+
+data RecusalForm is Json { cases: Numbers, reason: Reason }
+data SentBack is Json { day: Date }
+
+fn recuse(registrar: Registrar, request: Request, id: Slug, form: RecusalForm) -> Response {
+  numbers = Set.of(form.cases).keys().sorted()
+  database.write(request, registrar.caller, (state, tx) => {
+    recusal = Recusal { judge: id, cases: numbers, reason: form.reason, made: Stamp(tx) }
+    day = carry_out(edit state, recusal, settings.Given<Schedule>.get())
+    http.json_of(200, SentBack { day })
+  })
+}
+
+// Returns the day of the closing that the cases go to.
+pub fn carry_out(edit state: State, recusal: Recusal, hours: Schedule) -> Date {
+  if not state.judges.has(recusal.judge) { fail error.not_found() }
+
+  // The refusal is always the same, so it says nothing of a case that's sealed.
+  are_theirs = recusal.cases.all(number => {
+    state.cases.read(number, case => case.charged_to() == recusal.judge) == true
+  })
+
+  if not are_theirs { fail error.conflict(code: "not_their_case") }
+
+  day = state.book_next_closing(hours, recusal.made.at)
+
+  // A dealer can be large, so each is copied out of its table just once for the whole batch.
+  var by_type = Map<Text, Int>()
+  for number in recusal.cases { by_type.increment(send_back(edit state, number, day)) }
+  for case_type, count in by_type {
+    state.edit_dealer(case_type, it => it.refund(recusal.judge, count))
+  }
+
+  state.recusals.insert(state.recusals.size() + 1, recusal)
+  day
+}
+
+// Takes a live case from its judge, and returns its type.
+fn send_back(edit state: State, number: Int, day: Date) -> Text {
+  var case = state.cases.get(number) else panic("the case is there")
+  outcome = case.outcome.take() else panic("the case has a judge")
+  judge = outcome.judge() else panic("the case has a judge")
+  case.former_judges.push(FormerJudge { judge, day: case.day, outcome })
+  case.day = day
+  case_type = copy case.filing.case_type
+  disputes.forget(edit state, number)
+  state.cases.put(number, case)
+  case_type
+}
+
+fn list(_: Overseer, request: Request, query: PageQuery) -> Page<Recusal> {
+  database.read(request, state => all_recusals(state, query))
+}
+
+pub fn all_recusals(state: State, query: PageQuery) -> Page<Recusal> {
+  paging.page(state.recusals.all().page(query.from, query.limit, (_, recusal) => recusal))
 }

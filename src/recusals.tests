@@ -1,6 +1,9 @@
 import json
+import tasks
 import server/scenarios
-import ./scenes { Court, open_court, open_court_with_counsel, pass_a_day, with_server }
+import ./scenes {
+  Court, open_court, open_court_with_counsel, pass_a_day, recusal_form, with_server,
+}
 
 with scenarios
 
@@ -30,5 +33,138 @@ test "a judge's live cases are listed by number, with those that they couldn't t
     expect second.int_at("items.0.number") == 4 and second.json_at("next") == "null"
     expect court.registrar.get("/judges/z/cases").status() == 404
     expect court.typist.get("/judges/a/cases").status() == 403
+  })
+}
+
+// Makes the first closing of `open_court_with_counsel`, and then removes its conflicts.
+fn close_first_day(court: Court) {
+  pass_a_day()
+  for id in ["a", "b", "c"] { court.set_judge(id, "full") }
+}
+
+// Returns who is `recused` and `conflicted` on the case's last line, such as `["a"] ["a","b"]`.
+// It has "-" for a `recused` that's left out.
+fn kept_from(court: Court, number: Int) -> Text {
+  day = court.auditor.get("/cases/{number}").text_at("day")
+  list = json.parse(court.auditor.get("/lists/{day}").body)
+  line = list.at("items").items().first_where(it => it.at("number").int() == number)
+    else panic("the case is on its day's list")
+  recused = if line.json().text().contains(`"recused"`) {
+    "{line.at("recused").json()}"
+  } else {
+    "-"
+  }
+
+  "{recused} {line.at("conflicted").json()}"
+}
+
+test "a recused case waits for the next closing, which deals it to another judge" {
+  with_server(() => {
+    court = open_court_with_counsel()
+    _ = court.file_for("a", "Ann v Bo")
+    close_first_day(court)
+    first_list = court.registrar.get("/lists/2027-03-01").body
+
+    reply = court.recuse("a", [1])
+    expect reply.status() == 200 and reply.body == `{"day":"2027-03-02"}`
+    expect court.judge_of(1) == "waiting" and not court.typist.get("/cases/1").contains("witness")
+    expect court.registrar.get("/cases/1").text_at("status") == "waiting"
+    expect cases_of(court, "a") == []
+    recusals = court.auditor.get("/recusals")
+    expect recusals.int_at("items.size") == 1 and recusals.text_at("items.0.judge") == "a"
+    expect recusals.text_at("items.0.reason") == "Knows a witness"
+    expect recusals.text_at("items.0.made.by") == "reg"
+
+    pass_a_day()
+    expect court.outcome_of(1) == "drawn" and court.judge_of(1) is "b" | "c"
+    expect kept_from(court, 1) == `["a"] ["a"]`
+    expect cases_of(court, court.judge_of(1)) == [(1, false)]
+    expect court.registrar.get("/lists/2027-03-01").body == first_list
+  })
+}
+
+test "related cases that are recused together move together" {
+  with_server(() => {
+    court = open_court_with_counsel()
+    _ = court.file_for("a", "Ann v Bo")
+    _ = court.file("Ann v Bo & Cy")
+    _ = court.file_related("Ann v Di", 1)
+    close_first_day(court)
+    court.set_judge("a", "retired")
+    expect cases_of(court, "a") == [(1, true), (2, true), (3, true)]
+
+    expect court.recuse("a", [3, 1, 2, 1]).status() == 200
+    expect court.registrar.get("/recusals").json_at("items.0.cases") == "[1,2,3]"
+    pass_a_day()
+    expect [1, 2, 3].map(number => court.outcome_of(number)) == ["drawn", "related 1", "related 1"]
+    for number in 1..=3 { expect kept_from(court, number) == `["a"] []` }
+  })
+}
+
+test "a recusal is refused whole, unless each number is one of the judge's live cases" {
+  with_server(() => {
+    court = open_court_with_counsel()
+    for (judge, caption) in [("a", "Ann v Bo"), ("b", "Cy v Di"), ("a", "Ed v Flo")] {
+      _ = court.file_for(judge, caption)
+    }
+
+    close_first_day(court)
+    court.withdraw(3)
+    _ = court.file("Gus v Hal")
+    refusal = court.recuse("a", [1, 2])
+    expect refusal.status() == 409 and refusal.contains("not_their_case")
+    for other in [3, 4, 99, 0, -1] {
+      again = court.recuse("a", [1, other])
+      expect again.status() == 409 and again.body == refusal.body
+    }
+
+    expect court.recuse("a", []).status() == 400
+    expect court.recuse("a", List.filled_by(1_001, at => at + 1)).status() == 400
+    for reason in ["", " \t", "\u{a0}", "é".repeat(250) + "x"] {
+      expect court.registrar.post("/judges/a/recusals", recusal_form([1], reason)).status() == 400
+    }
+
+    expect court.recuse("z", [1]).status() == 404
+    for other in [court.auditor, court.typist] {
+      expect other.post("/judges/a/recusals", recusal_form([1])).status() == 403
+    }
+
+    for path in ["/judges/a/cases", "/recusals"] { expect court.typist.get(path).status() == 403 }
+
+    expect court.judge_of(1) == "a" and court.auditor.get("/recusals").int_at("items.size") == 0
+    largest = recusal_form(List.filled(1_000, 1), "é".repeat(250))
+    expect court.registrar.post("/judges/a/recusals", largest).status() == 200
+  })
+}
+
+// The first deck gives a and b 8 turns each, and the second another 8.
+test "two recusals and a withdrawal at the same time give back just the turn that the case took" {
+  set_time_limit(120s)
+  with_server(() => {
+    court = open_court(["a"])
+    court.set_judge("b", "full", ["Ann"])
+    for i in 1..=3 { _ = court.file("Ann v Firm {i}") }
+
+    pass_a_day()
+    statuses = simulate(only: [], () => tasks.map_index(3, at => {
+      reply = if at == 0 {
+        court.typist.post("/cases/2/withdraw", "")
+      } else {
+        court.recuse("a", [2])
+      }
+
+      reply.status()
+    }))
+
+    expect statuses.sorted() is [200, 200, 409] | [200, 409, 409] and statuses[0] == 200
+    expect court.auditor.get("/recusals").int_at("items.size")
+      == statuses.count(it => it == 200) - 1
+    for (duty, caption) in [("half", "Bo v Cy"), ("on_leave", "Di v Ed")] {
+      court.set_judge("c", duty)
+      _ = court.file(caption)
+      pass_a_day()
+    }
+
+    expect court.auditor.get("/decks/civil/2").json_at("counts") == `{"a":14,"b":16,"c":4}`
   })
 }

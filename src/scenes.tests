@@ -115,6 +115,14 @@ pub fn Court.rule_on(self, number: Int, follows: Int?) -> Reply {
   @registrar.post("/referrals/{number}/ruling", json.object().put("follows", follows).finish())
 }
 
+pub fn recusal_form(numbers: [Int], reason: Str = "Knows a witness") -> Text {
+  json.object().put("cases", numbers).put("reason", reason).finish()
+}
+
+pub fn Court.recuse(self, judge: Str, numbers: [Int]) -> Reply {
+  @registrar.post("/judges/{judge}/recusals", recusal_form(numbers))
+}
+
 // Has a case dealt to this judge, by putting the others on leave for a day. Returns its number.
 pub fn Court.file_before(self, judge: Str, others: [Str], caption: Str) -> Int {
   for id in others { @set_judge(id, "on_leave") }

@@ -13,7 +13,7 @@ import ./recusals { LiveCaseView }
 import ./referrals { ReferralView }
 import ./roster { EditView, FormalView, JudgeView }
 import ./stamp { Stamp }
-import ./state { State }
+import ./state { Recusal, State }
 
 // Each GET route that reads the court's data. Add a case for a new one.
 pub type Get =
@@ -24,6 +24,7 @@ pub type Get =
   | referrals
   | judges
   | live_cases(judge: Text)
+  | recusals
   | formal_parties
   | roster_edits
   | decks(case_type: Text)
@@ -37,6 +38,7 @@ type Reply =
   | referrals(Page<ReferralView>)
   | judges(Page<JudgeView>)
   | live_cases(Page<LiveCaseView>)
+  | recusals(Page<Recusal>)
   | formal_parties(FormalView)
   | roster_edits(Page<EditView>)
   | decks(DeckList)
@@ -52,6 +54,7 @@ fn reply_to(state: State, caller: SignedIn<Text>, get: Get, query: PageQuery) ->
     :referrals => :referrals(referrals.open_referrals(state, query))
     :judges => :judges(roster.all_judges(state, query))
     :live_cases(judge) => :live_cases(recusals.live_cases_of(state, judge, query))
+    :recusals => :recusals(recusals.all_recusals(state, query))
     :formal_parties => :formal_parties(roster.formal_view(state))
     :roster_edits => :roster_edits(roster.all_edits(state, query))
     :decks(case_type) => :decks(audit.decks_of(state, case_type, query))
@@ -91,7 +94,7 @@ fn reply_to_withdrawal(
   })
 }
 
-// This is the only write that uses a dealer.
+// A withdrawal and a recusal are the only writes that use a dealer.
 pub fn undealt_cards_change_no_withdrawal(
   edit state: State,
   caller: SignedIn<Text>,

@@ -1,10 +1,11 @@
 // The stored data, and the rules that every change to it follows.
 part state_rules
 
+import json { Json }
 import time { Date }
 import server/saved_state { Tx }
 import server/store
-import ./cases { Case, Filing, Outcome, Ruling }
+import ./cases { Case, Filing, FormerJudge, Outcome, Ruling }
 import ./dealer { Dealer }
 import ./deck { FinishedDeck }
 import ./disputes
@@ -40,6 +41,10 @@ pub RosterEdit is store.Row {
 data RosterEditV1 { id: Text, judge: Judge, made: Stamp }
 pub RosterEditV1 is store.Row
 
+// `cases` is in rising order.
+pub data Recusal { judge: Text, cases: List<Int>, reason: Text, made: Stamp }
+pub Recusal is Json
+
 pub data CaseIndexes {
   entered_by: store.Index<(Text, Date)>,
   waiting: store.Index<Date>,
@@ -50,7 +55,8 @@ pub data CaseIndexes {
 
 pub CaseIndexes is store.Indexes<Int, Case> {
   fn add_keys(edit self, _number: Int, case: Case) {
-    @entered_by.add((case.typist_id, case.day))
+    // A large recusal would otherwise use up a typist's filings for the day.
+    if case.former_judges.is_empty() { @entered_by.add((case.typist_id, case.day)) }
     if case.outcome is none { @waiting.add(case.day) }
     if case.open_referral() is not none { @referred.add(case.day) }
     if case.outcome is some(:drawn(drawn)) { @drawn_from.add((case.filing.case_type, drawn.deck)) }
@@ -72,9 +78,14 @@ pub DayIndexes is store.Indexes<Date, Day> {
   fn add_keys(edit self, _date: Date, day: Day) { @due.add(day.due) }
 }
 
-// A line of a day's list. `conflicted` is the judges who had a conflict with the case, and
-// `ruling` is what sent it to this closing, if an earlier one had referred it.
-pub data Entry { outcome: Outcome, conflicted: List<Text>, ruling: Ruling? = none }
+// A line of a day's list. `conflicted` is the judges who had a conflict with the case, `ruling` is
+// the last one if an earlier closing had referred it, and `recused` is its former judges.
+pub data Entry {
+  outcome: Outcome,
+  conflicted: List<Text>,
+  ruling: Ruling? = none,
+  recused: List<Text> = [],
+}
 
 // The parties' id, the judge, and the parties' spelling.
 pub type DisputeKey = (Text, Text, u64)
@@ -110,6 +121,7 @@ pub type State {
   pub formal_parties: Frozen<FormalParties> = Frozen.of(FormalParties {}),
   pub roster_edits: store.Table<Int, RosterEdit> = store.Table(),  // numbered from 1
   pub cases: store.Table<Int, Case, store.InMemory, CaseIndexes> = store.Table(),  // the same
+  pub recusals: store.Table<Int, Recusal> = store.Table(),  // the same
   pub days: store.Table<Date, Day, store.InMemory, DayIndexes> = store.Table(),
   pub lists: store.Table<(Date, Int), Entry> = store.Table(),  // by day and case
   pub disputes: store.Table<DisputeKey, Dispute, store.InMemory, DisputeIndexes> = store.Table(),
@@ -175,6 +187,7 @@ pub State is saved_state.Stored {
       formal_parties: _,
       roster_edits: _,
       cases: _,
+      recusals: _,
       days: _,
       lists: _,
       disputes: _,
@@ -212,8 +225,12 @@ pub State is saved_state.Stored {
       judges_are_remembered(before, after),
     )
 
-    kept_judges = tx.keeps_rule("a case's judge never changes", judges_stay(before, after))
+    kept_judges =
+      tx.keeps_rule("a case loses its judge only by a recorded recusal", judges_stay(before, after))
     proved require kept_judges
+
+    kept_recusals = tx.keeps_rule("a recusal never changes", recusals_stay(before, after))
+    proved require kept_recusals
 
     kept_eligible = tx.keeps_rule(
       "only a closing assigns a case, and only to an eligible judge",

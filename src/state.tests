@@ -47,7 +47,10 @@ fn edit_case(edit state: State, number: Int, change: fn(edit Case)) {
 
 // Returns the name of the rule that the edit breaks, or "".
 fn broken_by(make_edit: fn(edit State), user_id: Str = "") -> Text {
-  before = sample_court()
+  broken_in(sample_court(), make_edit, user_id)
+}
+
+fn broken_in(before: State, make_edit: fn(edit State), user_id: Str) -> Text {
   var after = copy before, tx = saved_state.fake_tx(user_id, Moment.epoch())
   make_edit(edit after)
   saved_state.run_rules(before, after, edit tx)
@@ -100,7 +103,56 @@ test "only a closing assigns a case, once, and to an eligible judge" {
   expect broken_by(state => assign(edit state, 1, "a"), user_id: "reg") == rule
   expect broken_by(state => assign(edit state, 1, "b")) == rule
   expect broken_by(state => assign(edit state, 1, "nobody")) == rule
-  expect broken_by(state => assign(edit state, 3, "b")) == "a case's judge never changes"
+  expect broken_by(state => assign(edit state, 3, "b"))
+    == "a case loses its judge only by a recorded recusal"
+}
+
+const tomorrow = today.with_day(2)
+
+// Takes case 3 from judge a, and records that this judge was recused from these cases.
+fn recuse(edit state: State, judge: Str, numbers: [Int]) {
+  state.days.insert(tomorrow, Day(Moment.epoch()))
+  former = FormerJudge { judge: "a", day: today, outcome: drawn_to("a") }
+  state.cases.put(3, Case { ..sample_case(), day: tomorrow, former_judges: [former] })
+  disputes.forget(edit state, 3)
+  state.edit_dealer("civil", it => it.refund("a"))
+  state.recusals.insert(state.recusals.size() + 1, Recusal {
+    judge,
+    cases: numbers,
+    reason: "Kin",
+    made: signed,
+  })
+}
+
+test "a case loses its judge only by a recorded recusal, which gives back the turn" {
+  rule = "a case loses its judge only by a recorded recusal"
+  expect broken_by(state => recuse(edit state, "a", [3])) == ""
+  expect broken_by(state => recuse(edit state, "b", [3])) == rule
+  expect broken_by(state => recuse(edit state, "a", [1])) == rule
+  expect broken_by(state => {
+    recuse(edit state, "a", [3])
+    edit_case(edit state, 3, case => case.former_judges.clear())
+  }) == rule
+
+  expect broken_by(state => {
+    recuse(edit state, "a", [3])
+    state.edit_dealer("civil", it => it.refund("a", each(-1, 1)))
+  }) == "a judge loses one turn for each case, and none in any other way"
+}
+
+fn broken_after_recusal_by(make_edit: fn(edit State)) -> Text {
+  var before = sample_court()
+  recuse(edit before, "a", [3])
+  broken_in(before, make_edit, "")
+}
+
+test "a recusal is for good" {
+  expect broken_after_recusal_by(state => state.recusals.remove(1)) == "a recusal never changes"
+  expect broken_after_recusal_by(
+    state => edit_case(edit state, 3, case => case.former_judges.clear())
+  ) == "a case loses its judge only by a recorded recusal"
+  expect broken_after_recusal_by(state => assign(edit state, 3, "a"))
+    == "only a closing assigns a case, and only to an eligible judge"
 }
 
 test "no case is left out of a closing" {

@@ -54,9 +54,26 @@ fn judges_are_remembered(before: State, after: State) -> Bool {
 }
 
 fn judges_stay(before: State, after: State) -> Bool {
-  after.cases.all_changes(before.cases, (_, was, now) => {
-    was?.judge() is none or now?.outcome == was?.outcome
+  recusal = after.recusals.get(before.recusals.size() + 1)
+  after.cases.all_changes(before.cases, (number, earlier, later) => {
+    was = earlier else return true
+    case = later else return false
+    if case.former_judges == was.former_judges {
+      return was.judge() is none or case.outcome == was.outcome
+    }
+
+    recusal is some(record)
+      and record.cases.has(number)
+      and was.charged_to() == record.judge
+      and was.outcome is some(outcome)
+      and case.former_judges
+        == was.former_judges + [FormerJudge { judge: record.judge, day: was.day, outcome }]
+      and case.outcome is none
   })
+}
+
+fn recusals_stay(before: State, after: State) -> Bool {
+  after.recusals.all_old_rows(before.recusals, _ => false)
 }
 
 fn assignments_are_proper(before: State, after: State, user_id: Str) -> Bool {
@@ -65,6 +82,7 @@ fn assignments_are_proper(before: State, after: State, user_id: Str) -> Bool {
     id = case.judge() else return true
     was?.judge() is not none
       or (user_id == ""
+        and not case.recused().has(id)
         and after.judges.get(id) is some(judge)
         and judge.is_eligible(case.filing.involved()))
   })
