@@ -4,7 +4,7 @@ import json { Json }
 import server/http { Request }
 import server/verbs { Verbs }
 import ./access { Auditor }
-import ./cases { Drawn }
+import ./cases { Drawn, Outcome }
 import ./deck { Draw, FinishedDeck }
 import ./paging { PageQuery }
 import ./state { database, Slug, State }
@@ -66,39 +66,51 @@ fn replay_of(state: State, case_type: Text, finished: FinishedDeck) -> Replay {
   Replay { number, commitment, seed, counts, cards, draws, matches }
 }
 
+// A recused case keeps its former judges, so it can be in several decks, or twice in one.
 fn agrees_with_cases(state: State, case_type: Text, finished: FinishedDeck) -> Bool {
-  // No case that was drawn from the deck is missing from it.
+  // No case that was ever drawn from the deck is missing from it.
   claim every number: Int {
-    if result
-        and state.cases.row(number) is some(case)
-        and case.filing.case_type == case_type
-        and case.outcome is some(:drawn(drawn))
-        and drawn.deck == finished.number {
-      any draw in finished.draws { draw.case == number and draw.judge == drawn.judge }
+    if result and state.cases.row(number) is some(case) and case.filing.case_type == case_type {
+      every each in case.assignments() {
+        if each.outcome is :drawn(drawn) and drawn.deck == finished.number {
+          any draw in finished.draws { draw.case == number and draw.judge == drawn.judge }
+        }
+      }
     }
   }
 
-  // Each draw gave its case its judge, and barred only judges who are listed as having a conflict.
+  // Each draw gave its case a judge, and barred only judges who were listed as having a conflict.
   claim every draw in finished.draws {
     if result {
-      state.cases.row(draw.case) is some(case)
-        and case.judge() == draw.judge
-        and state.lists.row((case.day, draw.case)) is some(entry)
-        and every judge in draw.barred { entry.conflicted.has(judge) }
+      state.cases.row(draw.case) is some(case) and any each in case.assignments() {
+        each.outcome.judge() == draw.judge
+          and state.lists.row((each.day, draw.case)) is some(entry)
+          and every judge in draw.barred { entry.conflicted.has(judge) }
+      }
     }
   }
 
   from_deck = state.cases.all_with_key(it => it.drawn_from, (case_type, finished.number)).keys()
-  from_deck == finished.draws.map(draw => draw.case).sorted()
+  dealt = from_deck.flat_map(number => drawn_to(state, number, finished.number))
+  dealt.sorted() == finished.draws.map(draw => (draw.case, copy draw.judge)).sorted()
     and finished.draws.all(draw => agrees_with_its_case(state, finished, draw))
+}
+
+// Returns the case's number with each judge that it was drawn to from this deck.
+fn drawn_to(state: State, number: Int, deck_number: Int) -> List<(Int, Text)> {
+  assignments = state.cases.read(number, case => case.assignments()) else panic("the case is there")
+  assignments.filter_map(each => {
+    :drawn(drawn) = each.outcome else return none
+    if drawn.deck == deck_number { (number, copy drawn.judge) } else { none }
+  })
 }
 
 // The day's list has the conflicts as they stood at closing. The roster, and the rules for
 // comparing names, may have changed since.
 fn agrees_with_its_case(state: State, finished: FinishedDeck, draw: Draw) -> Bool {
   case = state.cases.get(draw.case) else return false
-  entry = state.lists.get((case.day, draw.case)) else return false
-  drawn = Drawn { judge: draw.judge, deck: finished.number, skipped: draw.skipped }
-  case.outcome == :drawn(drawn)
-    and draw.barred == Set.of(entry.conflicted.filter(judge => finished.counts.has(judge)))
+  drawn = Outcome.drawn(Drawn { judge: draw.judge, deck: finished.number, skipped: draw.skipped })
+  day = case.assignments().first_where(each => each.outcome == drawn)?.day else return false
+  entry = state.lists.get((day, draw.case)) else return false
+  draw.barred == Set.of(entry.conflicted.filter(judge => finished.counts.has(judge)))
 }

@@ -85,3 +85,26 @@ test "a replay notices a deck that doesn't agree with the cases and the lists" {
   expect finished.replays()
   expect replay_of(state, "civil", finished).matches == (fault is :none_at_all)
 }
+
+test "a replay of a case that was drawn twice needs both draws, each as its own day had it" {
+  var pack = deck.Deck(1, "seed", Map.of_pairs([("a", 1), ("b", 1)]))
+  first = pack.draw(1, Set()).judge
+  (is_recorded, is_kept, is_barred) = (each(true, false), each(true, false), each(true, false))
+  if is_recorded { _ = pack.draw(1, Set.of([first])) }
+
+  var state = State {}
+  second = Drawn { judge: if first == "a" { "b" } else { "a" }, deck: 1, skipped: [] }
+  add_drawn(edit state, 1, second, if is_barred { [first] } else { [] }, "civil")
+  former = cases.Assignment {
+    judge: first,
+    day: time.date(Moment.epoch() - 24h),
+    outcome: :drawn(Drawn { ..second, judge: first }),
+  }
+
+  state.lists.put((former.day, 1), Entry { outcome: former.outcome, conflicted: [] })
+  if is_kept {
+    expect state.cases.update(1, case => case.former_judges.push(former))
+  }
+
+  expect replay_of(state, "civil", pack.finish()).matches == (is_recorded and is_kept and is_barred)
+}

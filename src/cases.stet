@@ -63,8 +63,8 @@ pub fn Outcome.judge(self) -> Text? {
   }
 }
 
-// A judge who was recused from a case, with the closing and the outcome that had given it to them.
-pub data FormerJudge { judge: Text, day: Date, outcome: Outcome }
+// A judge, with the closing and the outcome that gave them a case.
+pub data Assignment { judge: Text, day: Date, outcome: Outcome }
 
 // `day` is the day at whose closing it's dealt, and `outcome` is none until then. A ruling or a
 // recusal sends it to another closing.
@@ -76,10 +76,19 @@ pub data Case {
   outcome: Outcome? = none,
   rulings: List<Ruling> = [],
   withdrawn: Stamp? = none,
-  former_judges: List<FormerJudge> = [],  // oldest first
+  former_judges: List<Assignment> = [],  // those who were recused, oldest first
 }
 
 pub fn Case.judge(self) -> Text? { (try @outcome).judge() }
+
+pub fn Case.assignment(self) -> Assignment? {
+  Assignment { judge: try @judge(), day: @day, outcome: try @outcome }
+}
+
+// Every judge that the case has had, oldest first.
+pub fn Case.assignments(self) -> List<Assignment> {
+  if @assignment() is some(current) { @former_judges + [current] } else { @former_judges }
+}
 
 // The judge who has used a turn on this case. A withdrawal or a recusal gives the turn back.
 pub fn Case.charged_to(self) -> Text? {

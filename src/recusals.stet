@@ -7,7 +7,7 @@ import time { Date }
 import server/http { Request, Response }
 import server/verbs { Verbs }
 import ./access { Overseer, Registrar }
-import ./cases { Filing, FormerJudge }
+import ./cases { Filing }
 import ./disputes
 import ./paging { Page, PageQuery }
 import ./schedule { Schedule }
@@ -78,9 +78,8 @@ pub fn carry_out(edit state: State, recusal: Recusal, hours: Schedule) -> Date {
 // Takes a live case from its judge, and returns its type.
 fn send_back(edit state: State, number: Int, day: Date) -> Text {
   var case = state.cases.get(number) else panic("the case is there")
-  outcome = case.outcome.take() else panic("the case has a judge")
-  judge = outcome.judge() else panic("the case has a judge")
-  case.former_judges.push(FormerJudge { judge, day: case.day, outcome })
+  case.former_judges.push(case.assignment() else panic("the case has a judge"))
+  case.outcome = none
   case.day = day
   case_type = copy case.filing.case_type
   disputes.forget(edit state, number)

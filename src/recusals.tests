@@ -168,3 +168,42 @@ test "two recusals and a withdrawal at the same time give back just the turn tha
     expect court.auditor.get("/decks/civil/2").json_at("counts") == `{"a":14,"b":16,"c":4}`
   })
 }
+
+// Replays each finished civil deck, and returns the judges that their draws gave this case.
+fn replayed_judges(court: Court, number: Int) -> List<Text> {
+  var judges = List<Text>()
+  for deck in 1..court.auditor.get("/decks/civil").int_at("open.number") {
+    replay = json.parse(court.auditor.get("/decks/civil/{deck}").body)
+    expect replay.at("matches").bool()
+    for draw in replay.at("draws").items() {
+      if draw.at("case").int() == number { judges.push(draw.at("judge").text()) }
+    }
+  }
+
+  judges
+}
+
+test "a case is recused from each new judge until nobody is left, and every deck still matches" {
+  with_server(() => {
+    court = open_court_with_counsel()
+    _ = court.file_for("a", "Ann v Bo")
+    close_first_day(court)
+    var had = List<Text>()
+    for outcome in ["drawn", "drawn", "referred []"] {
+      had.push(court.judge_of(1))
+      expect court.recuse(court.judge_of(1), [1]).status() == 200
+      pass_a_day()
+      expect court.outcome_of(1) == outcome
+      expect kept_from(court, 1) == "{json.encode(had)} {json.encode(had.sorted())}"
+    }
+
+    expect court.registrar.get("/referrals").text_at("items.0.referral.reason")
+      == "no_eligible_judge"
+    court.set_judge("d", "full")
+    expect court.rule_on(1, none).status() == 200
+    pass_a_day()
+    expect court.outcome_of(1) == "drawn" and court.judge_of(1) == "d"
+    expect kept_from(court, 1) == json.encode(had) + ` ["a","b","c"]`
+    expect replayed_judges(court, 1) == had and had.sorted() == ["a", "b", "c"]
+  })
+}

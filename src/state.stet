@@ -5,7 +5,7 @@ import json { Json }
 import time { Date }
 import server/saved_state { Tx }
 import server/store
-import ./cases { Case, Filing, FormerJudge, Outcome, Ruling }
+import ./cases { Case, Filing, Outcome, Ruling }
 import ./dealer { Dealer }
 import ./deck { FinishedDeck }
 import ./disputes
@@ -61,6 +61,9 @@ pub CaseIndexes is store.Indexes<Int, Case> {
     if case.open_referral() is not none { @referred.add(case.day) }
     if case.outcome is some(:drawn(drawn)) { @drawn_from.add((case.filing.case_type, drawn.deck)) }
     if case.charged_to() is some(judge) { @charged_to.add(judge) }
+    for former in case.former_judges {
+      if former.outcome is :drawn(drawn) { @drawn_from.add((case.filing.case_type, drawn.deck)) }
+    }
   }
 }
 

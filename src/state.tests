@@ -112,7 +112,7 @@ const tomorrow = today.with_day(2)
 // Takes case 3 from judge a, and records that this judge was recused from these cases.
 fn recuse(edit state: State, judge: Str, numbers: [Int]) {
   state.days.insert(tomorrow, Day(Moment.epoch()))
-  former = FormerJudge { judge: "a", day: today, outcome: drawn_to("a") }
+  former = cases.Assignment { judge: "a", day: today, outcome: drawn_to("a") }
   state.cases.put(3, Case { ..sample_case(), day: tomorrow, former_judges: [former] })
   disputes.forget(edit state, 3)
   state.edit_dealer("civil", it => it.refund("a"))

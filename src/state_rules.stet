@@ -65,9 +65,8 @@ fn judges_stay(before: State, after: State) -> Bool {
     recusal is some(record)
       and record.cases.has(number)
       and was.charged_to() == record.judge
-      and was.outcome is some(outcome)
-      and case.former_judges
-        == was.former_judges + [FormerJudge { judge: record.judge, day: was.day, outcome }]
+      and was.assignment() is some(lost)
+      and case.former_judges == was.former_judges + [lost]
       and case.outcome is none
   })
 }
