@@ -202,7 +202,7 @@ fn deal_case(edit state: State, edit dealer: Dealer, roster: Map<Text, Judge>, n
   }
 
   var case = state.cases.get(number) else panic("a case that's waiting is there")
-  bench = Bench(roster, case.filing.involved(), Set.of(case.recused()))
+  bench = Bench(roster, case.filing.involved(), state.recused_from(case.filing))
   outcome = decide(edit state, edit dealer, bench, number, case)
   case.outcome = outcome
   if outcome.judge() is some(judge) { disputes.record(edit state, number, case, judge) }

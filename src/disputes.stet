@@ -4,6 +4,7 @@ import ./captions { Caption }
 import ./cases { Case, Filing }
 import ./parties { Parties }
 import ./precedents { Precedent, Route }
+import ./recused
 import ./state { database, Dispute, DisputeKey, State }
 
 // This many of the largest rows still fit in one change.
@@ -91,6 +92,7 @@ pub fn catch_up() {
     database.change(rules.no_caller(), (state, _) => {
       for (number, case) in state.cases.get_all(batch) {
         if case.judge() is some(judge) { record(edit state, number, case, judge) }
+        recused.record(edit state, case)
       }
     })
   }

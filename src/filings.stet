@@ -9,6 +9,7 @@ import ./access { Typist }
 import ./cases { Case, Filing }
 import ./disputes
 import ./names { Name }
+import ./recused
 import ./schedule { Schedule }
 import ./stamp { Stamp }
 import ./state { database, Slug, State }
@@ -103,6 +104,7 @@ pub fn withdraw_case(
 
   case.withdrawn = signed
   state.cases.put(number, case)
+  recused.record(edit state, case)
   if case.judge() is some(judge) {
     state.edit_dealer(case.filing.case_type, it => it.refund(judge))
     disputes.record(edit state, number, case, judge)

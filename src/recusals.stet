@@ -10,6 +10,7 @@ import ./access { Overseer, Registrar }
 import ./cases { Filing }
 import ./disputes
 import ./paging { Page, PageQuery }
+import ./recused
 import ./schedule { Schedule }
 import ./stamp { Stamp }
 import ./state { database, Recusal, Slug, State }
@@ -31,7 +32,8 @@ pub fn live_cases_of(state: State, id: Text, query: PageQuery) -> Page<LiveCaseV
   judge = error.found(state.judges.get(id))
   theirs = state.cases.all_with_key(it => it.charged_to, id)
   paging.page(theirs.page(query.from, query.limit, (number, case) => {
-    disqualified = not judge.is_eligible(case.filing.involved())
+    disqualified =
+      not judge.is_eligible(case.filing.involved()) or state.recused_from(case.filing).has(id)
     LiveCaseView { number, filing: case.filing, disqualified }
   }))
 }
@@ -83,6 +85,7 @@ fn send_back(edit state: State, number: Int, day: Date) -> Text {
   case.day = day
   case_type = copy case.filing.case_type
   disputes.forget(edit state, number)
+  recused.record(edit state, case)
   state.cases.put(number, case)
   case_type
 }

@@ -207,3 +207,99 @@ test "a case is recused from each new judge until nobody is left, and every deck
     expect replayed_judges(court, 1) == had and had.sorted() == ["a", "b", "c"]
   })
 }
+
+test "a recusal bars the judge from the dispute, but their other cases stay until they're named" {
+  with_server(() => {
+    court = open_court_with_counsel()
+    _ = court.file_for("a", "Ann v Bo")
+    _ = court.file("Ann v Bo & Cy")
+    _ = court.file_for("a", "Ann v Di")
+    close_first_day(court)
+    expect court.recuse("a", [1]).status() == 200
+    expect cases_of(court, "a") == [(2, true), (3, false)]
+
+    _ = court.file("Bo & Ed v Ann")
+    pass_a_day()
+    expect court.outcome_of(1) == "drawn" and court.outcome_of(4) == "related 1"
+    expect kept_from(court, 4) == `- ["a"]` and court.judge_of(2) == "a"
+  })
+}
+
+test "a withdrawn copy doesn't take a case back to its recused judge" {
+  with_server(() => {
+    court = open_court_with_counsel()
+    for _ in 0..2 { _ = court.file_for("a", "Ann v Bo") }
+
+    close_first_day(court)
+    court.withdraw(1)
+    expect court.recuse("a", [2]).status() == 200
+    pass_a_day()
+    expect court.outcome_of(2) == "drawn" and court.judge_of(2) is "b" | "c"
+
+    judge = court.judge_of(2)
+    court.withdraw(2)
+    _ = court.file("Ann v Bo")
+    pass_a_day()
+    expect court.outcome_of(3) == "refiled 2" and court.judge_of(3) == judge
+  })
+}
+
+test "withdrawing a recused case doesn't lift the recusal, or give its turn back again" {
+  with_server(() => {
+    court = open_court_with_counsel()
+    _ = court.file_for("a", "Ann v Bo")
+    close_first_day(court)
+    for id in ["b", "c"] { court.set_judge(id, "on_leave") }
+
+    expect court.recuse("a", [1]).status() == 200
+    court.withdraw(1)
+    _ = court.file("Ann v Bo & Cy")
+    pass_a_day()
+    expect court.outcome_of(1) == "withdrawn" and kept_from(court, 1) == `["a"] ["a"]`
+    expect court.registrar.get("/lists/2027-03-02").text_at("items.1.outcome.reason")
+      == "no_eligible_judge"
+
+    // Judge a is owed the first deck's 8 turns again, so the second has just that many cards.
+    for (duty, caption) in [("on_leave", "Di v Ed"), ("full", "Flo v Gus")] {
+      court.set_judge("b", duty)
+      _ = court.file(caption)
+      pass_a_day()
+    }
+
+    expect court.auditor.get("/decks/civil/2").json_at("counts") == `{"a":8}`
+  })
+}
+
+test "a recusal's dispute goes by the formal parties at each closing, and widens if it's withdrawn" {
+  with_server(() => {
+    court = open_court_with_counsel()
+    _ = court.file_for("a", "Ann v United States")
+    _ = court.file("Ann v United States & Di")
+    close_first_day(court)
+    expect court.recuse("a", [1]).status() == 200 and cases_of(court, "a") == [(2, true)]
+
+    court.list_formal(["United States"])
+    expect cases_of(court, "a") == [(2, false)]
+    _ = court.file("The United States v ANN")
+    _ = court.file("Ann v United States & Ed")
+    pass_a_day()
+    expect kept_from(court, 3) == `- ["a"]` and kept_from(court, 4) == "- []"
+
+    court.withdraw(1)
+    expect cases_of(court, "a")[0] == (2, true)
+  })
+}
+
+test "a party stops pointing to a judge once all of its cases are recused from them" {
+  recused: List<Int> = if each(true, false) { [1, 2] } else { [each(1, 2)] }
+  with_server(() => {
+    court = open_court_with_counsel()
+    for _ in 0..2 { _ = court.file_for("a", "Ann v Bo") }
+
+    close_first_day(court)
+    expect court.recuse("a", recused).status() == 200
+    _ = court.file_related("Ann v Cy", recused[0])
+    pass_a_day()
+    expect court.outcome_of(3) == if recused.size == 2 { "related 1" } else { "referred {recused}" }
+  })
+}

@@ -5,6 +5,7 @@ import json { Json }
 import time { Date }
 import server/saved_state { Tx }
 import server/store
+import ./captions { Caption }
 import ./cases { Case, Filing, Outcome, Ruling }
 import ./dealer { Dealer }
 import ./deck { FinishedDeck }
@@ -12,6 +13,7 @@ import ./disputes
 import ./formal_parties { FormalParties }
 import ./judges { Judge }
 import ./parties { Parties }
+import ./recused
 import ./schedule { Schedule }
 import ./stamp { Stamp }
 
@@ -118,6 +120,27 @@ pub DisputeKeyIndexes is store.Indexes<Int, DisputeKey> {
 // The row of the disputes that stands for each case, by the case's number.
 pub type DisputeKeys = store.Table<Int, DisputeKey, store.InMemory, DisputeKeyIndexes>
 
+// The parties' id and spelling.
+pub type RecusedKey = (Text, u64)
+
+// The judges who were recused from cases that have these parties, spelled this way.
+// `from_withdrawn` has those whose case has since been withdrawn, which widens its dispute.
+pub data Recused { parties: Parties, judges: Set<Text> = Set(), from_withdrawn: Set<Text> = Set() }
+
+pub data RecusedIndexes { party: store.Index<Text> }
+
+pub RecusedIndexes is store.Indexes<RecusedKey, Recused> {
+  fn add_keys(edit self, _key: RecusedKey, row: Recused) {
+    claim every party: Text {
+      @party.has(party) == ((old self).party.has(party) or row.parties.has(party))
+    }
+
+    for party in row.parties.everyone() { @party.add(party) }
+  }
+}
+
+pub type RecusedTable = store.Table<RecusedKey, Recused, store.InMemory, RecusedIndexes>
+
 pub type State {
   pub case_types: store.Table<Text, CaseType> = store.Table(),
   pub judges: store.Table<Text, Judge> = store.Table(),
@@ -129,13 +152,14 @@ pub type State {
   pub lists: store.Table<(Date, Int), Entry> = store.Table(),  // by day and case
   pub disputes: store.Table<DisputeKey, Dispute, store.InMemory, DisputeIndexes> = store.Table(),
   pub dispute_keys: DisputeKeys = store.Table(),
+  pub recused: RecusedTable = store.Table(),
   pub are_disputes_complete: Bool = false,  // See `disputes.catch_up`.
   pub dealers: store.Table<Text, Dealer> = store.Table(),  // by case type
   pub finished_decks: store.Table<(Text, Int), FinishedDeck> = store.Table(),  // by type and number
 }
 
-// The disputes and their keys are made from the cases. If the rules for comparing names change,
-// save them and their flag under new names, and they're made again at the next start.
+// `disputes`, `dispute_keys` and `recused` are made from the cases. If the rules for comparing
+// names change, save them and their flag under new names, and they're made again at the next start.
 pub State is store.Tables {
   disputes as "disputes_4"
   are_disputes_complete as "are_disputes_5_complete"
@@ -149,6 +173,11 @@ pub const database = saved_state.Database<State>.new()
 
 pub fn State.record_edit(edit self, take edited: Edited, made: Stamp) {
   @roster_edits.insert(@roster_edits.size() + 1, RosterEdit { edited, made })
+}
+
+// Returns the judges who may not hear this filing because of a recusal.
+pub fn State.recused_from(self, filing: Filing) -> Set<Text> {
+  recused.judges_for(@recused, Caption(filing, @formal_parties))
 }
 
 // Returns the first day that hasn't closed, and adds it if this is its first case.
@@ -195,6 +224,7 @@ pub State is saved_state.Stored {
       lists: _,
       disputes: _,
       dispute_keys: _,
+      recused: _,
       are_disputes_complete: _,
       dealers: _,
       finished_decks: _,
@@ -234,6 +264,11 @@ pub State is saved_state.Stored {
 
     kept_recusals = tx.keeps_rule("a recusal never changes", recusals_stay(before, after))
     proved require kept_recusals
+
+    tx.guard_rule(
+      "a recusal from a case's parties is never forgotten",
+      recusals_are_remembered(before, after),
+    )
 
     kept_eligible = tx.keeps_rule(
       "only a closing assigns a case, and only to an eligible judge",

@@ -113,7 +113,9 @@ const tomorrow = today.with_day(2)
 fn recuse(edit state: State, judge: Str, numbers: [Int]) {
   state.days.insert(tomorrow, Day(Moment.epoch()))
   former = cases.Assignment { judge: "a", day: today, outcome: drawn_to("a") }
-  state.cases.put(3, Case { ..sample_case(), day: tomorrow, former_judges: [former] })
+  case = Case { ..sample_case(), day: tomorrow, former_judges: [former] }
+  state.cases.put(3, case)
+  recused.record(edit state, case)
   disputes.forget(edit state, 3)
   state.edit_dealer("civil", it => it.refund("a"))
   state.recusals.insert(state.recusals.size() + 1, Recusal {
@@ -144,6 +146,17 @@ fn broken_after_recusal_by(make_edit: fn(edit State)) -> Text {
   var before = sample_court()
   recuse(edit before, "a", [3])
   broken_in(before, make_edit, "")
+}
+
+test "a recusal from a case's parties is never forgotten" {
+  rule = "a recusal from a case's parties is never forgotten"
+  expect broken_after_recusal_by(state => state.recused.clear()) == rule
+  expect broken_after_recusal_by(state => edit_case(edit state, 3, case => case.withdrawn = signed))
+    == rule
+  expect broken_by(state => {
+    recuse(edit state, "a", [3])
+    state.recused.clear()
+  }) == rule
 }
 
 test "a recusal is for good" {

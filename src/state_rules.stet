@@ -75,6 +75,23 @@ fn recusals_stay(before: State, after: State) -> Bool {
   after.recusals.all_old_rows(before.recusals, _ => false)
 }
 
+// Otherwise a refiling could go back to the judge.
+fn recusals_are_remembered(before: State, after: State) -> Bool {
+  after.recused.all_changes(before.recused, (_, earlier, later) => {
+    was = earlier else return true
+    later is some(row)
+      and row.judges.has_all(was.judges)
+      and row.from_withdrawn.has_all(was.from_withdrawn)
+  })
+    and after.cases.all_changes(before.cases, (_, _, now) => {
+      case = now else return true
+      if case.former_judges.is_empty() { return true }
+      row = after.recused.get(recused.key_for(Parties(case.filing))) else return false
+      case.recused()
+        .all(id => row.judges.has(id) and (case.withdrawn is none or row.from_withdrawn.has(id)))
+    })
+}
+
 fn assignments_are_proper(before: State, after: State, user_id: Str) -> Bool {
   after.cases.all_changes(before.cases, (_, was, now) => {
     case = now else return true
