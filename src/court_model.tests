@@ -51,20 +51,26 @@ pub data Filed {
   judge: Seat? = none,
   referral: Referral? = none,
   rulings: List<Ruling> = [],
+  recused: List<Seat> = [],
 }
 
 // Case n is `docket[n - 1]`.
 pub data Model { roster: Map<Seat, Seated>, docket: List<Filed> = [], formal: List<Text> = [] }
 
-fn Model.may_hear(self, judge: Seat, suit: Suit) -> Bool {
+pub fn Model.may_hear(self, judge: Seat, suit: Suit) -> Bool {
   seated = @roster[judge]
   if seated.duty is :retired { return false }
+  if @docket.any(other => other.recused.has(judge) and @bears_on(suit, other)) { return false }
   conflict = seated.conflict else return true
   not suit.names(conflict) and not suit.lawyers.has(conflict)
 }
 
 pub fn Model.conflicted(self, suit: Suit) -> List<Seat> {
   Seat.all.filter(seat => @roster[seat].duty is not :retired and not @may_hear(seat, suit))
+}
+
+pub fn Model.live_cases(self, judge: Seat) -> List<Filed> {
+  @docket.filter(case => case.judge == judge and not case.is_withdrawn)
 }
 
 // Returns the judges who could be drawn for the suit.
@@ -103,11 +109,14 @@ fn Model.is_same_dispute(self, suit: Suit, earlier: Filed) -> Bool {
   })
 }
 
+// Whether step 1 or step 2 finds the earlier case.
+fn Model.bears_on(self, suit: Suit, earlier: Filed) -> Bool {
+  earlier.suit.has_sides_of(suit) or @is_same_dispute(suit, earlier)
+}
+
 fn Model.by_parties(self, case: Filed) -> Verdict? {
   earlier = @docket.filter(other => {
-    other.judge is some(seat)
-      and @may_hear(seat, case.suit)
-      and (other.suit.has_sides_of(case.suit) or @is_same_dispute(case.suit, other))
+    other.judge is some(seat) and @may_hear(seat, case.suit) and @bears_on(case.suit, other)
   })
 
   if first_of(earlier.filter(other => other.suit.has_sides_of(case.suit))) is some(number) {

@@ -39,6 +39,7 @@ type Step =
   | list_formal(List<Party>, Suffix?)
   | rule_on(u8, follows: u8?)
   | rule_on_referrals(choice: u8?)
+  | recuse(u8, also: List<u8>)  // more of that judge's cases
   | close
 
 data Play { court: Court, model: Model, shoes: Map<Text, Shoe> }
@@ -97,7 +98,8 @@ fn Play.rule_on(edit self, number: Int, follows: Int?) {
   status = @court.rule_on(number, follows).status()
   edit case = @model.docket[number - 1]
   referral = case.referral else {
-    expect status == if case.is_waiting and case.rulings.is_empty() { 404 } else { 409 }
+    is_sealed = case.is_waiting and case.rulings.is_empty() and case.recused.is_empty()
+    expect status == if is_sealed { 404 } else { 409 }
     return
   }
 
@@ -115,6 +117,31 @@ fn Play.rule_on(edit self, number: Int, follows: Int?) {
   }
 }
 
+// Recuses the case's judge from it, and from some of their other live cases.
+fn Play.recuse(edit self, number: Int, also: [u8]) {
+  seat = @model.docket[number - 1].judge else :a
+  theirs = @model.live_cases(seat).map(case => case.number)
+  numbers = also.filter_map(choice => pick(theirs, choice)) + [number]
+  status = @court.recuse(seat.name, numbers).status()
+  expect status == if numbers.size > 1_000 { 400 } else if theirs.has(number) { 200 } else { 409 }
+  if status != 200 { return }
+
+  for recused in Set.of(numbers) {
+    edit case = @model.docket[recused - 1]
+    case.recused.push(seat)
+    case.judge = none
+    case.is_waiting = true
+    @shoes[case.case_type].add_turns(seat.name, 1)
+  }
+
+  @check_live_cases(seat)
+}
+
+fn Play.check_live_cases(self, seat: Seat) {
+  expect @court.cases_of(seat.name)
+    == @model.live_cases(seat).map(case => (case.number, not @model.may_hear(seat, case.suit)))
+}
+
 fn Play.close(edit self) {
   pass_a_day()
   waiting = @model.docket.filter(case => case.is_waiting).map(case => case.number)
@@ -130,6 +157,7 @@ fn Play.close(edit self) {
     expect @court.judge_of(case.number) == (case.judge?.name else status)
   }
 
+  for seat in Seat.all { @check_live_cases(seat) }
   for kind in Kind.all { @check_open_deck(kind) }
 }
 
@@ -150,6 +178,11 @@ fn Play.check_entry(edit self, entry: json.Node) {
   var case = @model.docket[entry.at("number").int() - 1]
   conflicted = entry.at("conflicted").items().map(id => Seat.from_name(id.text()))
   expect conflicted == @model.conflicted(case.suit).map(seat => some(seat))
+  if case.recused.is_empty() {
+    expect entry.get("recused") is none
+  } else {
+    expect entry.at("recused").json() == json.encode(case.recused.map(seat => "{seat.name}"))
+  }
 
   outcome = entry.at("outcome")
   kind = outcome.at("kind").text()
@@ -257,6 +290,7 @@ fn Play.take_step(edit self, step: Step) {
         if case.referral is some(open) { @rule_on(case.number, pick(open.earlier_cases, choice)) }
       }
     }
+    :recuse(choice, also) => @recuse(@pick_case(choice) else return, also)
     :close => @close()
   }
 }
@@ -320,6 +354,7 @@ data Crowded {
   plaintiffs: (Regular, Regular),
   defendants: (Regular, Regular),
   related_to: u8?,
+  then_recuse: (u8, List<u8>)?,
   then_withdraw: u8?,
   then_list: List<Regular>?,
 }
@@ -333,6 +368,7 @@ fn Crowded.steps(self) -> List<Step> {
     :file(side_of(@plaintiffs), side_of(@defendants), Details { related_to: @related_to }),
     :close,
   ]
+  if @then_recuse is some((choice, also)) { steps.push(:recuse(choice, also)) }
   if @then_withdraw is some(choice) { steps.push(:withdraw(choice)) }
   if @then_list is some(listed) {
     steps.push(:list_formal(listed.map(at => Party.all[at]), none))

@@ -7,12 +7,6 @@ import ./scenes {
 
 with scenarios
 
-// Returns the number of each of the judge's live cases, and whether they're disqualified from it.
-fn cases_of(court: Court, judge: Str) -> List<(Int, Bool)> {
-  page = json.parse(court.auditor.get("/judges/{judge}/cases").body)
-  page.at("items").items().map(it => (it.at("number").int(), it.at("disqualified").bool()))
-}
-
 test "a judge's live cases are listed by number, with those that they couldn't take now" {
   with_server(() => {
     court = open_court_with_counsel()
@@ -21,11 +15,11 @@ test "a judge's live cases are listed by number, with those that they couldn't t
     pass_a_day()
     court.withdraw(3)
     _ = court.file_for("a", "Ann v Firm 5")
-    expect cases_of(court, "a") == [(1, false), (4, false)] and cases_of(court, "c") == []
+    expect court.cases_of("a") == [(1, false), (4, false)] and court.cases_of("c") == []
 
     court.set_judge("a", "on_leave", ["Firm 4"])
     court.set_judge("b", "retired")
-    expect cases_of(court, "a") == [(1, false), (4, true)] and cases_of(court, "b") == [(2, true)]
+    expect court.cases_of("a") == [(1, false), (4, true)] and court.cases_of("b") == [(2, true)]
 
     first = court.registrar.get("/judges/a/cases?limit=1")
     expect first.json_at("items.0.filing") == court.typist.get("/cases/1").json_at("filing")
@@ -49,13 +43,7 @@ fn kept_from(court: Court, number: Int) -> Text {
   list = json.parse(court.auditor.get("/lists/{day}").body)
   line = list.at("items").items().first_where(it => it.at("number").int() == number)
     else panic("the case is on its day's list")
-  recused = if line.json().text().contains(`"recused"`) {
-    "{line.at("recused").json()}"
-  } else {
-    "-"
-  }
-
-  "{recused} {line.at("conflicted").json()}"
+  "{line.get("recused")?.json() else "-"} {line.at("conflicted").json()}"
 }
 
 test "a recused case waits for the next closing, which deals it to another judge" {
@@ -69,7 +57,7 @@ test "a recused case waits for the next closing, which deals it to another judge
     expect reply.status() == 200 and reply.body == `{"day":"2027-03-02"}`
     expect court.judge_of(1) == "waiting" and not court.typist.get("/cases/1").contains("witness")
     expect court.registrar.get("/cases/1").text_at("status") == "waiting"
-    expect cases_of(court, "a") == []
+    expect court.cases_of("a") == []
     recusals = court.auditor.get("/recusals")
     expect recusals.int_at("items.size") == 1 and recusals.text_at("items.0.judge") == "a"
     expect recusals.text_at("items.0.reason") == "Knows a witness"
@@ -78,7 +66,7 @@ test "a recused case waits for the next closing, which deals it to another judge
     pass_a_day()
     expect court.outcome_of(1) == "drawn" and court.judge_of(1) is "b" | "c"
     expect kept_from(court, 1) == `["a"] ["a"]`
-    expect cases_of(court, court.judge_of(1)) == [(1, false)]
+    expect court.cases_of(court.judge_of(1)) == [(1, false)]
     expect court.registrar.get("/lists/2027-03-01").body == first_list
   })
 }
@@ -91,7 +79,7 @@ test "related cases that are recused together move together" {
     _ = court.file_related("Ann v Di", 1)
     close_first_day(court)
     court.set_judge("a", "retired")
-    expect cases_of(court, "a") == [(1, true), (2, true), (3, true)]
+    expect court.cases_of("a") == [(1, true), (2, true), (3, true)]
 
     expect court.recuse("a", [3, 1, 2, 1]).status() == 200
     expect court.registrar.get("/recusals").json_at("items.0.cases") == "[1,2,3]"
@@ -216,7 +204,7 @@ test "a recusal bars the judge from the dispute, but their other cases stay unti
     _ = court.file_for("a", "Ann v Di")
     close_first_day(court)
     expect court.recuse("a", [1]).status() == 200
-    expect cases_of(court, "a") == [(2, true), (3, false)]
+    expect court.cases_of("a") == [(2, true), (3, false)]
 
     _ = court.file("Bo & Ed v Ann")
     pass_a_day()
@@ -276,17 +264,17 @@ test "a recusal's dispute goes by the formal parties at each closing, and widens
     _ = court.file_for("a", "Ann v United States")
     _ = court.file("Ann v United States & Di")
     close_first_day(court)
-    expect court.recuse("a", [1]).status() == 200 and cases_of(court, "a") == [(2, true)]
+    expect court.recuse("a", [1]).status() == 200 and court.cases_of("a") == [(2, true)]
 
     court.list_formal(["United States"])
-    expect cases_of(court, "a") == [(2, false)]
+    expect court.cases_of("a") == [(2, false)]
     _ = court.file("The United States v ANN")
     _ = court.file("Ann v United States & Ed")
     pass_a_day()
     expect kept_from(court, 3) == `- ["a"]` and kept_from(court, 4) == "- []"
 
     court.withdraw(1)
-    expect cases_of(court, "a")[0] == (2, true)
+    expect court.cases_of("a")[0] == (2, true)
   })
 }
 

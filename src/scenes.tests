@@ -115,6 +115,12 @@ pub fn Court.rule_on(self, number: Int, follows: Int?) -> Reply {
   @registrar.post("/referrals/{number}/ruling", json.object().put("follows", follows).finish())
 }
 
+// Returns the number of each of the judge's live cases, and whether they're disqualified from it.
+pub fn Court.cases_of(self, judge: Str) -> List<(Int, Bool)> {
+  page = json.parse(@auditor.get("/judges/{judge}/cases?limit=1000").body)
+  page.at("items").items().map(it => (it.at("number").int(), it.at("disqualified").bool()))
+}
+
 pub fn recusal_form(numbers: [Int], reason: Str = "Knows a witness") -> Text {
   json.object().put("cases", numbers).put("reason", reason).finish()
 }
