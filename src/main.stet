@@ -76,7 +76,7 @@ pub fn main() {
         port,
         http_config,
         sign_in,
-        http.coded_errors,
+        recusals.errors,
         add_routes,
         store: database.upkeep(),
       )

@@ -53,6 +53,17 @@ fn recuse(registrar: Registrar, request: Request, id: Slug, form: RecusalForm) -
   })
 }
 
+// The server stops a change that takes too long, and saves none of it. A handler can't catch that,
+// so this is given every failure, and makes a recusal's into a 413.
+pub fn errors(request: Request, failure: error.Error) -> Response {
+  is_too_large = failure.status == 422
+    and failure.server_kind() is :over_cpu
+    and request.path.ends_with("/recusals")
+  if not is_too_large { return http.coded_errors(request, failure) }
+
+  http.coded_errors(request, error.new(413, "name fewer cases at a time", code: "too_large"))
+}
+
 // Returns the day of the closing that the cases go to.
 pub fn carry_out(edit state: State, recusal: Recusal, hours: Schedule) -> Date {
   if not state.judges.has(recusal.judge) { fail error.not_found() }

@@ -1,5 +1,5 @@
 // Runs a day of the built server, on real sockets, files and clocks, with the largest roster entry,
-// list of formal parties and filing that it takes.
+// list of formal parties and filing that it takes. Then it recuses a judge from the largest cases.
 import clock
 import exec
 import json { Json }
@@ -9,8 +9,12 @@ import web
 
 const busy_day = 1_000
 
+// The day starts with this many copies of the largest filing, which all go to one judge.
+const copies = 150
+
 data Session is Json { token: Text }
 data Entered is Json { number: Int, day: Text }
+data Assigned is Json { judge: Text? }
 
 // Starts the server, and waits until it says that it's ready.
 fn start(closes_at: Moment) -> exec.Child {
@@ -82,6 +86,25 @@ fn enter(typist: web.Client, plaintiffs: [Text], defendants: [Text], lawyers: [T
   typist.post_json<Entered>("/cases", filing.finish())
 }
 
+fn enter_next(typist: web.Client, entered: Int) -> Entered {
+  if entered >= copies { return enter(typist, ["State"], ["Firm {entered}"], []) }
+  enter(typist, long_names("p", 200), long_names("d", 200), long_names("firm0", 200))
+}
+
+// Returns how many of a paged list's items pass the test.
+fn count_items(
+  registrar: web.Client,
+  path: Url,
+  passes: fn(json.Node) -> Bool fails json.Error,
+) -> Int {
+  var count = 0, from = ""
+  loop {
+    page = registrar.get_json<json.Tree>("{path}?limit=1000&from={from}")
+    for item in page.root().at("items").items() { count += Int(passes(item)) }
+    from = page.root().at("next").opt_text() else return count
+  }
+}
+
 // Returns how many of the day's cases were drawn, once the list is out.
 fn count_drawn(registrar: web.Client, day: Str) -> Int {
   for _ in 0..600 {
@@ -90,17 +113,41 @@ fn count_drawn(registrar: web.Client, day: Str) -> Int {
         .at("items")
         .items()
         .any(it => it.at("date").text() == day) {
-      list = registrar.get_json<json.Tree>("/lists/{day}?limit=1000")
-      return list.root()
-        .at("items")
-        .items()
-        .filter(it => it.at("outcome").at("kind").text() == "drawn").size
+      return count_items(
+        registrar,
+        "/lists/{day}",
+        it => it.at("outcome").at("kind").text() == "drawn",
+      )
     }
 
     _ = clock.sleep_until(Clock.now() + 200ms)
   }
 
   panic("the list never came")
+}
+
+fn recuse(registrar: web.Client, judge: Str, numbers: [Int]) -> Int {
+  form = json.object().put("cases", numbers).put("reason", "x".repeat(500)).finish()
+  registrar.send("/judges/{judge}/recusals", web.Request { method: "POST", body: :json(form) })
+      .status()
+    else panic("a recusal got no reply")
+}
+
+// A batch that's too large may be refused whole, but a single case never is.
+fn recuse_from_largest(registrar: web.Client, largest: Int) {
+  judge = registrar.get_json<Assigned>("/cases/1").judge else panic("the first case has no judge")
+  status = recuse(registrar, judge, List.filled_by(largest, at => at + 1))
+  kept = count_items(registrar, "/judges/{judge}/cases", it => it.at("number").int() <= largest)
+  if (status, kept) == (200, 0) { return }
+  if (status, kept) != (413, largest) {
+    panic("a large recusal was neither saved nor refused whole")
+  }
+
+  if recuse(registrar, judge, [1]) != 200 { panic("a single case was refused") }
+  if count_items(registrar, "/judges/{judge}/cases", it => it.at("disqualified").bool())
+      != largest - 1 {
+    panic("the judge isn't disqualified from just the copies")
+  }
 }
 
 fn main() {
@@ -111,22 +158,22 @@ fn main() {
 
   closes_at = Clock.now() + 10s
   server = start(closes_at)
-  day = enter(typist, long_names("p", 200), long_names("d", 200), long_names("firm0", 200)).day
+  day = enter_next(typist, 0).day
 
   // A slow machine may reach closing before it has entered them all.
   var entered = 1
-  while entered < busy_day and enter(typist, ["State"], ["Firm {entered}"], []).day == day {
-    entered += 1
-  }
+  while entered < busy_day and enter_next(typist, entered).day == day { entered += 1 }
 
   // The filings are really on the disk.
   _ = exec.stop(server, :kill, 0s)
   server = start(closes_at)
-  if count_drawn(registrar, day) != entered { panic("not every case was drawn") }
-  if entered > 80
-      and not auditor.get_json<json.Tree>("/decks/civil/1").root().at("matches").bool() {
+  largest = min(entered, copies)
+  drawn = count_drawn(registrar, day)
+  if drawn != entered - largest + 1 { panic("not every case but the copies was drawn") }
+  if drawn > 80 and not auditor.get_json<json.Tree>("/decks/civil/1").root().at("matches").bool() {
     panic("the first deck doesn't replay")
   }
 
+  recuse_from_largest(registrar, largest)
   if exec.stop(server, :term, 10s) is not :exited(0) { panic("the server didn't stop cleanly") }
 }
