@@ -1,6 +1,6 @@
 import json
 import tasks
-import server/scenarios
+import server/scenarios { move_clock, wait }
 import ./scenes {
   Court, open_court, open_court_with_counsel, pass_a_day, recusal_form, with_server,
 }
@@ -289,5 +289,42 @@ test "a party stops pointing to a judge once all of its cases are recused from t
     _ = court.file_related("Ann v Cy", recused[0])
     pass_a_day()
     expect court.outcome_of(3) == if recused.size == 2 { "related 1" } else { "referred {recused}" }
+  })
+}
+
+test "whatever fails, a recusal is saved whole or not at all, and a retry doesn't repeat it" {
+  set_time_limit(120s)
+  with_server(() => {
+    court = open_court(["a"])
+    for case_type in ["civil", "criminal"] { _ = court.file("Ann v {case_type}", case_type) }
+
+    pass_a_day()
+    registrar = court.registrar.with_header("idempotency-key", "once")
+    reply = simulate(() => registrar.post("/judges/a/recusals", recusal_form([1, 2])))
+    wait(2m)
+    saved = court.auditor.get("/recusals").int_at("items.size")
+    expect court.cases_of("a").size == 2 - 2 * saved
+    if reply.end is :status(200) { expect saved == 1 }
+
+    expect registrar.post("/judges/a/recusals", recusal_form([1, 2])).status() == 200
+    expect court.auditor.get("/recusals").int_at("items.size") == 1 and court.cases_of("a") == []
+  })
+}
+
+test "a case that's recused during its own closing goes to the next one" {
+  with_server(() => {
+    court = open_court(["a", "b"])
+    for i in 1..=100 { _ = court.file("Ann v Firm {i}") }
+
+    move_clock(8h)
+    while court.judge_of(1) == "waiting" { wait(2ms) }
+    move_clock(-1h)
+    first = court.judge_of(1)
+    expect court.judge_of(100) == "waiting"
+    expect court.recuse(first, [1]).text_at("day") == "2027-03-02"
+
+    for _ in 0..2 { pass_a_day() }
+    expect court.auditor.get("/lists/2027-03-01").text_at("items.0.outcome.judge") == first
+    expect court.judge_of(1) == if first == "a" { "b" } else { "a" }
   })
 }

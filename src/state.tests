@@ -142,6 +142,12 @@ test "a case loses its judge only by a recorded recusal, which gives back the tu
   }) == "a judge loses one turn for each case, and none in any other way"
 }
 
+test "a recused case isn't one of its typist's filings for the day that it's sent to" {
+  var state = sample_court()
+  recuse(edit state, "a", [3])
+  expect state.cases.count_by(it => it.entered_by, ("tia", tomorrow)) == 0
+}
+
 fn broken_after_recusal_by(make_edit: fn(edit State)) -> Text {
   var before = sample_court()
   recuse(edit before, "a", [3])

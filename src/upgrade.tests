@@ -1,5 +1,9 @@
-// Starts the server on data that was saved under earlier rules for comparing names. The builds of
-// the time wrote these folders on 2027-01-07, with judges a, b and c.
+// Starts the server on data that earlier builds saved, some under other rules for comparing names.
+// They wrote these folders on 2027-01-07, with judges a, b and c.
+import codec
+import gzip
+import json
+import sha256
 import server/scenarios { power_loss, start, wait }
 import ./main
 import ./scenes { Court, logged_in, pass_a_day, staff_form }
@@ -25,6 +29,11 @@ const formal_party = embed "../test/old-data/formal-party/"
 const formal_party_list: Str = embed "../test/old-data/formal-party-list.json"
 const formal_party_edits: Str = embed "../test/old-data/formal-party-edits.json"
 
+// Judges b and c are on leave, and cases 1 to 1,000 are "State v Firm N", all dealt to a. The hash
+// is of that build's reply with the day's whole list.
+const one_judge = embed "../test/old-data/one-judge/"
+const one_judge_list_hash: Str = "b4f0c53e0aefd7ae7e2be104963b892a72d9842f2915634c8a0e52c1c57b2008"
+
 // The server isn't started yet.
 fn with_old_data(files: [(Str, [u8])], scene: fn()) {
   scenarios.run(
@@ -32,7 +41,13 @@ fn with_old_data(files: [(Str, [u8])], scene: fn()) {
     autostart: false,
     settings: ["ADMIN_NAME=chief", "ADMIN_PASSWORD=chief password"],
     () => {
-      for (name, contents) in files { scenarios.write_file("data/{name}", contents) }
+      for (name, contents) in files {
+        match name.strip_suffix(".gz") {
+          some(unzipped) => scenarios.write_file("data/{unzipped}", gzip.decompress(contents))
+          none => scenarios.write_file("data/{name}", contents)
+        }
+      }
+
       scene()
     },
   )
@@ -41,13 +56,13 @@ fn with_old_data(files: [(Str, [u8])], scene: fn()) {
 // A test's password hashes don't match real ones, so the saved staff can't log in.
 fn hire_new_staff() -> Court {
   for role in ["registrar", "typist", "auditor"] {
-    expect logged_in("chief").post("/staff", staff_form(role, role)).status() == 201
+    expect logged_in("chief").post("/staff", staff_form("new-{role}", role)).status() == 201
   }
 
   Court {
-    registrar: logged_in("registrar"),
-    typist: logged_in("typist"),
-    auditor: logged_in("auditor"),
+    registrar: logged_in("new-registrar"),
+    typist: logged_in("new-typist"),
+    auditor: logged_in("new-auditor"),
   }
 }
 
@@ -111,6 +126,34 @@ test "the roster, its record and finished decks read as they did" {
     expect edits.int_at("items.size") == 3 and edits.json_at("items.0.judge.conflicts") == conflicts
     for number in 1..=2 {
       expect auditor.get("/decks/civil/{number}").json_at("matches") == "true"
+    }
+  })
+}
+
+test "a judge who retires is recused from 1,000 older cases at once, and the others share them" {
+  set_time_limit(120s)
+  with_old_data(one_judge, () => {
+    start([])
+    wait(1m)  // It reads every case before it listens.
+    court = hire_new_staff()
+    for id in ["b", "c"] { court.set_judge(id, "full") }
+
+    court.set_judge("a", "retired")
+    expect court.recuse("a", List.filled_by(1_000, at => at + 1)).status() == 200
+    power_loss()
+    start([])
+    pass_a_day()
+
+    list = json.parse(court.auditor.get("/lists/2027-03-01?limit=1000").body)
+    expect list.at("items").items().map(it => it.at("outcome").at("kind").text())
+      == List.filled(1_000, "drawn")
+    (to_b, to_c) = (court.cases_of("b").size, court.cases_of("c").size)
+    expect to_b + to_c == 1_000 and 480 <= to_b <= 520
+
+    old_list = court.auditor.get("/lists/2027-01-07?limit=1000").body
+    expect codec.hex(sha256.sha256(old_list)) == one_judge_list_hash
+    for number in 1..court.auditor.get("/decks/civil").int_at("open.number") {
+      expect court.auditor.get("/decks/civil/{number}").json_at("matches") == "true"
     }
   })
 }
