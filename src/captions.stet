@@ -16,6 +16,10 @@ pub fn Caption.new(filing: Filing, formal: Frozen<FormalParties>) -> Caption {
   Caption { id, one_side: Side(one_side, formal), other_side: Side(other_side, formal), formal }
 }
 
+pub spec fn Caption.is_of(self, filing: Filing, formal: Frozen<FormalParties>) -> Bool {
+  Caption(filing, formal) returns _ and identical(self, Caption(filing, formal))
+}
+
 fn Side.new(names: [Party], formal: FormalParties) -> Side {
   claim every key: Text { result.keys.has(key) == is_on(names, key) }
   claim every key: Text {

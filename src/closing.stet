@@ -5,11 +5,13 @@ import time { Date }
 import server/http
 import server/jobs
 import server/saved_state { Tx }
+import ./captions { Caption }
 import ./cases { Case, Drawn, Followed, Outcome, Referral }
 import ./dealer { Dealer }
 import ./disputes
 import ./judges { Bench, Judge }
 import ./precedents { Precedent }
+import ./recused
 import ./relations
 import ./state {
   database, Entry, State, conflicts_are_real, keeps_turns, names_conflicts, no_turn_is_lost,
@@ -202,8 +204,9 @@ fn deal_case(edit state: State, edit dealer: Dealer, roster: Map<Text, Judge>, n
   }
 
   var case = state.cases.get(number) else panic("a case that's waiting is there")
-  bench = Bench(roster, case.filing.involved(), state.recused_from(case.filing))
-  outcome = decide(edit state, edit dealer, bench, number, case)
+  caption = Caption(case.filing, state.formal_parties)
+  bench = Bench(roster, case.filing.involved(), recused.judges_for(state.recused, caption))
+  outcome = decide(edit state, edit dealer, bench, number, case, caption)
   case.outcome = outcome
   if outcome.judge() is some(judge) { disputes.record(edit state, number, case, judge) }
   entry = Entry {
@@ -224,7 +227,9 @@ fn decide(
   bench: Bench,
   number: Int,
   case: Case,
+  caption: Caption,
 ) -> Outcome {
+  proved require caption.is_of(case.filing, state.formal_parties)
   claim if result.judge() is some(judge) { bench.eligible.has(judge) }
   claim if case.withdrawn is none { result.judge() is not none or result is :referred(_) }
   claim if case.withdrawn is not none { result is :withdrawn }
@@ -249,7 +254,7 @@ fn decide(
 
   if case.withdrawn is not none { return :withdrawn }
 
-  match disputes.route(state, case, bench.eligible) {
+  match disputes.route(state, case, caption, bench.eligible) {
     :follow(earlier) => follow(edit dealer, earlier)
     :ask(earlier_cases) => :referred(Referral { reason: :several_earlier_judges, earlier_cases })
     :draw => match relations.route(state, case, bench.eligible) {

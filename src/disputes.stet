@@ -105,7 +105,8 @@ fn outranks(new: Dispute, known: Dispute) -> Bool {
 }
 
 // Says which earlier case this one follows, going by its parties.
-pub fn route(state: State, case: Case, eligible: Set<Text>) -> Route {
+pub fn route(state: State, case: Case, caption: Caption, eligible: Set<Text>) -> Route {
+  proved require caption.is_of(case.filing, state.formal_parties)
   claim if result is :follow(followed) { eligible.has(followed.judge) }
 
   claim every original: Int {
@@ -121,10 +122,15 @@ pub fn route(state: State, case: Case, eligible: Set<Text>) -> Route {
 
   claim if result is :draw { is_new_to(state, case.filing, eligible) }
 
-  precedents.route(earlier_cases(state, case), eligible, chosen: case.rulings.last()?.follows)
+  precedents.route(
+    earlier_cases(state, case, caption),
+    eligible,
+    chosen: case.rulings.last()?.follows,
+  )
 }
 
-fn earlier_cases(state: State, case: Case) -> List<Precedent> {
+fn earlier_cases(state: State, case: Case, caption: Caption) -> List<Precedent> {
+  proved require caption.is_of(case.filing, state.formal_parties)
   claim every original: Int {
     every judge: Text {
       if agree_with_cases(state) and is_original(state, original, judge, case.filing) {
@@ -148,7 +154,6 @@ fn earlier_cases(state: State, case: Case) -> List<Precedent> {
     }
   }
 
-  caption = Caption(case.filing, state.formal_parties)
   var found = precedents_for(state, caption)
 
   // That has only one of a judge's cases with the same parties, and since the ruling, a withdrawal

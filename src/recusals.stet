@@ -7,6 +7,7 @@ import time { Date }
 import server/http { Request, Response }
 import server/verbs { Verbs }
 import ./access { Overseer, Registrar }
+import ./captions { Caption }
 import ./cases { Filing }
 import ./disputes
 import ./paging { Page, PageQuery }
@@ -32,8 +33,8 @@ pub fn live_cases_of(state: State, id: Text, query: PageQuery) -> Page<LiveCaseV
   judge = error.found(state.judges.get(id))
   theirs = state.cases.all_with_key(it => it.charged_to, id)
   paging.page(theirs.page(query.from, query.limit, (number, case) => {
-    disqualified =
-      not judge.is_eligible(case.filing.involved()) or state.recused_from(case.filing).has(id)
+    disqualified = not judge.is_eligible(case.filing.involved())
+      or recused.judges_for(state.recused, Caption(case.filing, state.formal_parties)).has(id)
     LiveCaseView { number, filing: case.filing, disqualified }
   }))
 }

@@ -5,7 +5,6 @@ import json { Json }
 import time { Date }
 import server/saved_state { Tx }
 import server/store
-import ./captions { Caption }
 import ./cases { Case, Filing, Outcome, Ruling }
 import ./dealer { Dealer }
 import ./deck { FinishedDeck }
@@ -173,11 +172,6 @@ pub const database = saved_state.Database<State>.new()
 
 pub fn State.record_edit(edit self, take edited: Edited, made: Stamp) {
   @roster_edits.insert(@roster_edits.size() + 1, RosterEdit { edited, made })
-}
-
-// Returns the judges who may not hear this filing because of a recusal.
-pub fn State.recused_from(self, filing: Filing) -> Set<Text> {
-  recused.judges_for(@recused, Caption(filing, @formal_parties))
 }
 
 // Returns the first day that hasn't closed, and adds it if this is its first case.

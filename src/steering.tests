@@ -1,6 +1,7 @@
 // Tries each way that a typist could enter a filing, on generated dockets. These tests have no
 // server, so they run many times.
 import time { Date }
+import ./captions { Caption }
 import ./cases { Case, Drawn, Filing }
 import ./disputes
 import ./formal_parties { FormalParties }
@@ -69,7 +70,7 @@ fn court_with(docket: [Dealt], listed: [Party] = []) -> State {
 // Steps 1 to 3, as a closing takes them.
 fn route_of(state: State, case: Case, barred: Seat?) -> Route {
   eligible: Set<Text> = Set.of(Seat.all.filter(seat => barred != seat).map(seat => "{seat.name}"))
-  by_parties = disputes.route(state, case, eligible)
+  by_parties = disputes.route(state, case, Caption(case.filing, state.formal_parties), eligible)
   if by_parties is :draw { relations.route(state, case, eligible) } else { by_parties }
 }
 
