@@ -1,10 +1,11 @@
 // The routes for auditors to replay finished decks.
 import error
 import json { Json }
+import time { Date }
 import server/http { Request }
 import server/verbs { Verbs }
 import ./access { Auditor }
-import ./cases { Drawn, Outcome }
+import ./cases { Case, Drawn, Outcome }
 import ./deck { Draw, FinishedDeck }
 import ./paging { PageQuery }
 import ./state { database, Slug, State }
@@ -71,46 +72,68 @@ fn agrees_with_cases(state: State, case_type: Text, finished: FinishedDeck) -> B
   // No case that was ever drawn from the deck is missing from it.
   claim every number: Int {
     if result and state.cases.row(number) is some(case) and case.filing.case_type == case_type {
-      every each in case.assignments() {
-        if each.outcome is :drawn(drawn) and drawn.deck == finished.number {
-          any draw in finished.draws { draw.case == number and draw.judge == drawn.judge }
-        }
-      }
+      are_all_in(finished, number, case)
     }
   }
 
   // Each draw gave its case a judge, and barred only judges who were listed as having a conflict.
   claim every draw in finished.draws {
-    if result {
-      state.cases.row(draw.case) is some(case) and any each in case.assignments() {
-        each.outcome.judge() == draw.judge
-          and state.lists.row((each.day, draw.case)) is some(entry)
-          and every judge in draw.barred { entry.conflicted.has(judge) }
-      }
-    }
+    if result { was_given(state, draw) }
   }
 
   from_deck = state.cases.all_with_key(it => it.drawn_from, (case_type, finished.number)).keys()
-  dealt = from_deck.flat_map(number => drawn_to(state, number, finished.number))
-  dealt.sorted() == finished.draws.map(draw => (draw.case, copy draw.judge)).sorted()
-    and finished.draws.all(draw => agrees_with_its_case(state, finished, draw))
+  has_no_repeat =
+    Set.of(finished.draws.map(draw => (draw.case, copy draw.judge))).size == finished.draws.size
+  has_no_repeat
+    and from_deck.all(
+      number => state.cases.read(number, case => has_each_draw(finished, number, case)) == true
+    )
+    and finished.draws.all(draw => agrees_with_its_case(state, case_type, finished, draw))
 }
 
-// Returns the case's number with each judge that it was drawn to from this deck.
-fn drawn_to(state: State, number: Int, deck_number: Int) -> List<(Int, Text)> {
-  assignments = state.cases.read(number, case => case.assignments()) else panic("the case is there")
-  assignments.filter_map(each => {
-    :drawn(drawn) = each.outcome else return none
-    if drawn.deck == deck_number { (number, copy drawn.judge) } else { none }
+fn has_each_draw(finished: FinishedDeck, number: Int, case: Case) -> Bool {
+  claim if result { are_all_in(finished, number, case) }
+
+  case.assignments().all(each => {
+    :drawn(drawn) = each.outcome else return true
+    drawn.deck != finished.number
+      or finished.draws.any(draw => draw.case == number and draw.judge == drawn.judge)
   })
+}
+
+spec fn are_all_in(finished: FinishedDeck, number: Int, case: Case) -> Bool {
+  is_in(finished, number, case.outcome)
+    and every former in case.former_judges { is_in(finished, number, former.outcome) }
+}
+
+// If the outcome is a draw from this deck, the deck's record has it.
+spec fn is_in(finished: FinishedDeck, number: Int, outcome: Outcome?) -> Bool {
+  if outcome is some(:drawn(drawn)) and drawn.deck == finished.number {
+    any draw in finished.draws { draw.case == number and draw.judge == drawn.judge }
+  }
+}
+
+spec fn was_given(state: State, draw: Draw) -> Bool {
+  state.cases.row(draw.case) is some(case)
+    and (is_listed(state, draw, case.day, case.outcome)
+      or any former in case.former_judges { is_listed(state, draw, former.day, former.outcome) })
+}
+
+spec fn is_listed(state: State, draw: Draw, day: Date, outcome: Outcome?) -> Bool {
+  outcome?.judge() == draw.judge
+    and state.lists.row((day, draw.case)) is some(entry)
+    and every judge in draw.barred { entry.conflicted.has(judge) }
 }
 
 // The day's list has the conflicts as they stood at closing. The roster, and the rules for
 // comparing names, may have changed since.
-fn agrees_with_its_case(state: State, finished: FinishedDeck, draw: Draw) -> Bool {
+fn agrees_with_its_case(state: State, case_type: Text, finished: FinishedDeck, draw: Draw) -> Bool {
+  claim if result { was_given(state, draw) }
+
   case = state.cases.get(draw.case) else return false
   drawn = Outcome.drawn(Drawn { judge: draw.judge, deck: finished.number, skipped: draw.skipped })
   day = case.assignments().first_where(each => each.outcome == drawn)?.day else return false
   entry = state.lists.get((day, draw.case)) else return false
-  draw.barred == Set.of(entry.conflicted.filter(judge => finished.counts.has(judge)))
+  case.filing.case_type == case_type
+    and draw.barred == Set.of(entry.conflicted.filter(judge => finished.counts.has(judge)))
 }

@@ -90,6 +90,12 @@ pub fn Case.assignments(self) -> List<Assignment> {
   if @assignment() is some(current) { @former_judges + [current] } else { @former_judges }
 }
 
+pub spec fn Case.was_drawn_from(self, case_type: Text, deck: Int) -> Bool {
+  @filing.case_type == case_type
+    and ((@outcome is some(:drawn(drawn)) and drawn.deck == deck)
+      or any former in @former_judges { former.outcome is :drawn(drawn) and drawn.deck == deck })
+}
+
 // The judge who has used a turn on this case. A withdrawal or a recusal gives the turn back.
 pub fn Case.charged_to(self) -> Text? {
   if @withdrawn is none { @judge() } else { none }

@@ -15,7 +15,7 @@ import ./recused
 import ./relations
 import ./state {
   database, Entry, State, conflicts_are_real, keeps_turns, names_conflicts, no_turn_is_lost,
-  refilings_return,
+  recusals_hold, refilings_return,
 }
 
 // Other writers wait for a change, so a day is dealt in several. Cases with hundreds of parties
@@ -88,6 +88,8 @@ fn deal_some(edit state: State, edit _tx: Tx, date: Date) {
   claim are_dealt_properly(old state, state)
   claim keeps_records(old state, state) and lists_new_outcomes(old state, state)
   claim no_turn_is_lost(old state, state)
+  claim identical(state.recused, old state.recused)
+  claim if recused.agree_with_cases(old state) { recusals_hold(old state, state) }
   claim conflicts_are_real(old state, state)
   claim if disputes.agree_with_cases(old state) { disputes.agree_with_cases(state) }
   claim if disputes.agree_with_cases(old state) { refilings_return(old state, state) }
@@ -106,6 +108,8 @@ fn deal_some(edit state: State, edit _tx: Tx, date: Date) {
   var in_hand = Map<Text, Dealer>()
   for at, number in waiting {
     invariant identical(state.judges, old state.judges)
+    invariant identical(state.recused, old state.recused)
+    invariant identical(state.formal_parties, old state.formal_parties)
     invariant every later in at..waiting.size {
       identical(state.cases.row(waiting[later]), (old state).cases.row(waiting[later]))
     }
@@ -195,7 +199,7 @@ fn deal_case(edit state: State, edit dealer: Dealer, roster: Map<Text, Judge>, n
   claim (old state).cases.row(number) is some(case)
     and state.lists.differs_only_at(old state.lists, (case.day, number))
     and state.lists.row((case.day, number)) is some(entry)
-    and names_conflicts(entry, state.judges, case.filing)
+    and names_conflicts(entry, old state, case.filing)
   claim state.cases.row(number)?.outcome is some(outcome)
     and is_paid_for(old dealer, dealer, outcome)
   claim if disputes.agree_with_cases(old state) { disputes.agree_with_cases(state) }

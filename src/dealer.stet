@@ -37,7 +37,7 @@ pub fn Dealer.charge(edit self, judge: Str) {
 }
 
 // Gives back the turn that a case took, once it's withdrawn or its judge is recused.
-pub fn Dealer.refund(edit self, judge: Str, cases: Int = 1) {
+pub fn Dealer.refund(edit self, judge: Str, cases: Size = 1) {
   claim every each: Text {
     @owed(each) == (old self).owed(each) + if each == judge { cases } else { 0 }
   }

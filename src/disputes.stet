@@ -44,7 +44,7 @@ spec fn key_of(case: Case) -> DisputeKey? {
 
 pub proof fn new_court_agrees() { claim agree_with_cases(State {}) }
 
-spec fn parties_id(filing: Filing) -> Text? {
+pub spec fn parties_id(filing: Filing) -> Text? {
   if Parties(filing) returns _ { Parties(filing).id } else { none }
 }
 
@@ -70,16 +70,29 @@ pub fn record(edit state: State, number: Int, case: Case, judge: Str) {
 
 // Call this when a live case loses its judge. Its row goes on to stand for the others, if any.
 pub fn forget(edit state: State, number: Int) {
+  claim state.dispute_keys.differs_only_at(old state.dispute_keys, number)
+  claim state.dispute_keys.row(number) is none
+  claim (old state).dispute_keys.row(number) is some(key)
+    and (old state).disputes.row(key) is some(was)
+    and state.disputes.differs_only_at(old state.disputes, key)
+    and match state.disputes.row(key) {
+      some(dispute) => if was.case != number {
+        identical(dispute, was)
+      } else {
+        dispute.is_withdrawn == was.is_withdrawn and state.dispute_keys.row(dispute.case) == key
+      }
+      none => every other: Int { state.dispute_keys.row(other) != key }
+    }
+
   key = state.dispute_keys.get(number) else panic("a case that has a judge is recorded")
-  state.dispute_keys.remove(number)
   dispute = state.disputes.get(key) else panic("a case that has a judge is recorded")
+  state.dispute_keys.remove(number)
+  if state.dispute_keys.count_by(it => it.row, key) == 0 { return state.disputes.remove(key) }
   if dispute.case != number { return }
 
-  // None of them is withdrawn, or the row would have named that one.
-  match state.dispute_keys.all_with_key(it => it.row, key).limit(1).keys().first() {
-    some(next) => state.disputes.put(key, Dispute { ..dispute, case: next })
-    none => state.disputes.remove(key)
-  }
+  // None of the others is withdrawn, or the row would have named that one.
+  others = state.dispute_keys.all_with_key(it => it.row, key).limit(1).keys()
+  state.disputes.put(key, Dispute { ..dispute, case: others[0] })
 }
 
 // Records the cases that an older build dealt. It has to end before the server listens. Recording a

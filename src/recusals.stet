@@ -8,13 +8,13 @@ import server/http { Request, Response }
 import server/verbs { Verbs }
 import ./access { Overseer, Registrar }
 import ./captions { Caption }
-import ./cases { Filing }
+import ./cases { Case, Filing }
 import ./disputes
 import ./paging { Page, PageQuery }
 import ./recused
 import ./schedule { Schedule }
 import ./stamp { Stamp }
-import ./state { database, Recusal, Slug, State }
+import ./state { database, Recusal, Slug, State, no_turn_is_lost }
 
 pub fn add_routes(edit router: http.Router<Text>) {
   router.read("GET /judges/:id/cases", list_cases)
@@ -49,7 +49,8 @@ fn recuse(registrar: Registrar, request: Request, id: Slug, form: RecusalForm) -
   numbers = Set.of(form.cases).keys().sorted()
   database.write(request, registrar.caller, (state, tx) => {
     recusal = Recusal { judge: id, cases: numbers, reason: form.reason, made: Stamp(tx) }
-    day = carry_out(edit state, recusal, settings.Given<Schedule>.get())
+    day = accept(edit state, recusal, settings.Given<Schedule>.get())
+    carry_out(edit state, recusal, day)
     http.json_of(200, SentBack { day })
   })
 }
@@ -65,8 +66,8 @@ pub fn errors(request: Request, failure: error.Error) -> Response {
   http.coded_errors(request, error.new(413, "name fewer cases at a time", code: "too_large"))
 }
 
-// Returns the day of the closing that the cases go to.
-pub fn carry_out(edit state: State, recusal: Recusal, hours: Schedule) -> Date {
+// Refuses the recusal, or returns the day of the closing that its cases go to.
+pub fn accept(edit state: State, recusal: Recusal, hours: Schedule) -> Date {
   if not state.judges.has(recusal.judge) { fail error.not_found() }
 
   // The refusal is always the same, so it says nothing of a case that's sealed.
@@ -76,21 +77,90 @@ pub fn carry_out(edit state: State, recusal: Recusal, hours: Schedule) -> Date {
 
   if not are_theirs { fail error.conflict(code: "not_their_case") }
 
-  day = state.book_next_closing(hours, recusal.made.at)
+  state.book_next_closing(hours, recusal.made.at)
+}
 
-  // A dealer can be large, so each is copied out of its table just once for the whole batch.
-  var by_type = Map<Text, Int>()
-  for number in recusal.cases { by_type.increment(send_back(edit state, number, day)) }
-  for case_type, count in by_type {
-    state.edit_dealer(case_type, it => it.refund(recusal.judge, count))
+fn carry_out(edit state: State, recusal: Recusal, day: Date) {
+  proved require every number in recusal.cases {
+    state.cases.row(number)?.charged_to() == recusal.judge
   }
 
+  // Each case that it names waits for that closing, and no other is touched.
+  claim are_sent_back(old state, state, recusal.judge, recusal.cases, day)
+  claim no_turn_is_lost(old state, state)
+
+  by_type = send_all_back(edit state, recusal.judge, recusal.cases, day)
+  refund(edit state, recusal.judge, by_type)
   state.recusals.insert(state.recusals.size() + 1, recusal)
-  day
+}
+
+spec fn are_sent_back(before: State, after: State, judge: Text, numbers: [Int], day: Date) -> Bool {
+  every number: Int {
+    if numbers.has(number) {
+      is_sent_back(before, after, number, day) and before.cases.row(number)?.charged_to() == judge
+    } else {
+      identical(after.cases.row(number), before.cases.row(number))
+    }
+  }
+}
+
+spec fn is_sent_back(before: State, after: State, number: Int, day: Date) -> Bool {
+  was = before.cases.row(number) else return false
+  case = after.cases.row(number) else return false
+  was.assignment() is some(lost)
+    and identical(case.former_judges, was.former_judges + [lost])
+    and identical(case, Case { ..was, day, outcome: none, former_judges: case.former_judges })
+}
+
+// Returns how many of the cases there are of each type.
+fn send_all_back(edit state: State, judge: Text, numbers: [Int], day: Date) -> Map<Text, Int> {
+  proved require every number in numbers { state.cases.row(number)?.charged_to() == judge }
+  claim are_sent_back(old state, state, judge, numbers, day)
+  claim are_counted(old state, state, judge, result)
+  claim if disputes.agree_with_cases(old state) { disputes.agree_with_cases(state) }
+  claim if recused.agree_with_cases(old state) { recused.agree_with_cases(state) }
+
+  var by_type = Map<Text, Int>()
+  for at, number in numbers {
+    invariant are_sent_back(old state, state, judge, numbers[..at], day)
+    invariant are_counted(old state, state, judge, by_type)
+    invariant if disputes.agree_with_cases(old state) { disputes.agree_with_cases(state) }
+    invariant if recused.agree_with_cases(old state) { recused.agree_with_cases(state) }
+
+    spec earlier = state
+    case_type = send_back(edit state, number, day)
+    prove earlier.cases.row(number)?.charged_to() == judge
+    by_type.get_or_insert(case_type, 0) += 1
+  }
+
+  by_type
+}
+
+// Whether the judge has lost just this many live cases of each type, and nobody else has lost any.
+spec fn are_counted(before: State, after: State, judge: Text, by_type: Map<Text, Int>) -> Bool {
+  every case_type: Text {
+    every each: Text {
+      before.live_cases(case_type, each) - after.live_cases(case_type, each)
+        == if each == judge { by_type.get(case_type) else 0 } else { 0 }
+    }
+  }
 }
 
 // Takes a live case from its judge, and returns its type.
 fn send_back(edit state: State, number: Int, day: Date) -> Text {
+  proved require state.cases.row(number)?.withdrawn is none
+  claim state.cases.differs_only_at(old state.cases, number)
+  claim is_sent_back(old state, state, number, day)
+  claim every case_type: Text {
+    every judge: Text {
+      (old state).live_cases(case_type, judge) - state.live_cases(case_type, judge)
+        == Int(case_type == result and (old state).cases.row(number)?.charged_to() == judge)
+    }
+  }
+
+  claim if disputes.agree_with_cases(old state) { disputes.agree_with_cases(state) }
+  claim if recused.agree_with_cases(old state) { recused.agree_with_cases(state) }
+
   var case = state.cases.get(number) else panic("the case is there")
   case.former_judges.push(case.assignment() else panic("the case has a judge"))
   case.outcome = none
@@ -100,6 +170,34 @@ fn send_back(edit state: State, number: Int, day: Date) -> Text {
   recused.record(edit state, case)
   state.cases.put(number, case)
   case_type
+}
+
+// A dealer can be large, so each is copied out of its table just once for the whole batch.
+fn refund(edit state: State, judge: Text, by_type: Map<Text, Int>) {
+  claim every case_type: Text {
+    is_refunded(old state, state, case_type, judge, by_type.get(case_type) else 0)
+  }
+
+  for case_type, count in by_type {
+    invariant every each: Text {
+      is_refunded(
+        old state,
+        state,
+        each,
+        judge,
+        if _rest.has(each) { 0 } else { by_type.get(each) else 0 },
+      )
+    }
+
+    state.edit_dealer(case_type, it => it.refund(judge, count))
+  }
+}
+
+spec fn is_refunded(before: State, after: State, case_type: Text, judge: Text, turns: Int) -> Bool {
+  (earlier, dealer) = (before.dealer_for(case_type), after.dealer_for(case_type))
+  dealer.decks_started() == earlier.decks_started() and every each: Text {
+    dealer.turns_owed(each) - earlier.turns_owed(each) == if each == judge { turns } else { 0 }
+  }
 }
 
 fn list(_: Overseer, request: Request, query: PageQuery) -> Page<Recusal> {

@@ -12,6 +12,7 @@ import ./paging { Page, PageQuery }
 import ./recusals { LiveCaseView }
 import ./referrals { ReferralView }
 import ./roster { EditView, FormalView, JudgeView }
+import ./schedule { Schedule }
 import ./stamp { Stamp }
 import ./state { Recusal, State }
 
@@ -43,6 +44,7 @@ type Reply =
   | roster_edits(Page<EditView>)
   | decks(DeckList)
   | deck(Replay)
+  | sent_to(Date)
   | refused(error.Error)
 
 fn reply_to(state: State, caller: SignedIn<Text>, get: Get, query: PageQuery) -> Reply {
@@ -108,5 +110,25 @@ pub fn undealt_cards_change_no_withdrawal(
   before = reply_to_withdrawal(copy state, caller, number, signed)
   state.dealers.put(case_type, other)
   after = reply_to_withdrawal(copy state, caller, number, signed)
+  proof_only(identical(before, after))
+}
+
+fn reply_to_recusal(take state: State, recusal: Recusal, hours: Schedule) -> Reply {
+  // allow(lost-edit): only the reply is compared.
+  :sent_to(recusals.accept(edit state, recusal, hours) catch refusal { return :refused(refusal) })
+}
+
+pub fn undealt_cards_change_no_recusal(
+  edit state: State,
+  recusal: Recusal,
+  hours: Schedule,
+  case_type: Text,
+  other: Dealer,
+) -> ProofOnly<Bool> fails nothing {
+  claim result
+
+  before = reply_to_recusal(copy state, recusal, hours)
+  state.dealers.put(case_type, other)
+  after = reply_to_recusal(copy state, recusal, hours)
   proof_only(identical(before, after))
 }

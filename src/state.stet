@@ -5,6 +5,7 @@ import json { Json }
 import time { Date }
 import server/saved_state { Tx }
 import server/store
+import ./captions { Caption }
 import ./cases { Case, Filing, Outcome, Ruling }
 import ./dealer { Dealer }
 import ./deck { FinishedDeck }
@@ -56,6 +57,15 @@ pub data CaseIndexes {
 
 pub CaseIndexes is store.Indexes<Int, Case> {
   fn add_keys(edit self, _number: Int, case: Case) {
+    claim every date: Date {
+      @waiting.has(date)
+        == ((old self).waiting.has(date) or (case.outcome is none and date == case.day))
+    }
+
+    claim every key: (Text, Int) {
+      @drawn_from.has(key) == ((old self).drawn_from.has(key) or case.was_drawn_from(key.0, key.1))
+    }
+
     // A large recusal would otherwise use up a typist's filings for the day.
     if case.former_judges.is_empty() { @entered_by.add((case.typist_id, case.day)) }
     if case.outcome is none { @waiting.add(case.day) }
@@ -178,15 +188,24 @@ pub fn State.record_edit(edit self, take edited: Edited, made: Stamp) {
 pub fn State.book_next_closing(edit self, hours: Schedule, now: Moment) -> Date {
   claim @lists.count_under(result) == 0
 
+  date = first_open_day(@days, @lists, hours, now)
+  if not @days.has(date) { @days.insert(date, Day(hours.closing_on(date))) }
+  date
+}
+
+// This is given just two tables, so that secrecy.stet can tell that it reads no dealer.
+fn first_open_day(
+  days: store.Table<Date, Day, store.InMemory, DayIndexes>,
+  lists: store.Table<(Date, Int), Entry>,
+  hours: Schedule,
+  now: Moment,
+) -> Date {
   var date = hours.date_at(now)
   loop {
-    day = @days.get(date) else Day(hours.closing_on(date))
+    day = days.get(date) else Day(hours.closing_on(date))
 
     // Once its first case is dealt, a day stays closed, even if the clock is set back.
-    if now < day.closes_at and @lists.count_under(date) == 0 {
-      if not @days.has(date) { @days.insert(date, day) }
-      return date
-    }
+    if now < day.closes_at and lists.count_under(date) == 0 { return date }
 
     date = date.plus_days(1) else panic("it's before the year 10000")
   }
@@ -271,6 +290,11 @@ pub State is saved_state.Stored {
     proved require kept_eligible
 
     tx.guard_rule(
+      "no case goes back to a judge who was recused from it",
+      recused_judges_stay_off(before, after),
+    )
+
+    tx.guard_rule(
       "a day isn't over until each of its cases has an outcome",
       days_are_whole(before, after),
     )
@@ -303,6 +327,8 @@ pub State is saved_state.Stored {
     if not tx.skips_proof {
       proved require if disputes.agree_with_cases(before) { disputes.agree_with_cases(after) }
       proved require if disputes.agree_with_cases(before) { refilings_return(before, after) }
+      proved require if recused.agree_with_cases(before) { recused.agree_with_cases(after) }
+      proved require if recused.agree_with_cases(before) { recusals_hold(before, after) }
       proved require no_turn_is_lost(before, after)
       proved require conflicts_are_real(before, after)
     }

@@ -138,7 +138,11 @@ test "a case loses its judge only by a recorded recusal, which gives back the tu
 
   expect broken_by(state => {
     recuse(edit state, "a", [3])
-    state.edit_dealer("civil", it => it.refund("a", each(-1, 1)))
+    state.edit_dealer("civil", it => if each(true, false) {
+      it.refund("a")
+    } else {
+      it.charge("a")
+    })
   }) == "a judge loses one turn for each case, and none in any other way"
 }
 
@@ -171,7 +175,7 @@ test "a recusal is for good" {
     state => edit_case(edit state, 3, case => case.former_judges.clear())
   ) == "a case loses its judge only by a recorded recusal"
   expect broken_after_recusal_by(state => assign(edit state, 3, "a"))
-    == "only a closing assigns a case, and only to an eligible judge"
+    == "no case goes back to a judge who was recused from it"
 }
 
 test "no case is left out of a closing" {

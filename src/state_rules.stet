@@ -41,7 +41,7 @@ fn judges_are_remembered(before: State, after: State) -> Bool {
       and (now?.is_withdrawn == true or was?.is_withdrawn != true)
   })
     and after.dispute_keys.all_changes(before.dispute_keys, (number, _, key) => {
-      key?.1 == after.cases.get(number)?.judge()
+      after.cases.read(number, case => case.judge() == key?.1) == true
     })
     and after.cases.all_changes(before.cases, (number, _, now) => {
       case = now else return true
@@ -92,13 +92,19 @@ fn recusals_are_remembered(before: State, after: State) -> Bool {
     })
 }
 
+fn recused_judges_stay_off(before: State, after: State) -> Bool {
+  after.cases.all_changes(before.cases, (_, _, now) => {
+    case = now else return true
+    not case.recused().has(case.judge() else return true)
+  })
+}
+
 fn assignments_are_proper(before: State, after: State, user_id: Str) -> Bool {
   after.cases.all_changes(before.cases, (_, was, now) => {
     case = now else return true
     id = case.judge() else return true
     was?.judge() is not none
       or (user_id == ""
-        and not case.recused().has(id)
         and after.judges.get(id) is some(judge)
         and judge.is_eligible(case.filing.involved()))
   })
@@ -191,6 +197,29 @@ pub spec fn State.may_hear(self, id: Text, filing: Filing) -> Bool {
   @judges.row(id) is some(judge)
     and filing.involved() returns _
     and judge.is_eligible(filing.involved())
+    and Caption(filing, @formal_parties) returns _
+    and not recused.is_barred(@recused, Caption(filing, @formal_parties), id)
+}
+
+// No case that gets a judge has the same parties as one that they were recused from, or is that
+// very case.
+pub spec fn recusals_hold(before: State, after: State) -> Bool {
+  every number: Int {
+    if after.cases.row(number) is some(case)
+        and case.judge() is some(judge)
+        and before.cases.row(number)?.judge() != judge {
+      before.has_no_recusal(judge, case.filing)
+    }
+  }
+}
+
+pub spec fn State.has_no_recusal(self, judge: Text, filing: Filing) -> Bool {
+  every number: Int {
+    if @cases.row(number) is some(case)
+        and disputes.parties_id(case.filing) == disputes.parties_id(filing) {
+      every former in case.former_judges { former.judge != judge }
+    }
+  }
 }
 
 // Each case that's decided goes back to its judge, if it's a refiling.
@@ -241,7 +270,7 @@ pub spec fn State.dealer_for(self, case_type: Text) -> Dealer {
   @dealers.row(case_type) else Dealer()
 }
 
-spec fn State.live_cases(self, case_type: Text, judge: Text) -> Int {
+pub spec fn State.live_cases(self, case_type: Text, judge: Text) -> Int {
   @cases.sum(case => Int(case.filing.case_type == case_type and case.charged_to() == judge))
 }
 
@@ -249,20 +278,16 @@ spec fn State.live_cases(self, case_type: Text, judge: Text) -> Int {
 pub spec fn conflicts_are_real(before: State, after: State) -> Bool {
   every key: (Date, Int) {
     if after.lists.row(key) is some(entry) and before.lists.row(key) is none {
-      before.cases.row(key.1) is some(case) and names_conflicts(entry, before.judges, case.filing)
+      before.cases.row(key.1) is some(case) and names_conflicts(entry, before, case.filing)
     }
   }
 }
 
-pub spec fn names_conflicts(
-  entry: Entry,
-  roster: store.Table<Text, Judge>,
-  filing: Filing,
-) -> Bool {
+pub spec fn names_conflicts(entry: Entry, state: State, filing: Filing) -> Bool {
   filing.involved() returns _ and every id: Text {
     entry.conflicted.has(id)
-      == (roster.row(id) is some(judge)
+      == (state.judges.row(id) is some(judge)
         and judge.duty is not :retired
-        and not judge.is_eligible(filing.involved()))
+        and not state.may_hear(id, filing))
   }
 }
