@@ -210,6 +210,10 @@ fn deal_case(edit state: State, edit dealer: Dealer, roster: Map<Text, Judge>, n
   var case = state.cases.get(number) else panic("a case that's waiting is there")
   caption = Caption(case.filing, state.formal_parties)
   bench = Bench(roster, case.filing.involved(), recused.judges_for(state.recused, caption))
+
+  // Without this step, the claim about refilings takes a long search.
+  prove every id: Text { bench.eligible.has(id) == state.may_hear(id, case.filing) }
+
   outcome = decide(edit state, edit dealer, bench, number, case, caption)
   case.outcome = outcome
   if outcome.judge() is some(judge) { disputes.record(edit state, number, case, judge) }

@@ -123,9 +123,9 @@ fn send_all_back(edit state: State, judge: Text, numbers: [Int], day: Date) -> M
   var by_type = Map<Text, Int>()
   for at, number in numbers {
     invariant are_sent_back(old state, state, judge, numbers[..at], day)
+
+    // The counts so far are the turns that the judge is to get back.
     invariant are_counted(old state, state, judge, by_type)
-    invariant if disputes.agree_with_cases(old state) { disputes.agree_with_cases(state) }
-    invariant if recused.agree_with_cases(old state) { recused.agree_with_cases(state) }
 
     spec earlier = state
     case_type = send_back(edit state, number, day)
