@@ -83,8 +83,8 @@ The service also does this:
   closing goes by today's rules, so the case may be drawn after all.
 - A case that's withdrawn before closing isn't dealt. It's unsealed and listed with the others.
 - Eligibility goes by the roster at closing. Every judge hears every type of case.
-- Whether a case has the same dispute as a recused one is decided at its own closing, by the formal
-  parties then, and by whether the recused case has been withdrawn by then.
+- Withdrawing a recused case widens the dispute that its former judges are barred from, as step 2's
+  rule for listed names says.
 - A recusal's limit of 1,000 numbers is tested before repeats are dropped.
 - A recused case's line on a list shows its last ruling, if it ever had one, since that still holds.
 - A recused case doesn't count toward its typist's filings for the day that it's sent to.

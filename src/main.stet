@@ -1,11 +1,14 @@
 // A service that deals each day's court filings to judges.
 //
 // What must never happen (NOTES.md has the rules), and what stops it:
-// - A case is left out, gets an ineligible judge or changes judge. `deal_some` in closing.stet has
-//   claims about that, and `State.rules` refuses to save it.
+// - A case is left out, gets an ineligible judge or loses its judge without a recorded recusal.
+//   `deal_some` in closing.stet has claims about that, and `State.rules` refuses to save it.
+// - A recused judge gets the same parties again. `State.rules` proves `recusals_hold`, by the
+//   claims in recused.stet.
 // - A refiling wins a new judge. `State.rules` proves `refilings_return`, by the claims in
 //   disputes.stet and precedents.stet. captions.stet covers one that adds parties.
-// - A skipped card is lost. `State.rules` proves `no_turn_is_lost`, and counts the turns too.
+// - A skipped card is lost, or a recusal loses or doubles a turn. `State.rules` proves
+//   `no_turn_is_lost`, and counts the turns too.
 // - Someone sees an undealt card. A Deck's fields are private, package.stet lets only the closing
 //   deal, and secrecy.stet proves that replies don't depend on them.
 // - Someone steers a case. No input names its judge, the clock starts the closing, dealer.stet
