@@ -26,6 +26,10 @@ None.
 12. A judge who's recused from a case is never again given it, or any case with the same parties,
     whatever is withdrawn, ruled, listed or edited afterward.
 13. No recusal loses or doubles a turn, or stops an honest deck from matching.
+14. A name matches in a lookup just as it does in a judge's conflicts.
+15. While the court's data is unchanged, a lookup's pages give `total` cases between them, with none
+    repeated.
+16. A lookup changes nothing.
 
 ## Other rules
 The owner has decided these:
@@ -64,6 +68,8 @@ The owner has decided these:
 - A very large group of cases may slow a closing.
 
 The service also does this:
+- A lookup neither lists nor counts a filing that's still sealed, even a withdrawn one, because of
+  rule 6. So a `waiting` case that it finds is one that a ruling or a recusal sent back.
 - Saving a judge lists a conflict once, however many ways it's typed, unless one of those matches
   more names, as "Wal-Mart" does beside "Walmart". So does saving the formal parties, and the same
   names in another order aren't a change.
