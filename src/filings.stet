@@ -35,7 +35,7 @@ pub data CaseView is Json {
 }
 
 // This leaves out how the judge was chosen, which would tell a typist about the judges' conflicts.
-fn case_view(number: Int, case: Case) -> CaseView {
+pub fn case_view(number: Int, case: Case) -> CaseView {
   Case { filing, entered, day, withdrawn, .. } = case
   CaseView { number, status: status_of(case), judge: case.judge(), day, filing, entered, withdrawn }
 }

@@ -32,6 +32,7 @@ import ./closing
 import ./disputes
 import ./filings
 import ./lists
+import ./lookup
 import ./recusals
 import ./referrals
 import ./roster
@@ -45,6 +46,7 @@ fn add_routes(edit router: http.Router<Text>) {
   case_types.add_routes(edit router)
   filings.add_routes(edit router)
   lists.add_routes(edit router)
+  lookup.add_routes(edit router)
   recusals.add_routes(edit router)
   referrals.add_routes(edit router)
   roster.add_routes(edit router)

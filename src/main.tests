@@ -69,7 +69,7 @@ test "the registrar and the auditors can't tell that a case has been filed" {
   set_time_limit(120s)
   two_worlds.run(with_server, worlds => {
     court = open_court(["a", "b"])
-    worlds.also_get(["/cases/1", "/lists/2027-03-01", "/decks/civil"])
+    worlds.also_get(["/cases/1", "/cases?name=Ann", "/lists/2027-03-01", "/decks/civil"])
     _ = worlds.secretly(
       owner: court.typist,
       outsiders: [court.registrar, court.auditor, anonymous()],
@@ -164,7 +164,9 @@ test "nobody can tell which cards come next, by any route" {
     pass_a_day()
     _ = court.file("Ed v Flo")
 
-    worlds.also_get(["/decks/civil", "/decks/civil/1", "/decks/civil/2", "/lists/2027-03-02"])
+    worlds.also_get([
+      "/decks/civil", "/decks/civil/1", "/decks/civil/2", "/lists/2027-03-02", "/cases?name=Acme",
+    ])
     _ = worlds.secretly_either(
       owner: cheat,
       outsiders: [court.registrar, court.auditor, court.typist, admin, anonymous()],
@@ -234,6 +236,7 @@ fn set_up_staff(name: Str) -> Customer {
     staff_only: ["/staff/*"],
     refused: [
       (court.typist, "/* except /cases/* /case-types /login /logout /password /healthz"),
+      (court.typist, "GET /cases"),
       (court.auditor, "PUT POST /* except /login /logout /password"),
       (court.registrar, "/decks/*"),
       (court.registrar, "POST /cases"),

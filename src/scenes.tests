@@ -121,6 +121,32 @@ pub fn Court.cases_of(self, judge: Str) -> List<(Int, Bool)> {
   page.at("items").items().map(it => (it.at("number").int(), it.at("disqualified").bool()))
 }
 
+// The registrar and an auditor have to get the same reply.
+pub fn Court.lookup_page(self, name: Str, limit: Int = 200, from: Str = "") -> Reply {
+  path = "/cases?name={name.percent_encode()}&limit={limit}&from={from}"
+  page = @registrar.get(path)
+  expect page.status() == 200 and @auditor.get(path).body == page.body
+  page
+}
+
+// Returns the numbers on each of a lookup's pages, and checks that every `total` counts them all.
+pub fn Court.lookup_pages(self, name: Str, limit: Int) -> List<List<Int>> {
+  var pages = List<List<Int>>(), totals = Set<Int>(), from = ""
+  loop {
+    page = json.parse(@lookup_page(name, limit, from).body)
+    pages.push(page.at("items").items().map(it => it.at("number").int()))
+    totals.add(page.at("total").int())
+    from = page.at("next").opt_text() else break
+  }
+
+  expect totals.keys() == [pages.sum(page => page.size)]
+  pages
+}
+
+pub fn Court.look_up(self, name: Str, limit: Int = 200) -> List<Int> {
+  @lookup_pages(name, limit).join([])
+}
+
 pub fn recusal_form(numbers: [Int], reason: Str = "Knows a witness") -> Text {
   json.object().put("cases", numbers).put("reason", reason).finish()
 }

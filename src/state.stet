@@ -53,6 +53,7 @@ pub data CaseIndexes {
   referred: store.Index<Date>,
   drawn_from: store.Index<(Text, Int)>,  // a deck's type and number
   charged_to: store.Index<Text>,
+  involving: store.Index<Text>,  // the keys of its parties and lawyers, once it's unsealed
 }
 
 pub CaseIndexes is store.Indexes<Int, Case> {
@@ -72,6 +73,10 @@ pub CaseIndexes is store.Indexes<Int, Case> {
     if case.open_referral() is not none { @referred.add(case.day) }
     if case.outcome is some(:drawn(drawn)) { @drawn_from.add((case.filing.case_type, drawn.deck)) }
     if case.charged_to() is some(judge) { @charged_to.add(judge) }
+    if not case.is_sealed() {
+      for key in case.filing.involved() { @involving.add(key) }
+    }
+
     for former in case.former_judges {
       if former.outcome is :drawn(drawn) { @drawn_from.add((case.filing.case_type, drawn.deck)) }
     }
