@@ -54,6 +54,8 @@ pub data Filed {
   recused: List<Seat> = [],
 }
 
+pub fn Filed.is_sealed(self) -> Bool { @is_waiting and @rulings.is_empty() and @recused.is_empty() }
+
 // Case n is `docket[n - 1]`.
 pub data Model { roster: Map<Seat, Seated>, docket: List<Filed> = [], formal: List<Text> = [] }
 
@@ -71,6 +73,13 @@ pub fn Model.conflicted(self, suit: Suit) -> List<Seat> {
 
 pub fn Model.live_cases(self, judge: Seat) -> List<Filed> {
   @docket.filter(case => case.judge == judge and not case.is_withdrawn)
+}
+
+// Returns the numbers of the cases that a lookup finds.
+pub fn Model.look_up(self, name: Text) -> List<Int> {
+  @docket
+    .filter(case => not case.is_sealed() and (case.suit.names(name) or case.suit.lawyers.has(name)))
+    .map(case => case.number)
 }
 
 // Returns the judges who could be drawn for the suit.

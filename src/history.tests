@@ -98,8 +98,7 @@ fn Play.rule_on(edit self, number: Int, follows: Int?) {
   status = @court.rule_on(number, follows).status()
   edit case = @model.docket[number - 1]
   referral = case.referral else {
-    is_sealed = case.is_waiting and case.rulings.is_empty() and case.recused.is_empty()
-    expect status == if is_sealed { 404 } else { 409 }
+    expect status == if case.is_sealed() { 404 } else { 409 }
     return
   }
 
@@ -142,7 +141,14 @@ fn Play.check_live_cases(self, seat: Seat) {
     == @model.live_cases(seat).map(case => (case.number, not @model.may_hear(seat, case.suit)))
 }
 
+fn Play.check_lookups(self) {
+  for party in Party.all {
+    expect @court.look_up(party.name, limit: 3) == @model.look_up(party.name)
+  }
+}
+
 fn Play.close(edit self) {
+  @check_lookups()  // The day's filings are still sealed.
   pass_a_day()
   waiting = @model.docket.filter(case => case.is_waiting).map(case => case.number)
   if waiting.first() is some(first) {

@@ -57,6 +57,53 @@ test "formal parties and placeholders can be looked up" {
   })
 }
 
+const spellings: List<Text> = [
+  "J.R. Ewing",
+  "Ewing, J. R.",
+  "R.J. Ewing",
+  "AT&T",
+  "ATT",
+  "A+B",
+  "A B",
+  "100% Co",
+  "Søren",
+  "Soren",
+  "So\u{0}ren",
+  "Sor\nen",
+  " Soren ",
+  "The Limited, Inc.",
+  "The Limited",
+  "The Company, Inc.",
+  "The",
+  "John-Doe",
+  "Doe, John",
+  "JohnDoe",
+  "Does 1-10",
+  "مُحَمَّد",
+  "محمد",
+  "ﷺ",
+]
+
+test "a name finds just the cases that it bars a judge from as a conflict" {
+  with_server(() => {
+    court = open_court([])
+    for at, name in spellings {
+      court.set_judge("j{at}", "full", [name])
+      _ = court.file("Firm {at} v Bo & {name}")
+    }
+
+    pass_a_day()
+    list = json.parse(court.auditor.get("/lists/2027-03-01").body)
+    for at, name in spellings {
+      barred_from = list.at("items")
+        .items()
+        .filter(line => line.at("conflicted").decode<List<Text>>().has("j{at}"))
+        .map(line => line.at("number").int())
+      expect barred_from.has(at + 1) and court.look_up(name) == barred_from
+    }
+  })
+}
+
 // Also checks that each case is just as its own route gives it.
 fn statuses_found(court: Court, name: Str) -> List<Text> {
   json.parse(court.lookup_page(name).body).at("items").items().map(case => {
@@ -116,6 +163,21 @@ test "a common name comes in pages, and each has the total" {
     expect pages.join([]) == List.filled_by(250, at => at + 1)
     expect court.registrar.get("/cases?name=State").int_at("items.size") == 200
     expect court.look_up("Person 25") == [25]
+  })
+}
+
+test "a closing between two pages adds its cases at the end" {
+  with_server(() => {
+    court = open_court(["a", "b", "c"])
+    for defendant in ["Bo", "Cy"] { _ = court.file("Ann v {defendant}") }
+
+    pass_a_day()
+    _ = court.file("Ann v Di")
+    next = court.lookup_page("Ann", limit: 1).text_at("next")
+    pass_a_day()
+    rest = court.lookup_page("Ann", from: next)
+    expect (rest.int_at("items.0.number"), rest.int_at("items.size")) == (2, 2)
+    expect rest.int_at("total") == 3
   })
 }
 
