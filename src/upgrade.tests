@@ -34,6 +34,9 @@ const formal_party_edits: Str = embed "../test/old-data/formal-party-edits.json"
 const one_judge = embed "../test/old-data/one-judge/"
 const one_judge_list_hash: Str = "b4f0c53e0aefd7ae7e2be104963b892a72d9842f2915634c8a0e52c1c57b2008"
 
+// Case 1, "Ann v Zed Company", was dealt to c.
+const one_case = embed "../test/old-data/one-case/"
+
 // The server isn't started yet.
 fn with_old_data(files: [(Str, [u8])], scene: fn()) {
   scenarios.run(
@@ -88,6 +91,7 @@ test "names that were saved earlier match without their marks and accents" {
   with_old_data(marks_and_accents, () => {
     start([])
     court = hire_new_staff()
+    expect court.look_up("ATT") == [1] and court.look_up("Lukasz Walesa") == [2]
     for caption in ["Ann Lee v ATT", "Bo Ray v Lukasz Walesa", "Walmart", "Soren Moller"] {
       _ = court.file(caption)
     }
@@ -113,6 +117,15 @@ test "the formal parties apply to cases that were saved before there was a list"
     expect court.outcome_of(3) == "drawn" and court.outcome_of(4) == "refiled 1"
     expect court.registrar.get("/lists/2027-01-07").body == formal_party_list
     expect court.auditor.get("/roster-edits").json_at("items.3.formal_parties") == `["Mers, Inc."]`
+  })
+}
+
+test "a case that was saved before there were lookups is found, with its judge" {
+  with_old_data(one_case, () => {
+    start([])
+    court = hire_new_staff()
+    expect court.look_up("Zed Co.") == [1]
+    expect court.lookup_page("Zed Co.").text_at("items.0.judge") == "c"
   })
 }
 

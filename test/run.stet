@@ -1,5 +1,6 @@
 // Runs a day of the built server, on real sockets, files and clocks, with the largest roster entry,
-// list of formal parties and filing that it takes. Then it recuses a judge from the largest cases.
+// list of formal parties and filing that it takes. Then it looks up the largest cases, and recuses
+// a judge from them.
 import clock
 import exec
 import json { Json }
@@ -15,6 +16,7 @@ const copies = 150
 data Session is Json { token: Text }
 data Entered is Json { number: Int, day: Text }
 data Assigned is Json { judge: Text? }
+data Found is Json { items: List<Entered>, next: Text?, total: Int }
 
 // Starts the server, and waits until it says that it's ready.
 fn start(closes_at: Moment) -> exec.Child {
@@ -126,6 +128,20 @@ fn count_drawn(registrar: web.Client, day: Str) -> Int {
   panic("the list never came")
 }
 
+// Such large cases end a page before its limit.
+fn look_up_largest(auditor: web.Client, largest: Int) {
+  lawyer = long_names("firm0", 200)[199]
+  var numbers = List<Int>(), from = ""
+  loop {
+    page = auditor.get_json<Found>("/cases?name={lawyer}&limit=1000&from={from}")
+    if page.total != largest { panic("a lookup's total is wrong") }
+    numbers += page.items.map(case => case.number)
+    from = page.next else break
+  }
+
+  if numbers != List.filled_by(largest, at => at + 1) { panic("a lookup's pages are wrong") }
+}
+
 fn recuse(registrar: web.Client, judge: Str, numbers: [Int]) -> Int {
   form = json.object().put("cases", numbers).put("reason", "x".repeat(500)).finish()
   registrar.send("/judges/{judge}/recusals", web.Request { method: "POST", body: :json(form) })
@@ -174,6 +190,7 @@ fn main() {
     panic("the first deck doesn't replay")
   }
 
+  look_up_largest(auditor, largest)
   recuse_from_largest(registrar, largest)
   if exec.stop(server, :term, 10s) is not :exited(0) { panic("the server didn't stop cleanly") }
 }

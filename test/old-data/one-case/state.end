@@ -1,0 +1,2 @@
+
+973402170 11098 19 2 6910
