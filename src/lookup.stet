@@ -3,7 +3,9 @@ import json { Json }
 import server/http { Request }
 import server/verbs { Verbs }
 import ./access { Overseer }
+import ./cases { Filing }
 import ./filings { CaseView }
+import ./judges { Judge }
 import ./names { Name }
 import ./paging { PageQuery }
 import ./state { database, State }
@@ -21,6 +23,16 @@ fn look_up(_: Overseer, request: Request, sought: NameQuery, query: PageQuery) -
 }
 
 pub fn cases_naming(state: State, name: Name, query: PageQuery) -> Found {
+  claim result.total == numbers_naming(state, name).size
+
+  // It shows nothing that the registrar couldn't read by its number.
+  claim every item in result.items {
+    state.cases.row(item.number) is some(case)
+      and not case.is_sealed()
+      and has_name(case.filing, name)
+      and item == filings.case_view(item.number, case)
+  }
+
   numbers = numbers_naming(state, name)
 
   // A name may have several keys, and a cursor can't span those, so this pages the table itself.
@@ -33,10 +45,35 @@ pub fn cases_naming(state: State, name: Name, query: PageQuery) -> Found {
 }
 
 fn numbers_naming(state: State, name: Name) -> Set<Int> {
+  // A sealed filing isn't even counted, or `total` would tell who has been to court today.
+  claim every number: Int {
+    result.has(number)
+      == (state.cases.row(number) is some(case)
+        and not case.is_sealed()
+        and has_name(case.filing, name))
+  }
+
   var numbers = Set<Int>()
-  for key in names.keys([name]) {
+  keys = names.keys([name])
+  for at, key in keys {
+    invariant every number: Int {
+      numbers.has(number)
+        == (state.cases.row(number) is some(case)
+          and not case.is_sealed()
+          and any done in keys[..at] { case.filing.involved().has(done) })
+    }
+
     numbers.extend(state.cases.all_with_key(it => it.involving, key).keys())
   }
 
   numbers
+}
+
+spec fn has_name(filing: Filing, name: Name) -> Bool {
+  any key in names.keys([name]) { filing.involved().has(key) }
+}
+
+// A filing has a name just if a judge who had that one conflict couldn't hear it.
+pub proof fn matches_as_a_conflict_does(filing: Filing, name: Name) {
+  claim has_name(filing, name) == not Judge("Any", :full, [name]).is_eligible(filing.involved())
 }

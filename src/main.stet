@@ -14,7 +14,8 @@
 // - Someone steers a case. No input names its judge, the clock starts the closing, dealer.stet
 //   drops a deck whose answer is certain, and relations.stet proves that `related_to` is no choice
 //   of judge.
-// - Someone reads a sealed filing. See `case_to_read` in access.stet.
+// - Someone reads a sealed filing. See `case_to_read` in access.stet, and the claims in
+//   lookup.stet.
 
 import cores
 import settings

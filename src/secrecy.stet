@@ -8,6 +8,8 @@ import ./case_types { CaseTypeList }
 import ./dealer { Dealer }
 import ./filings { CaseView }
 import ./lists { DayView, EntryView }
+import ./lookup { Found }
+import ./names { Name }
 import ./paging { Page, PageQuery }
 import ./recusals { LiveCaseView }
 import ./referrals { ReferralView }
@@ -20,6 +22,7 @@ import ./state { Recusal, State }
 pub type Get =
   | case_types
   | case(number: Int)
+  | lookup(Name)
   | days
   | day(Date)
   | referrals
@@ -34,6 +37,7 @@ pub type Get =
 type Reply =
   | case_types(CaseTypeList)
   | case(CaseView)
+  | lookup(Found)
   | days(Page<DayView>)
   | day(Page<EntryView>)
   | referrals(Page<ReferralView>)
@@ -51,6 +55,7 @@ fn reply_to(state: State, caller: SignedIn<Text>, get: Get, query: PageQuery) ->
   match get {
     :case_types => Reply.case_types(case_types.all_types(state))
     :case(number) => :case(filings.read_case(state, caller, number))
+    :lookup(name) => :lookup(lookup.cases_naming(state, name, query))
     :days => :days(lists.dealt_days(state, query))
     :day(date) => :day(lists.entries_on(state, date, query))
     :referrals => :referrals(referrals.open_referrals(state, query))

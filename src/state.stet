@@ -67,20 +67,39 @@ pub CaseIndexes is store.Indexes<Int, Case> {
       @drawn_from.has(key) == ((old self).drawn_from.has(key) or case.was_drawn_from(key.0, key.1))
     }
 
+    claim every key: Text {
+      @involving.has(key)
+        == ((old self).involving.has(key)
+          or (not case.is_sealed() and case.filing.involved().has(key)))
+    }
+
     // A large recusal would otherwise use up a typist's filings for the day.
     if case.former_judges.is_empty() { @entered_by.add((case.typist_id, case.day)) }
     if case.outcome is none { @waiting.add(case.day) }
     if case.open_referral() is not none { @referred.add(case.day) }
     if case.outcome is some(:drawn(drawn)) { @drawn_from.add((case.filing.case_type, drawn.deck)) }
     if case.charged_to() is some(judge) { @charged_to.add(judge) }
-    if not case.is_sealed() {
-      for key in case.filing.involved() { @involving.add(key) }
-    }
+    if not case.is_sealed() { add_each(edit @involving, case.filing.involved()) }
 
-    for former in case.former_judges {
+    spec first_keys = @drawn_from
+    for at, former in case.former_judges {
+      invariant every key: (Text, Int) {
+        @drawn_from.has(key)
+          == (first_keys.has(key)
+            or (case.filing.case_type == key.0 and any done in case.former_judges[..at] {
+              done.outcome is :drawn(drawn) and drawn.deck == key.1
+            }))
+      }
+
       if former.outcome is :drawn(drawn) { @drawn_from.add((case.filing.case_type, drawn.deck)) }
     }
   }
+}
+
+fn add_each(edit index: store.Index<Text>, keys: [Text]) {
+  claim every key: Text { index.has(key) == ((old index).has(key) or keys.has(key)) }
+
+  for key in keys { index.add(key) }
 }
 
 // A day that has cases. Its closing time is saved, so a new setting doesn't move it. `due` is when
