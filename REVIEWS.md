@@ -66,3 +66,59 @@ Each of these was seen. Most are limits that README.md or NOTES.md already names
   Owner & Treasury" to its judge.
 - **A party who has had one judge can choose between that judge and a draw.** After "Kay v. Lu",
   "Kay v. Oz" follows it just by giving `related_to`, though they share nothing but Kay.
+
+## 2027-01-07, a second look, at 1da272f
+
+This looked where the review above didn't, again on the built server. The code is the same, so that
+review's bugs still stand.
+
+**Tried, and found right:** starting on data that four older builds wrote, with about 3,000 cases
+each, and then refiling, recusing and replaying; a closing of 16,000 cases while six callers
+withdrew, recused, ruled and edited the roster and the formal parties, and then a kill; a journal
+that was cut short, damaged or removed, and a second server on the same data, none of which starts;
+accounts, passwords and bad settings; misspelt, repeated and null fields; the largest roster; a
+recusal of 1,000 cases of 199 types; and workloads under mixed duties, and after many related cases.
+About 65 pairs of names in other scripts were compared too. Daylight saving, and a court with more
+than two closings, weren't tried.
+
+### Bug 3: a skipped judge stops catching up if some cases can only go to judges on reduced duty
+- **Input:** judges a and b are on `quarter` duty, and c, d, e and f on `full`. The four on full
+  duty have a conflict with the lawyer X, and c has one with the lawyer Y too. Enter 4,000 cases of
+  one type, all with different parties. Every fifth has Y, and every tenth, never the same one, has
+  X. Close.
+- **Right:** c, d, e and f get about as many cases each, since c is eligible for 2,800 and needs
+  only about 830. SPEC.md says that workloads are balanced and that a skipped judge is owed a later
+  turn, and README.md says "So a skipped judge catches up". With no cases of X, c does catch up.
+- **Seen:** c falls far behind, with no warning. In the second run below, the last deck had 16 cards
+  for each of the four. That's within README.md's limit of twice their share, but c's skips earned
+  nothing. The gap grew with the next 4,000 cases, of which c got 535, and the others about 700.
+
+| Cases that have X | c | d | e | f |
+|-|-|-|-|-|
+| None | 886 | 887 | 893 | 889 |
+| Every tenth | 665 | 845 | 937 | 863 |
+| Every tenth, a second run | 687 | 849 | 855 | 902 |
+| Every fiftieth | 832 | 904 | 906 | 904 |
+
+A new judge falls behind too. After 4,000 cases with X on every tenth and no Y, one was added on
+full duty. Of the next 4,000, none with a conflict, they got 528, and the others on full duty about
+800 each. With no earlier cases of X, they got 722, and the others about 729.
+
+### For the owner to decide
+- **Adding a party beside a side's only placeholder wins a fresh draw.** "Jane Doe v. Acme" was
+  dealt and withdrawn, and "Jane Doe & Bob Ray v. Acme" was then `drawn`. So was "Gil v. John Doe &
+  Zed" after "Gil v. John Doe", and "Bank v. John Doe & Unknown Spouse" after "Bank v. John Doe",
+  with "Unknown Spouse" listed as formal. An agency that's typed as "DOE" counts as a placeholder,
+  so "Ida v. DOE & Bo" was drawn too. "Kit & Mo v. Lu" after "Kit v. Lu" was `refiled`. README.md's
+  rule for placeholders asks for this. But it also says, as proved, that "a withdrawn case with
+  parties added is still the same dispute", and it doesn't list this among the limits.
+- **Retyping a placeholder wins a fresh draw,** though no real party changes: "Hal v. Jane Doe"
+  after "Hal v. John Doe", and "Jo v. Does 1-20" after "Jo v. Does 1-10".
+- **A judge with many conflicts never catches up,** because a deck holds at most twice their share.
+  Of three on full duty, one who had a conflict in 30% of 4,000 cases got 1,194, against 1,401 and
+  1,405.
+- **Some different names match** in a lookup, and so by rule 14 in a conflict: "C.O. Smith" and
+  "Smith Inc.", "Co-Star" and "Star Inc.", "Nguyễn Thế Anh" and "Nguyễn Anh", "A. B. Smith" and
+  "B. A. Smith", and "Local 1-23" and "Local 12-3".
+- **A ruling that leaves out `follows` is taken as null.** The body `{}` answered an
+  `unconfirmed_relation` referral, and the case was drawn.
