@@ -125,3 +125,45 @@ test "a case's own punctuation counts, though an earlier one had the same partie
     expect (court.outcome_of(steered), court.outcome_of(again)) == ("referred [3]", "refiled 2")
   })
 }
+
+// Returns whether the only judge's conflict bars them from a case against the defendant. A lookup
+// has to agree.
+fn is_a_conflict(conflict: Str, defendant: Str) -> Bool {
+  var is_barred = false
+  with_server(() => {
+    court = open_court([])
+    court.set_judge("a", "full", [conflict])
+    _ = court.file("Ann Lee v {defendant}")
+    pass_a_day()
+    is_barred = court.registrar.get("/referrals").contains("no_eligible_judge")
+    expect court.look_up(conflict).has(1) == is_barred
+  })
+
+  is_barred
+}
+
+test "spacing a name's initials doesn't hide a conflict, or a lookup's cases" {
+  (one, other) = each(
+    ("J.R. O'Neil", "O'Neil, J. R."),
+    ("JR O'Neil", "J. R. O'Neil"),
+    ("J.R. D'Arcy", "D'Arcy, J. R."),
+    ("TJ O'Brien", "T. J. O'Brien"),
+    ("Macy's", "Macy's, L. L. C."),
+    ("Plan B", "Plan B, L. L. C."),
+  )
+  expect is_a_conflict(one, other) and is_a_conflict(other, one)
+}
+
+test "other initials, or none, still make another name" {
+  (one, other) = each(
+    ("J.R. O'Neil", "R.J. O'Neil"),
+    ("J.R. O'Neil", "R. J. O'Neil"),
+    ("J. R. O'Neil", "O'Neil"),
+    ("Plan C", "Plan D, L. L. C."),
+  )
+  expect not is_a_conflict(one, other) and not is_a_conflict(other, one)
+}
+
+test "spacing a name's initials doesn't hide a refiling" {
+  expect_matched([("J.R. O'Neil", "O'Neil, J. R."), ("Macy's", "Macy's, L. L. C.")])
+}
