@@ -5,6 +5,7 @@ import ./captions { Caption }
 import ./cases { Filing }
 import ./formal_parties { FormalParties }
 import ./judges { Judge }
+import ./names
 import ./parties { Parties }
 import ./scenes { open_court, open_court_with_counsel, pass_a_day, with_server }
 
@@ -61,6 +62,67 @@ test "any of a name's marks can be left out, and its words reordered" (pieces: P
   expect_one_party(
     pieces.map(it => it.typed(it.first, "")).join(""),
     second.words().list().reversed().join(" "),
+  )
+}
+
+table Initials | letters: Str {
+  two          | "JR"
+  three        | "USA"
+  filler       | "LLC"
+  four         | "PLLC"
+  accented     | "ÉŁ"
+}
+
+// Most of these begin or end with what could be taken for another initial.
+const neighbors: List<Text> = [
+  "Ewing", "O'Neil", "O Neil", "D`Arcy", "Macy’s", "A's", "Plan B", "X", "T-Mobile", "AT&T",
+  "Wal-Mart", "Lot 1",
+]
+
+data Lettered {
+  initials: Initials,
+  has_periods: Bool,
+  neighbor: u8,
+  is_first: Bool,
+  has_comma: Bool,
+}
+
+// Each bit of `spaces` says whether there's one after that initial. Without periods the first bit
+// speaks for all, since the "SA" of "U SA" would be a word.
+fn Lettered.typed(self, spaces: u8) -> Text {
+  var initials = ""
+  for at, letter in @initials.letters.char_list() {
+    initials.push_char(letter)
+    if @has_periods { initials.push('.') }
+    bit = if @has_periods { at } else { 0 }
+    if (spaces >> bit) & 1 == 1 { initials.push(' ') }
+  }
+
+  (neighbor, gap) =
+    (neighbors[Int(@neighbor) % neighbors.size], if @has_comma { ", " } else { " " })
+  if @is_first { "{initials.trim()}{gap}{neighbor}" } else { "{neighbor}{gap}{initials.trim()}" }
+}
+
+// Conflicts, refilings and lookups all go by these keys.
+fn expect_no_match_lost(name: Text, retyped: Text) {
+  expect Set.of(names.keys([retyped])).has_all(Set.of(names.keys([name])))
+  expect_one_party(name, retyped)
+}
+
+test "with spaces between any of its initials, a name matches all that it did" (
+  name: Lettered,
+  spaces: u8,
+) {
+  expect_no_match_lost(name.typed(0), name.typed(spaces))
+}
+
+type Phrases = List<(Lettered, u8)> where 1 <= it.size <= 8
+
+test "so does one with many sets of initials, if they have periods" (phrases: Phrases) {
+  dotted = phrases.map(((phrase, spaces)) => (Lettered { ..phrase, has_periods: true }, spaces))
+  expect_no_match_lost(
+    dotted.map(((phrase, _)) => phrase.typed(0)).join(", "),
+    dotted.map(((phrase, spaces)) => phrase.typed(spaces)).join(", "),
   )
 }
 
