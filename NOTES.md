@@ -30,6 +30,7 @@ None.
 15. While the court's data is unchanged, a lookup's pages give `total` cases between them, with none
     repeated.
 16. A lookup changes nothing.
+17. Spaces between initials never hide a conflict, a refiling or a lookup's cases.
 
 ## Other rules
 The owner has decided these:
@@ -73,9 +74,9 @@ The service also does this:
 - Saving a judge lists a conflict once, however many ways it's typed, unless one of those matches
   more names, as "Wal-Mart" does beside "Walmart". So does saving the formal parties, and the same
   names in another order aren't a change.
-- If punctuation joins or parts a name's words, as in "Wal-Mart" for "Walmart", the two cases are
-  the same dispute, and may not be the same parties. So that refiling returns to its judge by step
-  2, and is referred if another judge has had the dispute too.
+- If punctuation or spacing joins or parts a name's words, as in "Wal-Mart" for "Walmart" or "J. R."
+  for "J.R.", the two cases are the same dispute, and may not be the same parties. So that refiling
+  returns to its judge by step 2, and is referred if another judge has had the dispute too.
 - Earlier cases are remembered for good, across all case types.
 - If a refiled case has had several judges, it goes to the first of them who is eligible now. That
   includes cases that earlier rules told apart, such as "Zed Company" and "Zed Co.".

@@ -76,6 +76,26 @@ test "reading a name's marks in several ways keeps different names apart" {
   expect not are_matched("Smith-Jones", "Smith")
 }
 
+test "spaced initials are found among other letters and marks" {
+  (spaced, other) = each(
+    ("A. B. C. L. L. C.", "ABC"),
+    ("Plan B L L C", "Plan B"),
+    ("Macy's L. L. C", "Macys"),
+    ("Wal-Mart, L. L. C.", "Walmart"),
+    ("O'Neil,J. R.", "JR O'Neil"),
+    ("O'Neil, J. R. M. D.", "JR O'Neil MD"),
+    ("O'Neil (J . R .)", "JR O'Neil"),
+    ("T. J.'s O'Bar", "O'Bar, TJ's"),
+    ("B & B O'Neil", "BB O'Neil"),
+  )
+  expect are_matched(spaced, other)
+}
+
+test "an initial is never joined to a word, or dropped" {
+  expect not are_matched(each("Ann A", "Ann, A.", "Ann (A)", "Ann & A"), each("Anna", "Ann"))
+  expect not are_matched(each("A. Lee", "A (Lee)"), each("Alee", "Lee"))
+}
+
 test "a placeholder is one however it's punctuated" {
   expect keys([each("John Doe", "John-Doe", "John.Doe", "Doe,John")]) == ["doe john"]
 }

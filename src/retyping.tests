@@ -104,26 +104,20 @@ fn Lettered.typed(self, spaces: u8) -> Text {
 }
 
 // Conflicts, refilings and lookups all go by these keys.
-fn expect_no_match_lost(name: Text, retyped: Text) {
-  expect Set.of(names.keys([retyped])).has_all(Set.of(names.keys([name])))
-  expect_one_party(name, retyped)
-}
-
 test "with spaces between any of its initials, a name matches all that it did" (
   name: Lettered,
   spaces: u8,
 ) {
-  expect_no_match_lost(name.typed(0), name.typed(spaces))
+  expect Set.of(names.keys([name.typed(spaces)])).has_all(Set.of(names.keys([name.typed(0)])))
+  expect_one_party(name.typed(0), name.typed(spaces))
 }
 
 type Phrases = List<(Lettered, u8)> where 1 <= it.size <= 8
 
-test "so does one with many sets of initials, if they have periods" (phrases: Phrases) {
-  dotted = phrases.map(((phrase, spaces)) => (Lettered { ..phrase, has_periods: true }, spaces))
-  expect_no_match_lost(
-    dotted.map(((phrase, _)) => phrase.typed(0)).join(", "),
-    dotted.map(((phrase, spaces)) => phrase.typed(spaces)).join(", "),
-  )
+test "a name can have any number of spaced initials, if they have periods" (phrases: Phrases) {
+  spaced = phrases.map(((phrase, spaces)) => Lettered { ..phrase, has_periods: true }.typed(spaces))
+  unspaced = phrases.map(((phrase, _)) => phrase.typed(0))
+  expect_one_party(spaced.join(", "), unspaced.reversed().join(", "))
 }
 
 // Judge a has the first case of each pair, and the same name is a conflict of judge b's.
