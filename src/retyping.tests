@@ -223,3 +223,23 @@ test "other initials, or none, still make another name" {
 test "spacing a name's initials doesn't hide a refiling" {
   expect_matched([("J.R. O'Neil", "O'Neil, J. R."), ("Macy's", "Macy's, L. L. C.")])
 }
+
+test "a trademark sign doesn't hide a conflict or a lookup's cases, but the letters TM are a word" {
+  with_server(() => {
+    court = open_court(["c"])
+    court.set_judge("a", "full", ["Acme"])
+    court.set_judge("b", "full", ["Acme℠"])
+    for caption in ["Ann v Acme™", "Bo v Acme TM"] { _ = court.file(caption) }
+
+    pass_a_day()
+    list = court.registrar.get("/lists/2027-03-01")
+    expect list.json_at("items.0.conflicted") == `["a","b"]`
+    expect court.outcome_of(1) == "drawn" and court.judge_of(1) == "c"
+    expect list.json_at("items.1.conflicted") == "[]"
+    expect court.look_up("Acme®") == [1]
+  })
+}
+
+test "a trademark sign doesn't hide a refiling" {
+  expect_matched([("Acme", "Acme™"), ("Zed℠", "Zed")])
+}
