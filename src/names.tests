@@ -96,12 +96,17 @@ test "an initial is never joined to a word, or dropped" {
   expect not are_matched(each("A. Lee", "A (Lee)"), each("Alee", "Lee"))
 }
 
+test "wherever a trademark sign stands, it's read as ® is" (before: Text, after: Text) {
+  (signed, registered) = ("{before}{each("™", "℠")}{after}", "{before}®{after}")
+  expect Keys(signed) == Keys(registered) and key(signed) == key(registered)
+}
+
 test "a placeholder is one however it's punctuated" {
   expect keys([each("John Doe", "John-Doe", "John.Doe", "Doe,John")]) == ["doe john"]
 }
 
 test "a name needs a letter or a digit" {
-  expect Name.of(each("", " ", "...", "\u{200b}", "a".repeat(201))) is none
+  expect Name.of(each("", " ", "...", "®", "™", "℠", "\u{200b}", "a".repeat(201))) is none
   expect Name.of(each("李", "3", "a".repeat(200))) is not none
 }
 

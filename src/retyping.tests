@@ -23,7 +23,9 @@ table Word | plain: Str | accented: Str {
   ten      | "10"       | "１０"
 }
 
-const marks: List<Text> = [".", "'", "’", "‘", "´", "`", "-", "–", ",", "&", "/", "+", "(", "!"]
+const marks: List<Text> = [
+  ".", "'", "’", "‘", "´", "`", "-", "–", ",", "&", "/", "+", "(", "!", "®", "™", "℠",
+]
 
 // How one typist writes a word, and which of the marks comes after it.
 data Typing { has_accents: Bool, is_capitals: Bool, mark: u8? }
