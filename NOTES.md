@@ -30,7 +30,8 @@ None.
 15. While the court's data is unchanged, a lookup's pages give `total` cases between them, with none
     repeated.
 16. A lookup changes nothing.
-17. Spaces between initials never hide a conflict, a refiling or a lookup's cases.
+17. Neither spaces between initials nor a trademark sign ever hides a conflict, a refiling or a
+    lookup's cases, however old the saved name is.
 
 ## Other rules
 The owner has decided these:

@@ -101,8 +101,9 @@ fn plain(name: Str) -> Text {
 fn folded(name: Str) -> Text {
   if name.is_ascii() { return name.lower_ascii() }
 
-  // Some keyboards type an apostrophe as ´, which NFKD would turn into a space.
-  text_search.fold(unicode.nfkd(unicode.fold_full(unicode.nfkd(name.replace("´", "'")))))
+  // NFKD would turn ´, which is some keyboards' apostrophe, into a space, and ™ and ℠ into letters.
+  marked = name.replace("´", "'").replace("™", "®").replace("℠", "®")
+  text_search.fold(unicode.nfkd(unicode.fold_full(unicode.nfkd(marked))))
 }
 
 // A space between two initials, which comes before the word at `at`. `is_even` if they're typed
