@@ -37,6 +37,18 @@ const one_judge_list_hash: Str = "b4f0c53e0aefd7ae7e2be104963b892a72d9842f291563
 // Case 1, "Ann v Zed Company", was dealt to c.
 const one_case = embed "../test/old-data/one-case/"
 
+// Judge a has a conflict with "Acme™". Cases 1 to 3, "Al v O'Neil, J. R.", "Bo v Zed™" and "Cy v
+// ™", were drawn from deck 1, which is still open.
+const initials_and_signs = embed "../test/old-data/initials-and-signs/"
+const initials_and_signs_list: Str = embed "../test/old-data/initials-and-signs-list.json"
+const open_commitment: Str = "27559c31aaf5ed4e30aa5d789f3b300b511482a109bef8f19d3ca018ec8399a7"
+
+// Judges b and c are on leave, and b has conflicts with "T. J. O'Brien" and "™". The formal parties
+// are "MERS℠", "Macy's, L. L. C." and "℠". Judge a was recused from cases 1 to 3, "Al v D'Arcy, J.
+// R.", "Bo v Zed™" and "Cy v ™", and the first two were then withdrawn. Case 4 is "Bank v Di & MERS
+// & Macy's".
+const recused_and_listed = embed "../test/old-data/recused-and-listed/"
+
 // The server isn't started yet.
 fn with_old_data(files: [(Str, [u8])], scene: fn()) {
   scenarios.run(
@@ -100,6 +112,47 @@ test "names that were saved earlier match without their marks and accents" {
     expect court.outcome_of(3) == "refiled 1" and court.outcome_of(4) == "refiled 2"
     list = court.registrar.get("/lists/2027-03-01")
     for at in [2, 3] { expect list.json_at("items.{at}.conflicted") == `["a"]` }
+  })
+}
+
+test "names that were saved earlier match whatever their initials' spaces and trademark signs" {
+  with_old_data(initials_and_signs, () => {
+    start([])
+    court = hire_new_staff()
+    expect court.auditor.get("/decks/civil").text_at("open.commitment") == open_commitment
+    expect court.registrar.get("/lists/2027-01-07").body == initials_and_signs_list
+    expect court.look_up("J.R. O'Neil") == [1] and court.look_up("TM") == []
+    for number in 1..=2 {
+      expect court.registrar.post("/cases/{number}/withdraw", "").status() == 200
+    }
+
+    for caption in ["Al v J.R. O'Neil", "Bo v Zed", "Di v Acme"] { _ = court.file(caption) }
+    for n in 1..=30 { _ = court.file("Firm {n} v Owner {n}") }
+
+    pass_a_day()
+    expect court.outcome_of(4) == "refiled 1" and court.outcome_of(5) == "refiled 2"
+    expect court.registrar.get("/lists/2027-03-01").json_at("items.2.conflicted") == `["a"]`
+    replay = court.auditor.get("/decks/civil/1")
+    expect replay.json_at("matches") == "true" and replay.text_at("commitment") == open_commitment
+    expect court.recuse("a", [3]).status() == 200
+  })
+}
+
+test "so do those in earlier recusals, conflicts and formal parties, even if they're only a sign" {
+  with_old_data(recused_and_listed, () => {
+    start([])
+    court = hire_new_staff()
+    expect court.auditor.get("/formal-parties").json_at("names")
+      == `["MERS℠","Macy's, L. L. C.","℠"]`
+    expect court.auditor.get("/judges").json_at("items.1.conflicts") == `["T. J. O'Brien","™"]`
+    for caption in ["Al v JR D'Arcy", "Bo v Zed", "Ed v TJ O'Brien"] { _ = court.file(caption) }
+
+    foreclosure = court.file("Bank v Flo & MERS & Macy's")
+    pass_a_day()
+    expect court.registrar.get("/lists/2027-01-08").json_at("items.0.conflicted") == `["a","b"]`
+    list = court.registrar.get("/lists/2027-03-01")
+    expect [0, 1, 2].map(at => list.json_at("items.{at}.conflicted")) == [`["a"]`, `["a"]`, `["b"]`]
+    expect court.outcome_of(foreclosure) == "drawn"
   })
 }
 
