@@ -78,6 +78,8 @@ The service also does this:
 - If punctuation or spacing joins or parts a name's words, as in "Wal-Mart" for "Walmart" or "J. R."
   for "J.R.", the two cases are the same dispute, and may not be the same parties. So that refiling
   returns to its judge by step 2, and is referred if another judge has had the dispute too.
+- A saved name that's only ™ or ℠ is still shown, and matches just the other such names. It can't be
+  entered again, so it has to be left out when its judge or the formal parties are next saved.
 - Earlier cases are remembered for good, across all case types.
 - If a refiled case has had several judges, it goes to the first of them who is eligible now. That
   includes cases that earlier rules told apart, such as "Zed Company" and "Zed Co.".

@@ -8,7 +8,7 @@ import ./recused
 import ./state { database, Dispute, DisputeKey, State }
 
 // This many of the largest rows still fit in one change.
-const cases_per_change = 10
+const cases_per_change = 4
 
 // Each case that has a judge has a row, which names a withdrawn case no later than it if it's been
 // withdrawn. And each row names a case that really has those parties and that judge.

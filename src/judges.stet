@@ -18,10 +18,21 @@ pub table Duty   | share: Size {
 pub data Judge { name: Text, duty: Duty, conflicts: Set<Text>, conflict_keys: Set<Text> }
 
 pub Judge is store.Row {
-  version = 3
-  fn upgrade(take old: JudgeV2) -> Judge {
+  version = 4
+  fn upgrade(take old: JudgeV3) -> Judge {
     _ = old.conflict_keys  // They're made again, by today's rules.
     judge_with(old.name, old.duty, old.conflicts.keys())
+  }
+}
+
+// Its keys are from when a name had only one spacing, and ™ was two letters.
+data JudgeV3 { name: Text, duty: Duty, conflicts: Set<Text>, conflict_keys: Set<Text> }
+
+pub JudgeV3 is store.Row {
+  version = 3
+  fn upgrade(take old: JudgeV2) -> JudgeV3 {
+    JudgeV2 { name, duty, conflicts, conflict_keys } = take old
+    JudgeV3 { name, duty, conflicts, conflict_keys }
   }
 }
 
@@ -31,7 +42,7 @@ data JudgeV2 { name: Text, duty: Duty, conflicts: Set<Text>, conflict_keys: Set<
 pub JudgeV2 is store.Row {
   version = 2
 
-  // The next upgrade makes the keys.
+  // The last upgrade makes the keys.
   fn upgrade(take old: JudgeV1) -> JudgeV2 {
     conflicts = Set.of(old.conflicts.values())
     JudgeV2 { name: old.name, duty: old.duty, conflicts, conflict_keys: Set() }

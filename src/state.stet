@@ -194,11 +194,13 @@ pub type State {
 // `disputes`, `dispute_keys` and `recused` are made from the cases. If the rules for comparing
 // names change, save them and their flag under new names, and they're made again at the next start.
 pub State is store.Tables {
-  disputes as "disputes_4"
-  are_disputes_complete as "are_disputes_5_complete"
+  disputes as "disputes_6"
+  dispute_keys as "dispute_keys_6"
+  recused as "recused_6"
+  are_disputes_complete as "are_disputes_6_complete"
   removed = [
     "disputes", "disputes_2", "are_disputes_2_complete", "disputes_3", "are_disputes_3_complete",
-    "are_disputes_4_complete",
+    "are_disputes_4_complete", "disputes_4", "dispute_keys", "recused", "are_disputes_5_complete",
   ]
 }
 

@@ -149,7 +149,7 @@ test "so do those in earlier recusals, conflicts and formal parties, even if the
 
     foreclosure = court.file("Bank v Flo & MERS & Macy's")
     pass_a_day()
-    expect court.registrar.get("/lists/2027-01-08").json_at("items.0.conflicted") == `["a","b"]`
+    expect court.registrar.get("/lists/2027-01-08").json_at("items.2.conflicted") == `["a","b"]`
     list = court.registrar.get("/lists/2027-03-01")
     expect [0, 1, 2].map(at => list.json_at("items.{at}.conflicted")) == [`["a"]`, `["a"]`, `["b"]`]
     expect court.outcome_of(foreclosure) == "drawn"
@@ -185,6 +185,7 @@ test "a case that was saved before there were lookups is found, with its judge" 
 test "the roster, its record and finished decks read as they did" {
   with_old_data(busy_day, () => {
     start([])
+    wait(1s)  // It reads every case before it listens.
     auditor = hire_new_staff().auditor
     conflicts = `["Vex Corporation","Lu Wong","Vex Corp."]`
     expect auditor.get("/judges").json_at("items.0.conflicts") == conflicts
