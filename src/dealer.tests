@@ -53,6 +53,61 @@ test "a judge who followed many related cases gets fewer from the draw" {
   expect (60 + cases_of("a", all) - 200).abs() <= 8
 }
 
+// Deals cases 1 to `count`, and returns how many each judge got. Every finished deck has to replay.
+fn workloads(
+  edit dealer: Dealer,
+  count: Int,
+  shares: Map<Text, Share>,
+  seed: Str,
+  barred_from: fn(Int) -> List<Text>,
+) -> Map<Text, Int> {
+  var got = Map.of(shares.keys(), judge => (judge, 0))
+  for case in 1..=count {
+    dealt = dealer.deal(case, shares, Set.of(barred_from(case)), "{seed} {case}")
+      else panic("someone can take it")
+    expect dealt.finished?.replays() != false
+    got.increment(dealt.draw.judge)
+  }
+
+  got
+}
+
+fn spread(got: Map<Text, Int>, peers: [Text]) -> Int {
+  counts = peers.map(judge => got[judge]).sorted()
+  counts[counts.size - 1] - counts[0]
+}
+
+const mixed_duties: List<(Text, Share)> = [
+  ("a", 2),
+  ("b", 2),
+  ("c", 8),
+  ("d", 8),
+  ("e", 8),
+  ("f", 8),
+]
+
+const on_full_duty: List<Text> = ["c", "d", "e", "f"]
+
+test "a skipped judge catches up, though some cases can only go to judges on quarter duty" {
+  var dealer = Dealer()
+  got = workloads(edit dealer, 4_000, bench(mixed_duties), "{each(0..3)}", case => {
+    if case % 10 == 1 { on_full_duty } else if case % 5 == 0 { ["c"] } else { [] }
+  })
+
+  expect spread(got, on_full_duty) <= 100
+}
+
+test "a judge who's added after such cases gets as many as their peers" {
+  var dealer = Dealer(), shares = bench(mixed_duties)
+  _ = workloads(edit dealer, 4_000, shares, "seed", case => {
+    if case % 10 == 1 { on_full_duty } else { [] }
+  })
+
+  shares["g"] = 8
+  expect spread(workloads(edit dealer, 4_000, shares, "later", _ => []), on_full_duty + ["g"])
+    <= 100
+}
+
 test "a change of duty starts a new deck at once" {
   var dealer = Dealer()
   _ = deal_many(edit dealer, 1, bench([("a", 8), ("b", 8), ("c", 8)]), [], "seed")
