@@ -108,6 +108,35 @@ test "a judge who's added after such cases gets as many as their peers" {
     <= 100
 }
 
+// Judges who have the same duty.
+fn peers(prefix: Str, count: Size, share: Share) -> List<(Text, Share)> {
+  List.filled_by(count, at => ("{prefix} {at}", share))
+}
+
+// The first judge of each group is skipped in every seventh case.
+test "peers stay level, whatever part of the cases can only go to the busy ones" {
+  set_time_limit(120s)
+  busy = peers("busy", each(2, 3), each(2, 4, 8))
+  rest = peers("rest", each(2, 3, 5), each(2, 6, 8))
+  period = each(2, 5, 10, 30)
+  (busy_ids, rest_ids) = (bench(busy).keys(), bench(rest).keys())
+  var dealer = Dealer(), shares = bench(busy + rest)
+  got = workloads(edit dealer, 3_000, shares, "seed", case => {
+    skipped: List<Text> = if case % 7 == 0 { ["busy 0", "rest 0"] } else { [] }
+    if case % period == 1 { skipped + rest_ids } else { skipped }
+  })
+
+  expect spread(got, busy_ids) <= 40
+
+  // README.md promises no more than that if the busy ones have over a third of the shares.
+  if 2 * busy.size * busy[0].1 > rest.size * rest[0].1 { return }
+  expect spread(got, rest_ids) <= 40
+
+  shares["new"] = shares["rest 0"]
+  later = workloads(edit dealer, 1_000, shares, "later", _ => [])
+  expect spread(later, rest_ids + ["new"]) <= 40
+}
+
 test "a change of duty starts a new deck at once" {
   var dealer = Dealer()
   _ = deal_many(edit dealer, 1, bench([("a", 8), ("b", 8), ("c", 8)]), [], "seed")
