@@ -101,7 +101,11 @@ The service also does this:
 - A change of the formal parties during a closing applies to the cases that are still to be dealt.
 - A ruling between two judges lapses if a change of the formal parties leaves the chosen case
   outside the dispute. The next closing takes the steps again.
-- A new deck adds a round of turns, each judge's share, only if some judge is owed less than theirs.
+- A new deck adds a round of turns, each judge's share, only if the judges on duty are owed at most
+  three quarters of a round. For that, each counts as being owed from 0 to a share and a half.
+- If every judge who can hear a new deck's first case is then owed less than their share, their
+  cards are counted as if they'd had the fewest extra rounds that leave none of them owed less than
+  0. The turns themselves don't change.
 - What a judge on leave is owed waits for their return.
 - Every day of the week closes. A day with no cases has no list, and a closing that's missed while
   the server is down is made when it starts.

@@ -148,7 +148,7 @@ pub fn Dealer.deal(
     and @shares == shares
     and not current.is_spent()
     and current.can_reach(choices, barred)
-  finished: FinishedDeck? = if is_usable { none } else { @replace_deck(shares, fresh_seed) }
+  finished: FinishedDeck? = if is_usable { none } else { @replace_deck(shares, barred, fresh_seed) }
 
   edit in_use = @deck else panic("there's a deck by now")
 
@@ -160,7 +160,12 @@ pub fn Dealer.deal(
   dealt
 }
 
-fn Dealer.replace_deck(edit self, shares: Map<Text, Share>, seed: Str) -> FinishedDeck? {
+fn Dealer.replace_deck(
+  edit self,
+  shares: Map<Text, Share>,
+  barred: Set<Text>,
+  seed: Str,
+) -> FinishedDeck? {
   // Either everyone gets their share of new turns, or nobody does.
   claim every each: Text {
     @owed(each)
@@ -170,14 +175,14 @@ fn Dealer.replace_deck(edit self, shares: Map<Text, Share>, seed: Str) -> Finish
 
   claim @shares == shares
 
-  // Each judge who takes cases has a card for every turn that they're owed, up to twice their
-  // share.
+  // Each judge who takes cases has a card for every turn that they're owed, from half to twice
+  // their share.
   claim @deck is some(fresh) and every judge, share in shares {
-    max(1, min(@owed(judge), 2 * share)) <= fresh.cards_left(judge) <= 2 * share
+    max(share / 2, min(@owed(judge), 2 * share)) <= fresh.cards_left(judge) <= 2 * share
   }
 
   if @needs_round(shares) { @add_round(shares) }
-  next = Deck(@decks_started() + 1, seed, @card_counts(shares))
+  next = Deck(@decks_started() + 1, seed, @card_counts(shares, barred))
   previous = replace(edit @deck, next)
   @shares = shares
   (try previous).finish()
@@ -192,20 +197,45 @@ fn Dealer.add_round(edit self, shares: Map<Text, Share>) {
 }
 
 // Decks are often finished early. If each brought a new round, the turns that are owed would pile
-// up, until every judge had their most cards and none could catch up with another.
+// up, until every judge had their most cards and none could catch up with another. So they would if
+// a few judges who are always short of turns could call for one. Each judge only counts up to a
+// share and a half, so that a few who can't use their turns don't hold a round back.
 fn Dealer.needs_round(self, shares: Map<Text, Share>) -> Bool {
-  shares.any((judge, share) => @owed(judge) < share)
+  left = shares.map((judge, share) => @owed(judge).clamp(0, share + share / 2)).sum()
+  4 * left <= 3 * shares.map((_, share) => Int(share)).sum()
 }
 
 // A large debt is settled over several decks, so that a flood of sham filings can't stack one.
-fn Dealer.card_counts(self, shares: Map<Text, Share>) -> Map<Text, Size> {
+fn Dealer.card_counts(self, shares: Map<Text, Share>, barred: Set<Text>) -> Map<Text, Size> {
   claim every judge, _ in result { shares.has(judge) }
   claim every judge, share in shares {
-    result.get(judge) is some(count) and count == max(share / 2, min(@owed(judge), 2 * share))
+    lent = if barred.has(judge) { 0 } else { @rounds_to_lend(shares, barred) * share }
+    result.get(judge) is some(count)
+      and count == max(share / 2, min(@owed(judge) + lent, 2 * share))
   }
 
+  rounds = @rounds_to_lend(shares, barred)
   var counts = Map<Text, Size>()
-  for judge, share in shares { counts[judge] = @owed(judge).clamp(share / 2, 2 * share) }
+  for judge, share in shares {
+    lent = if barred.has(judge) { 0 } else { rounds * share }
+    counts[judge] = (@owed(judge) + lent).clamp(share / 2, 2 * share)
+  }
 
   counts
+}
+
+// Judges who take the cases that nobody else can may all get ahead of their turns. Each would then
+// have their fewest cards, and none could catch up with another. So a deck that's made for such a
+// case counts them as if they'd had enough rounds to leave none of them ahead.
+fn Dealer.rounds_to_lend(self, shares: Map<Text, Share>, barred: Set<Text>) -> Int {
+  claim result >= 0
+
+  var rounds = 0
+  for judge, share in shares {
+    if barred.has(judge) { continue }
+    if @owed(judge) >= share { return 0 }
+    rounds = max(rounds, -@owed(judge).floor_div(share))
+  }
+
+  rounds
 }

@@ -108,6 +108,18 @@ test "a judge who's added after such cases gets as many as their peers" {
     <= 100
 }
 
+// An earlier build left these turns after 4,000 such cases, with c about 260 cases behind.
+test "turns that had piled up are all used, and the judge who was behind then catches up" {
+  var dealer = Dealer()
+  piled: List<(Text, Size)> = [("c", 757), ("d", 500), ("e", 492), ("f", 476)]
+  for (judge, turns) in piled { dealer.refund(judge, turns) }
+
+  var got = workloads(edit dealer, 6_000, bench(mixed_duties), "seed", _ => [])
+  for (judge, turns) in piled { got[judge] -= turns }
+
+  expect got["c"] >= 0 and spread(got, on_full_duty) <= 16
+}
+
 // Judges who have the same duty.
 fn peers(prefix: Str, count: Size, share: Share) -> List<(Text, Share)> {
   List.filled_by(count, at => ("{prefix} {at}", share))

@@ -33,13 +33,27 @@ fn Pack.must_end(self, shares: Map<Text, Int>, barred: Set<Text>) -> Bool {
   is_last_quarter or allowed.count(judge => @cards_left(judge) > 0) < min(allowed.size, 2)
 }
 
-fn Shoe.start_deck(edit self, shares: Map<Text, Int>) {
-  if shares.any((judge, share) => (@owed.get(judge) else 0) < share) {
+fn Shoe.start_deck(edit self, shares: Map<Text, Int>, barred: Set<Text>) {
+  judges = shares.keys()
+  for judge in judges { @add_turns(judge, 0) }
+
+  left = judges.sum(judge => max(0, min(@owed[judge], 3 * shares[judge] / 2)))
+  if 4 * left <= 3 * shares.values().sum() {
     for judge, share in shares { @add_turns(judge, share) }
   }
 
+  var counted = copy @owed
+  eligible = judges.filter(judge => not barred.has(judge))
+  if eligible.all(judge => @owed[judge] < shares[judge]) {
+    while eligible.any(judge => counted[judge] < 0) {
+      for judge in eligible { counted[judge] += shares[judge] }
+    }
+  }
+
   var counts = Map<Text, Int>()
-  for judge, share in shares { counts[judge] = max(share / 2, min(@owed[judge], 2 * share)) }
+  for judge, share in shares {
+    counts[judge] = max(share / 2, min(counted[judge], 2 * share))
+  }
 
   @decks.push(Pack { shares, counts })
 }
@@ -47,7 +61,7 @@ fn Shoe.start_deck(edit self, shares: Map<Text, Int>) {
 // Returns the number of the deck that the draw has to have come from. Only the judge who got the
 // case loses a turn, whoever was skipped.
 pub fn Shoe.record(edit self, draw: Draw, shares: Map<Text, Int>) -> Int {
-  if @decks.last()?.must_end(shares, draw.barred) != false { @start_deck(shares) }
+  if @decks.last()?.must_end(shares, draw.barred) != false { @start_deck(shares, draw.barred) }
 
   @decks[@decks.size - 1].draws.push(draw)
   @add_turns(draw.judge, -1)
