@@ -104,3 +104,23 @@ test "a ruling doesn't join two cases that the list has parted since" {
     expect court.outcome_of(joined) == "related 2"
   })
 }
+
+test "a ruling that has lapsed doesn't count against a related_to, and still counts for one" {
+  (plaintiffs, chosen, outcome) =
+    each(("Bank & Flo", 2, "related 1"), ("Bank", 2, "referred [1]"), ("Bank", 1, "related 1"))
+  with_server(() => {
+    court = open_court_with_counsel()
+    _ = court.file_for("a", "{plaintiffs} v Al & MERS")
+    _ = court.file_for("b", "Bank v Cy & United States")
+    joined = court.file_related("{plaintiffs} v Di & MERS & United States", 1)
+    pass_a_day()
+    expect court.registrar.get("/referrals").contains("several_earlier_judges")
+
+    expect court.rule_on(joined, chosen).status() == 200
+    court.list_formal(["MERS", "United States"])
+    pass_a_day()
+    expect court.outcome_of(joined) == outcome
+    expect court.registrar.get("/referrals").contains("unconfirmed_relation")
+      == (outcome == "referred [1]")
+  })
+}
