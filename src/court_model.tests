@@ -143,7 +143,10 @@ fn Model.by_parties(self, case: Filed) -> Verdict? {
 
 fn Model.by_relation(self, case: Filed) -> Verdict? {
   named = @docket[(try case.related_to) - 1]
-  ruling = case.rulings.last_where(each => each.earlier_cases.has(named.number))
+
+  // Steps 1 and 2 found nobody, so a ruling for any other case has lapsed.
+  standing = case.rulings.filter(each => each.follows is none or each.follows == named.number)
+  ruling = standing.last_where(each => each.earlier_cases.has(named.number))
   if ruling is some(made) and made.follows != named.number { return none }
 
   doubt = Verdict.refer(Referral { reason: :unconfirmed_relation, earlier_cases: [named.number] })

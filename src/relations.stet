@@ -21,6 +21,16 @@ pub fn route(state: State, case: Case, eligible: Set<Text>) -> Route {
       and every lead in found { lead.judge == followed.judge or not eligible.has(lead.judge) }
   }
 
+  // While the related case's judge could take it, only a ruling for the draw sends it there.
+  claim if result is :draw
+      and case.filing.related_to is some(named)
+      and state.cases.row(named)?.judge() is some(its_judge)
+      and eligible.has(its_judge) {
+    any ruling in case.rulings {
+      ruling.follows is none and ruling.referral.earlier_cases.has(named)
+    }
+  }
+
   number = case.filing.related_to else return :draw
   earlier = state.cases.get(number) else panic("a filing can only name a case that exists")
   verdict = case.verdict_on(number)
