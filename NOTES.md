@@ -32,6 +32,8 @@ None.
 16. A lookup changes nothing.
 17. Neither spaces between initials nor a trademark sign ever hides a conflict, a refiling or a
     lookup's cases, however old the saved name is.
+18. A lapsed ruling never wins a draw for a case that would otherwise follow its `related_to` or be
+    referred.
 
 ## Other rules
 The owner has decided these:
@@ -100,7 +102,9 @@ The service also does this:
 - A recused case doesn't count toward its typist's filings for the day that it's sent to.
 - A change of the formal parties during a closing applies to the cases that are still to be dealt.
 - A ruling between two judges lapses if a change of the formal parties leaves the chosen case
-  outside the dispute. The next closing takes the steps again.
+  outside the dispute, or if its judge can no longer take the filing. The next closing takes the
+  steps again. The ruling then confirms a `related_to` of the chosen case, and has no say in any
+  other.
 - A new deck adds a round of turns, each judge's share, only if the judges on duty are owed at most
   three quarters of a round. For that, each counts as being owed from 0 to a share and a half.
 - If every judge who can hear a new deck's first case is then owed less than their share, their

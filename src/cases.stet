@@ -111,9 +111,12 @@ pub fn Case.open_referral(self) -> Referral? {
   if @withdrawn is none and @outcome is some(:referred(referral)) { referral } else { none }
 }
 
-// Whether the registrar last ruled that this case follows the earlier one. It's none if they
-// haven't been asked.
+// Whether the registrar last ruled that this case follows the earlier one, or that it's drawn
+// instead. It's none if they've done neither. Choosing another case says nothing of this one.
 pub fn Case.verdict_on(self, earlier: Int) -> Bool? {
-  ruling = try @rulings.last_where(each => each.referral.earlier_cases.has(earlier))
+  ruling = try @rulings.last_where(each => {
+    each.referral.earlier_cases.has(earlier) and (each.follows is none or each.follows == earlier)
+  })
+
   ruling.follows == earlier
 }
