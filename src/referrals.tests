@@ -77,3 +77,19 @@ test "a ruling holds though a copy of the chosen case is withdrawn before the cl
     expect court.outcome_of(joined) == "related {chosen}" and court.judge_of(joined) == "a"
   })
 }
+
+test "a ruling that leaves out follows is refused, and null sends the case to the draw" {
+  with_server(() => {
+    court = open_court(["a", "b", "c"])
+    number = court.file_related("Uma v Val", court.file("Ann v Bo"))
+    pass_a_day()
+    referrals = court.registrar.get("/referrals")
+    expect referrals.text_at("items.0.referral.reason") == "unconfirmed_relation"
+
+    expect court.registrar.post("/referrals/{number}/ruling", `{}`).status() == 400
+    expect court.registrar.get("/referrals").body == referrals.body
+    expect court.registrar.post("/referrals/{number}/ruling", `{"follows":null}`).status() == 200
+    pass_a_day()
+    expect court.outcome_of(number) == "drawn"
+  })
+}
