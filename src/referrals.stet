@@ -32,21 +32,23 @@ pub fn open_referrals(state: State, query: PageQuery) -> Page<ReferralView> {
   }))
 }
 
-data RulingForm is Json { follows: Int? }
+// `follows` has to be sent even if it's null, since a draw can't be undone.
+data RulingForm is Json { follows: Int?? }
 data Resubmitted is Json { number: Int, day: Date }
 
 fn rule_on(registrar: Registrar, request: Request, number: Int, form: RulingForm) -> Response {
+  follows = error.check_field("follows", form.follows, "is needed, and is null for the draw")
   database.write(request, registrar.caller, (state, tx) => {
     var case = access.case_to_read(state, registrar.caller, number)
     referral = case.open_referral() else fail error.conflict(code: "not_referred")
-    if not referral.allows(form.follows) {
+    if not referral.allows(follows) {
       fail error.bad_request(
         "follows has to be one of the referral's earlier_cases",
         code: "not_a_choice",
       )
     }
 
-    case.rulings.push(Ruling { referral, follows: form.follows, made: Stamp(tx) })
+    case.rulings.push(Ruling { referral, follows, made: Stamp(tx) })
     case.day = state.book_next_closing(settings.Given<Schedule>.get(), tx.now)
     case.outcome = none
     state.cases.put(number, case)
