@@ -69,7 +69,15 @@ The owner has decided these:
   A recusal that names only some of their cases does part them.
 - Someone who follows the outcomes may count the cards that are left, and all that's promised is
   that two judges have some. Withdrawing a judge's cases may double their cards in the next decks.
-- A very large group of cases may slow a closing.
+- A very large group of cases may slow a closing. So may thousands of related cases, even if they
+  share only one side.
+- A withdrawn case is drawn afresh if a real name is added to a side that had only placeholders, if
+  those placeholders are replaced, or if a matter with no defendants gains one. Following such a
+  case would send all of a landlord's evictions to one judge.
+- A party who has had only one judge may give `related_to` or leave it out.
+- Some different names match, such as "Co-Star" and "Star Inc.". Other spellings of one name don't,
+  and nothing warns of a near miss.
+- A deck has from half to twice each judge's share, so one with many conflicts may never catch up.
 
 The service also does this:
 - A lookup neither lists nor counts a filing that's still sealed, even a withdrawn one, because of

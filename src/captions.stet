@@ -55,7 +55,8 @@ pub fn Caption.shares_a_dispute(self, earlier: Parties, is_withdrawn: Bool) -> B
     }
   }
 
-  // Whatever is listed, adding parties to a withdrawn case never makes it a new dispute.
+  // Whatever is listed, adding to the names that a withdrawn case is compared by never makes it a
+  // new dispute.
   claim if is_withdrawn
       and @one_side.has_all_of(earlier.one_side)
       and @other_side.has_all_of(earlier.other_side) {
