@@ -55,6 +55,11 @@ fn long_names(prefix: Str, count: Size) -> List<Text> {
   List.filled_by(count, i => "{prefix} {i} ".pad_end(200, 'x'))
 }
 
+// These have the most bytes of keys, by their marks, spaced initials and signs for whole phrases.
+fn slow_names(prefix: Str) -> List<Text> {
+  List.filled_by(200, i => "{prefix}{i} ab-cd.ef {"ﷺ".repeat(13)}{" a b. c. d".repeat(14)}")
+}
+
 fn set_up_court(registrar: web.Client) {
   _ = registrar.request("/case-types/civil", web.Request {
     method: "PUT",
@@ -89,7 +94,11 @@ fn enter(typist: web.Client, plaintiffs: [Text], defendants: [Text], lawyers: [T
 }
 
 fn enter_next(typist: web.Client, entered: Int) -> Entered {
-  if entered >= copies { return enter(typist, ["State"], ["Firm {entered}"], []) }
+  if entered == copies {
+    return enter(typist, slow_names("p"), slow_names("d"), slow_names("l"))
+  }
+
+  if entered > copies { return enter(typist, ["State"], ["Firm {entered}"], []) }
   enter(typist, long_names("p", 200), long_names("d", 200), long_names("firm0", 200))
 }
 
