@@ -153,6 +153,7 @@ pub fn Dealer.deal(
   edit in_use = @deck else panic("there's a deck by now")
 
   // A new deck has a card for every judge, so it can reach as many as an old one had to.
+  prove is_usable or every judge, _ in shares { in_use.cards().has(judge) }
   prove in_use.can_reach(choices, barred)
 
   dealt = Dealt { deck: in_use.number, draw: in_use.draw(case, barred), finished }
@@ -182,7 +183,8 @@ fn Dealer.replace_deck(
   }
 
   if @needs_round(shares) { @add_round(shares) }
-  next = Deck(@decks_started() + 1, seed, @card_counts(shares, barred))
+  counts = @card_counts(shares, barred, @rounds_to_lend(shares, barred))
+  next = Deck(@decks_started() + 1, seed, counts)
   previous = replace(edit @deck, next)
   @shares = shares
   (try previous).finish()
@@ -206,18 +208,22 @@ fn Dealer.needs_round(self, shares: Map<Text, Share>) -> Bool {
 }
 
 // A large debt is settled over several decks, so that a flood of sham filings can't stack one.
-fn Dealer.card_counts(self, shares: Map<Text, Share>, barred: Set<Text>) -> Map<Text, Size> {
+fn Dealer.card_counts(
+  self,
+  shares: Map<Text, Share>,
+  barred: Set<Text>,
+  lent_rounds: Int,
+) -> Map<Text, Size> {
   claim every judge, _ in result { shares.has(judge) }
   claim every judge, share in shares {
-    lent = if barred.has(judge) { 0 } else { @rounds_to_lend(shares, barred) * share }
+    lent = if barred.has(judge) { 0 } else { lent_rounds * share }
     result.get(judge) is some(count)
       and count == max(share / 2, min(@owed(judge) + lent, 2 * share))
   }
 
-  rounds = @rounds_to_lend(shares, barred)
   var counts = Map<Text, Size>()
   for judge, share in shares {
-    lent = if barred.has(judge) { 0 } else { rounds * share }
+    lent = if barred.has(judge) { 0 } else { lent_rounds * share }
     counts[judge] = (@owed(judge) + lent).clamp(share / 2, 2 * share)
   }
 
