@@ -1,7 +1,9 @@
 # Notes
 
 ## Open questions about the spec
-None.
+- Rule 17 can't cover every way to divide a long row of letters, since each needs a key of its own.
+  So "J R O Neil Plan B L L C", with no mark at either place where initials meet a word of one
+  letter, isn't "JR O Neil Plan B". Is README.md's limit of one such place in a name enough?
 
 ## Rules that must always hold
 1. After closing, each of the day's cases has exactly one judge, who is eligible for it, or is
