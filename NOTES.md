@@ -1,10 +1,5 @@
 # Notes
 
-## Open questions about the spec
-- Rule 17 can't cover every way to divide a long row of letters, since each needs a key of its own.
-  So "J R O Neil Plan B L L C", with no mark at either place where initials meet a word of one
-  letter, isn't "JR O Neil Plan B". Is README.md's limit of one such place in a name enough?
-
 ## Rules that must always hold
 1. After closing, each of the day's cases has exactly one judge, who is eligible for it, or is
    referred to the registrar, unless it was withdrawn first. A case loses its judge only by a
@@ -33,7 +28,7 @@
     repeated.
 16. A lookup changes nothing.
 17. Neither spaces between initials nor a trademark sign ever hides a conflict, a refiling or a
-    lookup's cases, however old the saved name is.
+    lookup's cases, however old the saved name is, within README.md's limit on unmarked initials.
 18. A lapsed ruling never wins a draw for a case that would otherwise follow its `related_to` or be
     referred.
 
