@@ -38,3 +38,12 @@ test "a new password replaces the one that the admin knows" {
     expect anonymous().post("/login", login_form("tia", "only tia knows")).status() == 200
   })
 }
+
+test "logging out ends just that session" {
+  with_server(() => {
+    (first, second) = (hire("tia", "typist"), logged_in("tia"))
+    expect first.post("/logout", "").status() == 204
+    expect first.get("/case-types").status() == 401
+    expect second.get("/case-types").status() == 200
+  })
+}

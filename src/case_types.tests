@@ -16,3 +16,18 @@ test "the registrar saves a case type, which survives a crash" {
     expect registrar.get("/case-types").body == `{"case_types":[{"id":"civil","title":"Civil"}]}`
   })
 }
+
+test "a court with 200 case types takes no more, but can still change a title" {
+  set_time_limit(120s)
+  with_server(() => {
+    registrar = hire("reg", "registrar")
+    expect registrar.put("/case-types/civil", `{"title":"Civil"}`).status() == 200
+    for n in 2..=200 {
+      expect registrar.put("/case-types/type-{n}", `{"title":"A title"}`).status() == 200
+    }
+
+    refusal = registrar.put("/case-types/extra", `{"title":"A title"}`)
+    expect refusal.status() == 409 and refusal.contains("too_many_case_types")
+    expect registrar.put("/case-types/civil", `{"title":"Civil suits"}`).status() == 200
+  })
+}

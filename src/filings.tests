@@ -1,5 +1,5 @@
 import tasks
-import server/scenarios { move_clock, send_sigterm, start }
+import server/scenarios { move_clock, send_sigterm, start, wait }
 import ./scenes { filing_form, hire, logged_in, open_court, with_server }
 
 with scenarios
@@ -53,6 +53,49 @@ test "the settings say when the day ends" {
     send_sigterm()
     start(["TIME_ZONE=Asia/Tokyo", "CLOSING_TIME=18:00"])
     expect typist.post("/cases", filing_form("Ann v Bo")).text_at("day") == "2027-03-02"
+  })
+}
+
+test "a day keeps the closing time that it had at its first case" {
+  with_server(() => {
+    court = open_court(["a", "b", "c"])
+    _ = court.file("Ann v Bo")
+    send_sigterm()
+    start(["CLOSING_TIME=20:00"])
+    _ = court.file("Cy v Di")
+
+    move_clock(7h + 58m)
+    wait(10s)
+    for number in 1..=2 { expect court.judge_of(number) == "waiting" }
+
+    wait(3m)
+    for number in 1..=2 { expect court.outcome_of(number) == "drawn" }
+
+    expect court.typist.post("/cases", filing_form("Ed v Flo")).text_at("day") == "2027-03-02"
+  })
+}
+
+test "a typist may enter 5,000 cases for a day, counting those that were withdrawn" {
+  run_as_written()
+  set_time_limit(5m)
+  with_server(() => {
+    court = open_court(["a", "b", "c"])
+    for n in 1..=5_000 { _ = court.file("Ann v Firm {n}") }
+
+    court.withdraw(1)
+    refusal = court.typist.post("/cases", filing_form("Bo v Cy"))
+    expect refusal.status() == 409 and refusal.contains("too_many_filings")
+    accepted = hire("tom", "typist").post("/cases", filing_form("Bo v Cy"))
+    expect accepted.status() == 201 and accepted.int_at("number") == 5_001
+  })
+}
+
+test "a name may have 600 bytes with its signs spelled out, not counting filler words" {
+  with_server(() => {
+    typist = open_court(["a", "b", "c"]).typist
+    for (ending, status) in [("xxxxxx", 201), ("xxxxxx, Inc.", 201), ("xxxxxxx", 400)] {
+      expect typist.post("/cases", filing_form("{"ﷺ".repeat(18)}{ending} v Bo")).status() == status
+    }
   })
 }
 

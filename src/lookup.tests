@@ -45,6 +45,19 @@ test "a name with a mark finds each of its spellings, in one list" {
   })
 }
 
+test "a lookup has README.md's limits on marks and unmarked initials" {
+  with_server(() => {
+    court = open_court(["a", "b", "c"])
+    for defendant in ["Co-Star", "Plan B L L C", "J R O Neil Plan B L L C", "Wal-Mart,Inc."] {
+      _ = court.file("Ann v {defendant}")
+    }
+
+    pass_a_day()
+    expect court.look_up("Star Inc.") == [1] and court.look_up("Plan B") == [2]
+    expect court.look_up("JR O Neil Plan B") == [] and court.look_up("Walmart Inc.") == []
+  })
+}
+
 test "formal parties and placeholders can be looked up" {
   with_server(() => {
     court = open_court(["a", "b", "c"])

@@ -1,6 +1,6 @@
 import tasks
 import server/scenarios
-import ./scenes { open_court, pass_a_day, with_server }
+import ./scenes { open_court, open_court_with_counsel, pass_a_day, with_server }
 
 with scenarios
 
@@ -75,6 +75,23 @@ test "a ruling holds though a copy of the chosen case is withdrawn before the cl
     court.withdraw(duplicate)
     pass_a_day()
     expect court.outcome_of(joined) == "related {chosen}" and court.judge_of(joined) == "a"
+  })
+}
+
+test "a ruling lapses if the chosen case's judge retires, though the list still shows it" {
+  with_server(() => {
+    court = open_court_with_counsel()
+    _ = court.file_for("a", "Ann v Bo")
+    _ = court.file_for("b", "Ann v Cy")
+    _ = court.file("Ann v Bo & Cy")
+    pass_a_day()
+    expect court.reason_for(3) == "several_earlier_judges"
+
+    expect court.rule_on(3, 2).status() == 200
+    court.set_judge("b", "retired")
+    pass_a_day()
+    expect court.outcome_of(3) == "related 1" and court.conflicted_in(3) == []
+    expect court.line_of(3).at("ruling").at("follows").int() == 2
   })
 }
 

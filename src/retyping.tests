@@ -184,6 +184,22 @@ test "a case's own punctuation counts, though an earlier one had the same partie
   })
 }
 
+test "a refiling whose words are joined has the same dispute, and not the same parties" {
+  (retyped, outcome) =
+    each(("Wal-Mart", "refiled 1"), ("Wal Mart", "refiled 1"), ("Walmart", "referred [1,2]"))
+  with_server(() => {
+    court = open_court_with_counsel()
+    _ = court.file_for("a", "Al v Wal-Mart")
+    _ = court.file_for("b", "Al v Wal-Mart & Bo")
+    pass_a_day()
+    court.withdraw(1)
+    _ = court.file("Al v {retyped}")
+    pass_a_day()
+    expect court.outcome_of(3) == outcome
+    if retyped == "Walmart" { expect court.reason_for(3) == "several_earlier_judges" }
+  })
+}
+
 // Returns whether the only judge's conflict bars them from a case against the defendant. A lookup
 // has to agree.
 fn is_a_conflict(conflict: Str, defendant: Str) -> Bool {

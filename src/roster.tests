@@ -93,3 +93,16 @@ test "of lists that are saved at the same time, each is recorded and the last on
       == court.auditor.get("/formal-parties").json_at("names")
   })
 }
+
+test "a full roster takes no more judges, even if most have retired, but can still be edited" {
+  set_time_limit(120s)
+  with_server(() => {
+    court = open_court(["a", "b", "c"])
+    for n in 4..=300 { court.set_judge("j{n}", "retired") }
+
+    refusal = court.registrar.put("/judges/extra", judge_form("extra", "full"))
+    expect refusal.status() == 409 and refusal.contains("too_many_judges")
+    expect court.auditor.get("/roster-edits?limit=1000").int_at("items.size") == 300
+    expect court.registrar.put("/judges/a", judge_form("a", "half")).status() == 200
+  })
+}

@@ -96,19 +96,32 @@ pub fn Court.judge_of(self, number: Int) -> Text {
   if case.contains(`"judge":`) { case.text_at("judge") } else { case.text_at("status") }
 }
 
-// Returns what the last closing did with a case, such as "drawn", "refiled 1" or "referred [1,2]".
-pub fn Court.outcome_of(self, number: Int) -> Text {
+// Returns the case's line on the list of the last closing that took it.
+pub fn Court.line_of(self, number: Int) -> json.Doc {
   day = @auditor.get("/cases/{number}").text_at("day")
   list = json.parse(@auditor.get("/lists/{day}").body)
-  for entry in list.at("items").items() {
-    if entry.at("number").int() != number { continue }
-    outcome = entry.at("outcome")
-    kind = outcome.at("kind").text()
-    if outcome.at("earlier_case").opt_int() is some(earlier) { return "{kind} {earlier}" }
-    return if kind == "referred" { "{kind} {outcome.at("earlier_cases").json()}" } else { kind }
-  }
+  line = list.at("items").items().first_where(it => it.at("number").int() == number)
+    else panic("the case is on its day's list")
+  json.parse(line.json())
+}
 
-  panic("the case is on its day's list")
+// Returns what the last closing did with a case, such as "drawn", "refiled 1" or "referred [1,2]".
+pub fn Court.outcome_of(self, number: Int) -> Text {
+  line = @line_of(number)
+  outcome = line.at("outcome")
+  kind = outcome.at("kind").text()
+  if outcome.at("earlier_case").opt_int() is some(earlier) { return "{kind} {earlier}" }
+  if kind == "referred" { "{kind} {outcome.at("earlier_cases").json()}" } else { kind }
+}
+
+// Returns why the last closing referred a case.
+pub fn Court.reason_for(self, number: Int) -> Text {
+  @line_of(number).at("outcome").at("reason").text()
+}
+
+// Returns the judges who had a conflict with a case at its last closing.
+pub fn Court.conflicted_in(self, number: Int) -> List<Text> {
+  @line_of(number).at("conflicted").decode<List<Text>>()
 }
 
 pub fn Court.rule_on(self, number: Int, follows: Int?) -> Reply {
