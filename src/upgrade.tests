@@ -1,5 +1,5 @@
 // Starts the server on data that earlier builds saved, some under other rules for comparing names.
-// They wrote these folders on 2027-01-07, with judges a, b and c.
+// They wrote these folders in January 2027, with judges a, b and c.
 import codec
 import gzip
 import json
@@ -48,6 +48,11 @@ const open_commitment: Str = "27559c31aaf5ed4e30aa5d789f3b300b511482a109bef8f19d
 // R.", "Bo v Zed™" and "Cy v ™", and the first two were then withdrawn. Case 4 is "Bank v Di & MERS
 // & Macy's".
 const recused_and_listed = embed "../test/old-data/recused-and-listed/"
+
+// Cases 1 to 4, "Ann v Bo", "Cy v Di" and two of "Ed v Flo", were dealt to a. That judge was
+// recused from case 2, and the first two were withdrawn. Names were already compared by today's
+// rules.
+const saved_records = embed "../test/old-data/saved-records/"
 
 // The server isn't started yet.
 fn with_old_data(files: [(Str, [u8])], scene: fn()) {
@@ -153,6 +158,20 @@ test "so do those in earlier recusals, conflicts and formal parties, even if the
     list = court.registrar.get("/lists/2027-03-01")
     expect [0, 1, 2].map(at => list.json_at("items.{at}.conflicted")) == [`["a"]`, `["a"]`, `["b"]`]
     expect court.outcome_of(foreclosure) == "drawn"
+  })
+}
+
+test "the records of disputes and recusals that an earlier build saved are still used" {
+  with_old_data(saved_records, () => {
+    start([])
+    court = hire_new_staff()
+    for caption in ["Ann v Bo", "Cy v Di & Gus", "Ed v Flo & Hal"] { _ = court.file(caption) }
+
+    pass_a_day()
+    expect [5, 6, 7].map(number => court.outcome_of(number)) == ["refiled 1", "drawn", "related 3"]
+    expect court.conflicted_in(6) == ["a"]
+    expect court.recuse("a", [3]).status() == 200
+    expect court.cases_of("a") == [(4, true), (5, false), (7, true)]
   })
 }
 

@@ -1,0 +1,2 @@
+
+3076268004 15803 28 2 7473
