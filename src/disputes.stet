@@ -3,6 +3,7 @@ import server/rules
 import ./captions { Caption }
 import ./cases { Case, Filing }
 import ./parties { Parties }
+import ./party_search
 import ./precedents { Precedent, Route }
 import ./recused
 import ./state { database, Dispute, DisputeKey, State }
@@ -57,6 +58,10 @@ pub spec fn is_original(state: State, number: Int, judge: Text, filing: Filing) 
 }
 
 pub fn key_for(sides: Parties, judge: Str) -> DisputeKey { (sides.id, copy judge, sides.spelling) }
+
+pub fn parties_id_in(key: DisputeKey) -> read Text { key.0 }
+
+pub fn judge_in(key: DisputeKey) -> read Text { key.1 }
 
 // Call this when a case gets its judge, and again when it's withdrawn.
 pub fn record(edit state: State, number: Int, case: Case, judge: Str) {
@@ -163,7 +168,7 @@ fn earlier_cases(state: State, case: Case, caption: Caption) -> List<Precedent> 
   claim every key: DisputeKey {
     if state.disputes.row(key) is some(dispute)
         and bears_on(key, dispute, Caption(case.filing, state.formal_parties)) {
-      any each in result { each.judge == key.1 }
+      any each in result { each.judge == judge_in(key) }
     }
   }
 
@@ -196,7 +201,7 @@ pub spec fn is_new_to(state: State, filing: Filing, judges: Set<Text>) -> Bool {
   every key: DisputeKey {
     if state.disputes.row(key) is some(dispute)
         and bears_on(key, dispute, Caption(filing, state.formal_parties)) {
-      not judges.has(key.1)
+      not judges.has(judge_in(key))
     }
   }
 }
@@ -219,7 +224,8 @@ fn precedents_for(state: State, caption: Caption) -> List<Precedent> {
     }
   }
 
-  worth_reading = candidates(state, caption)
+  same_parties = state.disputes.all().under(caption.id).keys()
+  worth_reading = party_search.candidates(state.disputes, caption, same_parties)
   var found = List<Precedent>()
   for at, key in worth_reading {
     invariant every done in worth_reading[..at] {
@@ -237,61 +243,13 @@ fn precedents_for(state: State, caption: Caption) -> List<Precedent> {
 }
 
 fn bears_on(key: DisputeKey, dispute: Dispute, caption: Caption) -> Bool {
-  key.0 == caption.id or caption.shares_a_dispute(dispute.parties, dispute.is_withdrawn)
+  parties_id_in(key) == caption.id
+    or caption.shares_a_dispute(dispute.parties, dispute.is_withdrawn)
 }
 
 fn precedent_from(key: DisputeKey, dispute: Dispute, caption: Caption) -> Precedent {
   Dispute { case, is_withdrawn, .. } = dispute
-  Precedent { case, judge: key.1, is_withdrawn, is_exact: key.0 == caption.id }
-}
-
-// Returns the keys of the rows that are worth reading.
-fn candidates(state: State, caption: Caption) -> List<DisputeKey> {
-  claim every key: DisputeKey {
-    if state.disputes.row(key) is some(dispute) and bears_on(key, dispute, caption) {
-      result.has(key)
-    }
-  }
-
-  // Each has someone from both sides, so search by the side that's been in court less often.
-  is_first_rarer =
-    appearances(state, caption.one_side.keys) <= appearances(state, caption.other_side.keys)
-  var keys =
-    rows_naming(state, if is_first_rarer { caption.one_side.keys } else { caption.other_side.keys })
-
-  // Those include these, but a proof can't tell who a row's parties are from their hash.
-  same = state.disputes.all().under(caption.id).keys()
-  prove every key: DisputeKey {
-    if state.disputes.row(key) is not none and key.0 == caption.id { same.has(key) }
-  }
-
-  keys.extend(same)
-  keys.keys()
-}
-
-fn rows_naming(state: State, side: Set<Text>) -> Set<DisputeKey> {
-  claim every party in side {
-    every key: DisputeKey {
-      if state.disputes.row(key) is some(dispute) and dispute.parties.has(party) { result.has(key) }
-    }
-  }
-
-  var keys = Set<DisputeKey>()
-  for party in side {
-    invariant every done in side {
-      every key: DisputeKey {
-        if not _rest.has(done)
-            and state.disputes.row(key) is some(dispute)
-            and dispute.parties.has(done) {
-          keys.has(key)
-        }
-      }
-    }
-
-    keys.extend(state.disputes.all_with_key(it => it.party, party).keys())
-  }
-
-  keys
+  Precedent { case, judge: judge_in(key), is_withdrawn, is_exact: parties_id_in(key) == caption.id }
 }
 
 // Returns one earlier case, if it has a judge and shares a dispute with these parties.
@@ -305,17 +263,13 @@ fn precedent_numbered(state: State, number: Int, caption: Caption) -> Precedent?
   Precedent { case: number, judge, is_withdrawn, is_exact: its_sides.id == caption.id }
 }
 
-fn appearances(state: State, side: Set<Text>) -> Int {
-  side.map(party => state.disputes.count_by(it => it.party, party)).sum()
-}
-
 // Returns the judge of all of a party's cases, under any of its name's keys. It's none if the party
 // has had no judge, or several.
 pub fn only_judge(state: State, keys: [Text]) -> Text? {
   var only: Text? = none
   for key in keys {
     for row in state.disputes.all_with_key(it => it.party, key) {
-      judge = row.key().1
+      judge = judge_in(row.key())
       if only is some(known) and known != judge { return none }
       only = judge
     }

@@ -3,6 +3,7 @@
 import ./captions { Caption }
 import ./cases { Case }
 import ./parties { Parties }
+import ./party_search
 import ./state { Recused, RecusedKey, RecusedTable, State }
 
 // Each judge who was recused from a case is in the row for its parties.
@@ -51,7 +52,16 @@ pub spec fn is_barred(rows: RecusedTable, caption: Caption, judge: Text) -> Bool
 pub fn judges_for(rows: RecusedTable, caption: Caption) -> Set<Text> {
   claim every judge: Text { result.has(judge) == is_barred(rows, caption, judge) }
 
-  worth_reading = candidates(rows, caption)
+  same_parties = rows.all().under(caption.id).keys()
+  worth_reading = party_search.candidates(rows, caption, same_parties)
+  prove every key: RecusedKey {
+    every judge: Text {
+      if rows.row(key) is some(row) and bears_on(key, row, judge, caption) {
+        worth_reading.has(key)
+      }
+    }
+  }
+
   var found = Set<Text>()
   for at, key in worth_reading {
     invariant every done in worth_reading[..at] {
@@ -73,52 +83,6 @@ pub fn judges_for(rows: RecusedTable, caption: Caption) -> Set<Text> {
 }
 
 fn bears_on(key: RecusedKey, row: Recused, judge: Text, caption: Caption) -> Bool {
-  key.0 == caption.id or caption.shares_a_dispute(row.parties, row.from_withdrawn.has(judge))
-}
-
-// Returns the keys of the rows that are worth reading, in the way that disputes.stet does.
-fn candidates(rows: RecusedTable, caption: Caption) -> List<RecusedKey> {
-  claim every key: RecusedKey {
-    every judge: Text {
-      if rows.row(key) is some(row) and bears_on(key, row, judge, caption) { result.has(key) }
-    }
-  }
-
-  (one, other) = (caption.one_side.keys, caption.other_side.keys)
-  var keys =
-    rows_naming(rows, if appearances(rows, one) <= appearances(rows, other) { one } else { other })
-  same = rows.all().under(caption.id).keys()
-  prove every key: RecusedKey {
-    if rows.row(key) is not none and key.0 == caption.id { same.has(key) }
-  }
-
-  keys.extend(same)
-  keys.keys()
-}
-
-fn rows_naming(rows: RecusedTable, side: Set<Text>) -> Set<RecusedKey> {
-  claim every party in side {
-    every key: RecusedKey {
-      if rows.row(key) is some(row) and row.parties.has(party) { result.has(key) }
-    }
-  }
-
-  var keys = Set<RecusedKey>()
-  for party in side {
-    invariant every done in side {
-      every key: RecusedKey {
-        if not _rest.has(done) and rows.row(key) is some(row) and row.parties.has(done) {
-          keys.has(key)
-        }
-      }
-    }
-
-    keys.extend(rows.all_with_key(it => it.party, party).keys())
-  }
-
-  keys
-}
-
-fn appearances(rows: RecusedTable, side: Set<Text>) -> Int {
-  side.map(party => rows.count_by(it => it.party, party)).sum()
+  (parties_id, _) = key
+  parties_id == caption.id or caption.shares_a_dispute(row.parties, row.from_withdrawn.has(judge))
 }

@@ -13,6 +13,7 @@ import ./disputes
 import ./formal_parties { FormalParties }
 import ./judges { Judge }
 import ./parties { Parties }
+import ./party_search { PartyRow, PartyTable }
 import ./recused
 import ./schedule { Schedule }
 import ./stamp { Stamp }
@@ -125,23 +126,16 @@ pub data Entry {
   recused: List<Text> = [],
 }
 
-// The parties' id, the judge, and the parties' spelling.
+// The parties' id, the judge, and the parties' spelling. It isn't a record, since only a tuple's
+// rows can be found by its first part.
 pub type DisputeKey = (Text, Text, u64)
 
 // Stands for all of one judge's cases that have these parties, spelled this way. `case` is the
 // first that was withdrawn, or else the first of all.
 pub data Dispute { parties: Parties, case: Int, is_withdrawn: Bool }
 
-pub data DisputeIndexes { party: store.Index<Text> }
-
-pub DisputeIndexes is store.Indexes<DisputeKey, Dispute> {
-  fn add_keys(edit self, _key: DisputeKey, dispute: Dispute) {
-    claim every party: Text {
-      @party.has(party) == ((old self).party.has(party) or dispute.parties.has(party))
-    }
-
-    for party in dispute.parties.everyone() { @party.add(party) }
-  }
+pub Dispute is PartyRow {
+  fn sides(self) -> read Parties { @parties }
 }
 
 pub data DisputeKeyIndexes { row: store.Index<DisputeKey> }
@@ -160,19 +154,11 @@ pub type RecusedKey = (Text, u64)
 // `from_withdrawn` has those whose case has since been withdrawn, which widens its dispute.
 pub data Recused { parties: Parties, judges: Set<Text> = Set(), from_withdrawn: Set<Text> = Set() }
 
-pub data RecusedIndexes { party: store.Index<Text> }
-
-pub RecusedIndexes is store.Indexes<RecusedKey, Recused> {
-  fn add_keys(edit self, _key: RecusedKey, row: Recused) {
-    claim every party: Text {
-      @party.has(party) == ((old self).party.has(party) or row.parties.has(party))
-    }
-
-    for party in row.parties.everyone() { @party.add(party) }
-  }
+pub Recused is PartyRow {
+  fn sides(self) -> read Parties { @parties }
 }
 
-pub type RecusedTable = store.Table<RecusedKey, Recused, store.InMemory, RecusedIndexes>
+pub type RecusedTable = PartyTable<RecusedKey, Recused>
 
 pub type State {
   pub case_types: store.Table<Text, CaseType> = store.Table(),
@@ -183,7 +169,7 @@ pub type State {
   pub recusals: store.Table<Int, Recusal> = store.Table(),  // the same
   pub days: store.Table<Date, Day, store.InMemory, DayIndexes> = store.Table(),
   pub lists: store.Table<(Date, Int), Entry> = store.Table(),  // by day and case
-  pub disputes: store.Table<DisputeKey, Dispute, store.InMemory, DisputeIndexes> = store.Table(),
+  pub disputes: PartyTable<DisputeKey, Dispute> = store.Table(),
   pub dispute_keys: DisputeKeys = store.Table(),
   pub recused: RecusedTable = store.Table(),
   pub are_disputes_complete: Bool = false,  // See `disputes.catch_up`.

@@ -41,7 +41,8 @@ fn judges_are_remembered(before: State, after: State) -> Bool {
       and (now?.is_withdrawn == true or was?.is_withdrawn != true)
   })
     and after.dispute_keys.all_changes(before.dispute_keys, (number, _, key) => {
-      after.cases.read(number, case => case.judge() == key?.1) == true
+      after.cases.read(number, case => case.judge() == key.map(it => copy disputes.judge_in(it)))
+        == true
     })
     and after.cases.all_changes(before.cases, (number, _, now) => {
       case = now else return true
