@@ -11,7 +11,7 @@ import ./dealer { Dealer }
 import ./disputes
 import ./judges { Bench, Judge }
 import ./precedents { Precedent }
-import ./recused
+import ./recusal_record
 import ./relations
 import ./state {
   database, Entry, State, conflicts_are_real, keeps_turns, names_conflicts, no_turn_is_lost,
@@ -89,7 +89,7 @@ fn deal_some(edit state: State, edit _tx: Tx, date: Date) {
   claim keeps_records(old state, state) and lists_new_outcomes(old state, state)
   claim no_turn_is_lost(old state, state)
   claim identical(state.recused, old state.recused)
-  claim if recused.agree_with_cases(old state) { recusals_hold(old state, state) }
+  claim if recusal_record.agree_with_cases(old state) { recusals_hold(old state, state) }
   claim conflicts_are_real(old state, state)
   claim if disputes.agree_with_cases(old state) { disputes.agree_with_cases(state) }
   claim if disputes.agree_with_cases(old state) { refilings_return(old state, state) }
@@ -209,7 +209,7 @@ fn deal_case(edit state: State, edit dealer: Dealer, roster: Map<Text, Judge>, n
 
   var case = state.cases.get(number) else panic("a case that's waiting is there")
   caption = Caption(case.filing, state.formal_parties)
-  bench = Bench(roster, case.filing.involved(), recused.judges_for(state.recused, caption))
+  bench = Bench(roster, case.filing.involved(), recusal_record.judges_for(state.recused, caption))
 
   // Without this step, the claim about refilings takes a long search.
   prove every id: Text { bench.eligible.has(id) == state.may_hear(id, case.filing) }

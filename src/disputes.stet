@@ -5,7 +5,7 @@ import ./cases { Case, Filing }
 import ./parties { Parties }
 import ./party_search
 import ./precedents { Precedent, Route }
-import ./recused
+import ./recusal_record
 import ./state { database, Dispute, DisputeKey, State }
 
 // This many of the largest rows still fit in one change.
@@ -110,7 +110,7 @@ pub fn catch_up() {
     database.change(rules.no_caller(), (state, _) => {
       for (number, case) in state.cases.get_all(batch) {
         if case.judge() is some(judge) { record(edit state, number, case, judge) }
-        recused.record(edit state, case)
+        recusal_record.remember(edit state, case)
       }
     })
   }

@@ -9,7 +9,7 @@ import ./access { Typist }
 import ./cases { Case, Filing }
 import ./disputes
 import ./names { Name }
-import ./recused
+import ./recusal_record
 import ./schedule { Schedule }
 import ./stamp { Stamp }
 import ./state { database, Slug, State }
@@ -104,7 +104,7 @@ pub fn withdraw_case(
 
   case.withdrawn = signed
   state.cases.put(number, case)
-  recused.record(edit state, case)
+  recusal_record.remember(edit state, case)
   if case.judge() is some(judge) {
     state.edit_dealer(case.filing.case_type, it => it.refund(judge))
     disputes.record(edit state, number, case, judge)

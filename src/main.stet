@@ -4,7 +4,7 @@
 // - A case is left out, gets an ineligible judge or loses its judge without a recorded recusal.
 //   `deal_some` in closing.stet has claims about that, and `State.rules` refuses to save it.
 // - A recused judge gets the same parties again. `State.rules` proves `recusals_hold`, by the
-//   claims in recused.stet.
+//   claims in recusal_record.stet.
 // - A refiling wins a new judge. `State.rules` proves `refilings_return`, by the claims in
 //   disputes.stet and precedents.stet. captions.stet covers one that adds parties.
 // - A skipped card is lost, or a recusal loses or doubles a turn. `State.rules` proves
@@ -34,7 +34,7 @@ import ./disputes
 import ./filings
 import ./lists
 import ./lookup
-import ./recusals
+import ./recusal_routes
 import ./referrals
 import ./roster
 import ./schedule
@@ -48,7 +48,7 @@ fn add_routes(edit router: http.Router<Text>) {
   filings.add_routes(edit router)
   lists.add_routes(edit router)
   lookup.add_routes(edit router)
-  recusals.add_routes(edit router)
+  recusal_routes.add_routes(edit router)
   referrals.add_routes(edit router)
   roster.add_routes(edit router)
   closing.add_job(edit router)
@@ -82,7 +82,7 @@ pub fn main() {
         port,
         http_config,
         sign_in,
-        recusals.errors,
+        recusal_routes.errors,
         add_routes,
         store: database.upkeep(),
       )

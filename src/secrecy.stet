@@ -11,7 +11,7 @@ import ./lists { DayView, EntryView }
 import ./lookup { Found }
 import ./names { Name }
 import ./paging { Page, PageQuery }
-import ./recusals { LiveCaseView }
+import ./recusal_routes { LiveCaseView }
 import ./referrals { ReferralView }
 import ./roster { EditView, FormalView, JudgeView }
 import ./schedule { Schedule }
@@ -60,8 +60,8 @@ fn reply_to(state: State, caller: SignedIn<Text>, get: Get, query: PageQuery) ->
     :day(date) => :day(lists.entries_on(state, date, query))
     :referrals => :referrals(referrals.open_referrals(state, query))
     :judges => :judges(roster.all_judges(state, query))
-    :live_cases(judge) => :live_cases(recusals.live_cases_of(state, judge, query))
-    :recusals => :recusals(recusals.all_recusals(state, query))
+    :live_cases(judge) => :live_cases(recusal_routes.live_cases_of(state, judge, query))
+    :recusals => :recusals(recusal_routes.all_recusals(state, query))
     :formal_parties => :formal_parties(roster.formal_view(state))
     :roster_edits => :roster_edits(roster.all_edits(state, query))
     :decks(case_type) => :decks(audit.decks_of(state, case_type, query))
@@ -120,7 +120,9 @@ pub fn undealt_cards_change_no_withdrawal(
 
 fn reply_to_recusal(take state: State, recusal: Recusal, hours: Schedule) -> Reply {
   // allow(lost-edit): only the reply is compared.
-  :sent_to(recusals.accept(edit state, recusal, hours) catch refusal { return :refused(refusal) })
+  :sent_to(recusal_routes.accept(edit state, recusal, hours) catch refusal {
+    return :refused(refusal)
+  })
 }
 
 pub fn undealt_cards_change_no_recusal(

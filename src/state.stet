@@ -14,7 +14,7 @@ import ./formal_parties { FormalParties }
 import ./judges { Judge }
 import ./parties { Parties }
 import ./party_search { PartyRow, PartyTable }
-import ./recused
+import ./recusal_record
 import ./schedule { Schedule }
 import ./stamp { Stamp }
 
@@ -339,8 +339,11 @@ pub State is saved_state.Stored {
     if not tx.skips_proof {
       proved require if disputes.agree_with_cases(before) { disputes.agree_with_cases(after) }
       proved require if disputes.agree_with_cases(before) { refilings_return(before, after) }
-      proved require if recused.agree_with_cases(before) { recused.agree_with_cases(after) }
-      proved require if recused.agree_with_cases(before) { recusals_hold(before, after) }
+      proved require if recusal_record.agree_with_cases(before) {
+        recusal_record.agree_with_cases(after)
+      }
+
+      proved require if recusal_record.agree_with_cases(before) { recusals_hold(before, after) }
       proved require no_turn_is_lost(before, after)
       proved require conflicts_are_real(before, after)
     }

@@ -115,7 +115,7 @@ fn recuse(edit state: State, judge: Str, numbers: [Int]) {
   former = cases.Assignment { judge: "a", day: today, outcome: drawn_to("a") }
   case = Case { ..sample_case(), day: tomorrow, former_judges: [former] }
   state.cases.put(3, case)
-  recused.record(edit state, case)
+  recusal_record.remember(edit state, case)
   disputes.forget(edit state, 3)
   state.edit_dealer("civil", it => it.refund("a"))
   state.recusals.insert(state.recusals.size() + 1, Recusal {

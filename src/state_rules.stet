@@ -87,7 +87,7 @@ fn recusals_are_remembered(before: State, after: State) -> Bool {
     and after.cases.all_changes(before.cases, (_, _, now) => {
       case = now else return true
       if case.former_judges.is_empty() { return true }
-      row = after.recused.get(recused.key_for(Parties(case.filing))) else return false
+      row = after.recused.get(recusal_record.key_for(Parties(case.filing))) else return false
       case.recused()
         .all(id => row.judges.has(id) and (case.withdrawn is none or row.from_withdrawn.has(id)))
     })
@@ -199,7 +199,7 @@ pub spec fn State.may_hear(self, id: Text, filing: Filing) -> Bool {
     and filing.involved() returns _
     and judge.is_eligible(filing.involved())
     and Caption(filing, @formal_parties) returns _
-    and not recused.is_barred(@recused, Caption(filing, @formal_parties), id)
+    and not recusal_record.is_barred(@recused, Caption(filing, @formal_parties), id)
 }
 
 // No case that gets a judge has the same parties as one that they were recused from, or is that

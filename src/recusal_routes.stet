@@ -11,7 +11,7 @@ import ./captions { Caption }
 import ./cases { Case, Filing }
 import ./disputes
 import ./paging { Page, PageQuery }
-import ./recused
+import ./recusal_record
 import ./schedule { Schedule }
 import ./stamp { Stamp }
 import ./state { database, Recusal, Slug, State, no_turn_is_lost }
@@ -34,7 +34,8 @@ pub fn live_cases_of(state: State, id: Text, query: PageQuery) -> Page<LiveCaseV
   theirs = state.cases.all_with_key(it => it.charged_to, id)
   paging.page(theirs.page(query.from, query.limit, (number, case) => {
     disqualified = not judge.is_eligible(case.filing.involved())
-      or recused.judges_for(state.recused, Caption(case.filing, state.formal_parties)).has(id)
+      or recusal_record.judges_for(state.recused, Caption(case.filing, state.formal_parties))
+        .has(id)
     LiveCaseView { number, filing: case.filing, disqualified }
   }))
 }
@@ -118,7 +119,7 @@ fn send_all_back(edit state: State, judge: Text, numbers: [Int], day: Date) -> M
   claim are_sent_back(old state, state, judge, numbers, day)
   claim are_counted(old state, state, judge, result)
   claim if disputes.agree_with_cases(old state) { disputes.agree_with_cases(state) }
-  claim if recused.agree_with_cases(old state) { recused.agree_with_cases(state) }
+  claim if recusal_record.agree_with_cases(old state) { recusal_record.agree_with_cases(state) }
 
   var by_type = Map<Text, Int>()
   for at, number in numbers {
@@ -159,7 +160,7 @@ fn send_back(edit state: State, number: Int, day: Date) -> Text {
   }
 
   claim if disputes.agree_with_cases(old state) { disputes.agree_with_cases(state) }
-  claim if recused.agree_with_cases(old state) { recused.agree_with_cases(state) }
+  claim if recusal_record.agree_with_cases(old state) { recusal_record.agree_with_cases(state) }
 
   var case = state.cases.get(number) else panic("the case is there")
   case.former_judges.push(case.assignment() else panic("the case has a judge"))
@@ -167,7 +168,7 @@ fn send_back(edit state: State, number: Int, day: Date) -> Text {
   case.day = day
   case_type = copy case.filing.case_type
   disputes.forget(edit state, number)
-  recused.record(edit state, case)
+  recusal_record.remember(edit state, case)
   state.cases.put(number, case)
   case_type
 }

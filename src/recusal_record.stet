@@ -26,7 +26,7 @@ pub proof fn new_court_agrees() { claim agree_with_cases(State {}) }
 pub fn key_for(sides: Parties) -> RecusedKey { (sides.id, sides.spelling) }
 
 // Call this when a case loses a judge, and again when it's withdrawn.
-pub fn record(edit state: State, case: Case) {
+pub fn remember(edit state: State, case: Case) {
   claim remembers(state.recused, case)
   claim every other: Case {
     if remembers((old state).recused, other) { remembers(state.recused, other) }
