@@ -8,6 +8,8 @@ import server/saved_state { Tx }
 import ./captions { Caption }
 import ./cases { Case, Drawn, Followed, Outcome, Referral }
 import ./dealer { Dealer }
+import ./dispute_record
+import ./dispute_search
 import ./disputes
 import ./judges { Bench, Judge }
 import ./precedents { Precedent }
@@ -91,8 +93,8 @@ fn deal_some(edit state: State, edit _tx: Tx, date: Date) {
   claim identical(state.recused, old state.recused)
   claim if recusal_record.agree_with_cases(old state) { recusals_hold(old state, state) }
   claim conflicts_are_real(old state, state)
-  claim if disputes.agree_with_cases(old state) { disputes.agree_with_cases(state) }
-  claim if disputes.agree_with_cases(old state) { refilings_return(old state, state) }
+  claim if dispute_record.agree_with_cases(old state) { dispute_record.agree_with_cases(state) }
+  claim if dispute_record.agree_with_cases(old state) { refilings_return(old state, state) }
 
   // Anyone who could guess a deck's seed would know its cards.
   claim before Dealer.deal(_, _, _, _, seed) {
@@ -127,8 +129,11 @@ fn deal_some(edit state: State, edit _tx: Tx, date: Date) {
       )
     }
 
-    invariant if disputes.agree_with_cases(old state) { disputes.agree_with_cases(state) }
-    invariant if disputes.agree_with_cases(old state) { refilings_return(old state, state) }
+    invariant if dispute_record.agree_with_cases(old state) {
+      dispute_record.agree_with_cases(state)
+    }
+
+    invariant if dispute_record.agree_with_cases(old state) { refilings_return(old state, state) }
 
     case_type = state.cases.read(number, case => copy case.filing.case_type)
       else panic("a case that's waiting is there")
@@ -202,8 +207,8 @@ fn deal_case(edit state: State, edit dealer: Dealer, roster: Map<Text, Judge>, n
     and names_conflicts(entry, old state, case.filing)
   claim state.cases.row(number)?.outcome is some(outcome)
     and is_paid_for(old dealer, dealer, outcome)
-  claim if disputes.agree_with_cases(old state) { disputes.agree_with_cases(state) }
-  claim if disputes.agree_with_cases(old state) {
+  claim if dispute_record.agree_with_cases(old state) { dispute_record.agree_with_cases(state) }
+  claim if dispute_record.agree_with_cases(old state) {
     state.cases.row(number) is some(case) and (old state).has_sent_back(case)
   }
 
@@ -216,7 +221,7 @@ fn deal_case(edit state: State, edit dealer: Dealer, roster: Map<Text, Judge>, n
 
   outcome = decide(edit state, edit dealer, bench, number, case, caption)
   case.outcome = outcome
-  if outcome.judge() is some(judge) { disputes.record(edit state, number, case, judge) }
+  if outcome.judge() is some(judge) { dispute_record.remember(edit state, number, case, judge) }
   entry = Entry {
     outcome,
     conflicted: bench.conflicted,
@@ -245,18 +250,25 @@ fn decide(
   // A refiled case returns to its judge, or to the first who's eligible if it's had several.
   claim every original: Int {
     every judge in bench.eligible {
-      if disputes.agree_with_cases(old state)
+      if dispute_record.agree_with_cases(old state)
           and case.withdrawn is none
-          and disputes.is_original(old state, original, judge, case.filing) {
+          and dispute_record.is_original(old state, original, judge, case.filing) {
         result is :refiled(followed)
           and followed.earlier_case <= original
-          and disputes.is_original(old state, followed.earlier_case, followed.judge, case.filing)
+          and dispute_record.is_original(
+            old state,
+            followed.earlier_case,
+            followed.judge,
+            case.filing,
+          )
       }
     }
   }
 
   // No case is drawn while a judge who has had the same dispute could take it.
-  claim if result is :drawn(_) { disputes.is_new_to(old state, case.filing, bench.eligible) }
+  claim if result is :drawn(_) {
+    dispute_search.is_new_to(old state, case.filing, bench.eligible)
+  }
 
   claim is_paid_for(old dealer, dealer, result)
 

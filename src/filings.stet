@@ -7,7 +7,7 @@ import server/http { Created, Reply, Request, Response, SignedIn }
 import server/verbs { Verbs }
 import ./access { Typist }
 import ./cases { Case, Filing }
-import ./disputes
+import ./dispute_record
 import ./names { Name }
 import ./recusal_record
 import ./schedule { Schedule }
@@ -107,7 +107,7 @@ pub fn withdraw_case(
   recusal_record.remember(edit state, case)
   if case.judge() is some(judge) {
     state.edit_dealer(case.filing.case_type, it => it.refund(judge))
-    disputes.record(edit state, number, case, judge)
+    dispute_record.remember(edit state, number, case, judge)
   }
 
   case_view(number, case)

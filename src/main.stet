@@ -6,7 +6,8 @@
 // - A recused judge gets the same parties again. `State.rules` proves `recusals_hold`, by the
 //   claims in recusal_record.stet.
 // - A refiling wins a new judge. `State.rules` proves `refilings_return`, by the claims in
-//   disputes.stet and precedents.stet. captions.stet covers one that adds parties.
+//   dispute_record.stet, dispute_search.stet, disputes.stet and precedents.stet. captions.stet
+//   covers one that adds parties.
 // - A skipped card is lost, or a recusal loses or doubles a turn. `State.rules` proves
 //   `no_turn_is_lost`, and counts the turns too.
 // - Someone sees an undealt card. A Deck's fields are private, package.stet lets only the closing
@@ -30,10 +31,10 @@ import ./accounts
 import ./audit
 import ./case_types
 import ./closing
-import ./disputes
 import ./filings
 import ./lists
 import ./lookup
+import ./rebuild
 import ./recusal_routes
 import ./referrals
 import ./roster
@@ -75,7 +76,7 @@ pub fn main() {
   http_config.validate(host)
   with saved_state.Store = database.open(), settings.Given = settings.give(court_hours) {
     members.add_admin_from_env("ADMIN_NAME", "ADMIN_PASSWORD", database, role: Role.admin.rank)
-    disputes.catch_up()
+    rebuild.complete_records()
     cores.each(config.core_count(port), _ => {
       http.serve(
         host,

@@ -9,7 +9,7 @@ import server/verbs { Verbs }
 import ./access { Overseer, Registrar }
 import ./captions { Caption }
 import ./cases { Case, Filing }
-import ./disputes
+import ./dispute_record
 import ./paging { Page, PageQuery }
 import ./recusal_record
 import ./schedule { Schedule }
@@ -118,7 +118,7 @@ fn send_all_back(edit state: State, judge: Text, numbers: [Int], day: Date) -> M
   proved require every number in numbers { state.cases.row(number)?.charged_to() == judge }
   claim are_sent_back(old state, state, judge, numbers, day)
   claim are_counted(old state, state, judge, result)
-  claim if disputes.agree_with_cases(old state) { disputes.agree_with_cases(state) }
+  claim if dispute_record.agree_with_cases(old state) { dispute_record.agree_with_cases(state) }
   claim if recusal_record.agree_with_cases(old state) { recusal_record.agree_with_cases(state) }
 
   var by_type = Map<Text, Int>()
@@ -159,7 +159,7 @@ fn send_back(edit state: State, number: Int, day: Date) -> Text {
     }
   }
 
-  claim if disputes.agree_with_cases(old state) { disputes.agree_with_cases(state) }
+  claim if dispute_record.agree_with_cases(old state) { dispute_record.agree_with_cases(state) }
   claim if recusal_record.agree_with_cases(old state) { recusal_record.agree_with_cases(state) }
 
   var case = state.cases.get(number) else panic("the case is there")
@@ -167,7 +167,7 @@ fn send_back(edit state: State, number: Int, day: Date) -> Text {
   case.outcome = none
   case.day = day
   case_type = copy case.filing.case_type
-  disputes.forget(edit state, number)
+  dispute_record.forget(edit state, number)
   recusal_record.remember(edit state, case)
   state.cases.put(number, case)
   case_type

@@ -1,7 +1,7 @@
 // A filing may say that it's related to an earlier case. If that were taken on trust, a typist
 // could pick any judge by naming one of their cases.
 import ./cases { Case, Filing }
-import ./disputes
+import ./dispute_search
 import ./names
 import ./parties { Parties }
 import ./precedents { Precedent, Route }
@@ -66,7 +66,7 @@ fn leads(state: State, parties: [Text]) -> List<Lead> {
   parties.filter_map(party => {
     keys = names.Keys(party)
     if keys.is_placeholder() or state.formal_parties.has(keys.all) { return none }
-    Lead { judge: try disputes.only_judge(state, keys.all), keys: keys.all }
+    Lead { judge: try dispute_search.only_judge(state, keys.all), keys: keys.all }
   })
 }
 

@@ -9,7 +9,7 @@ import ./captions { Caption }
 import ./cases { Case, Filing, Outcome, Ruling }
 import ./dealer { Dealer }
 import ./deck { FinishedDeck }
-import ./disputes
+import ./dispute_record
 import ./formal_parties { FormalParties }
 import ./judges { Judge }
 import ./parties { Parties }
@@ -172,7 +172,7 @@ pub type State {
   pub disputes: PartyTable<DisputeKey, Dispute> = store.Table(),
   pub dispute_keys: DisputeKeys = store.Table(),
   pub recused: RecusedTable = store.Table(),
-  pub are_disputes_complete: Bool = false,  // See `disputes.catch_up`.
+  pub are_records_complete: Bool = false,  // the three above: see rebuild.stet
   pub dealers: store.Table<Text, Dealer> = store.Table(),  // by case type
   pub finished_decks: store.Table<(Text, Int), FinishedDeck> = store.Table(),  // by type and number
 }
@@ -183,7 +183,7 @@ pub State is store.Tables {
   disputes as "disputes_6"
   dispute_keys as "dispute_keys_6"
   recused as "recused_6"
-  are_disputes_complete as "are_disputes_6_complete"
+  are_records_complete as "are_disputes_6_complete"
   removed = [
     "disputes", "disputes_2", "are_disputes_2_complete", "disputes_3", "are_disputes_3_complete",
     "are_disputes_4_complete", "disputes_4", "dispute_keys", "recused", "are_disputes_5_complete",
@@ -250,7 +250,7 @@ pub State is saved_state.Stored {
       disputes: _,
       dispute_keys: _,
       recused: _,
-      are_disputes_complete: _,
+      are_records_complete: _,
       dealers: _,
       finished_decks: _,
     } = after
@@ -334,11 +334,14 @@ pub State is saved_state.Stored {
       decks_are_in_step(before, after),
     )
 
-    // These are only proved, and never run. The disputes agree with the cases in a new court, and
-    // in an older build's data once `disputes.catch_up` has run.
+    // These are only proved, and never run. Both records agree with the cases in a new court, and
+    // in an older build's data once `rebuild.complete_records` has run.
     if not tx.skips_proof {
-      proved require if disputes.agree_with_cases(before) { disputes.agree_with_cases(after) }
-      proved require if disputes.agree_with_cases(before) { refilings_return(before, after) }
+      proved require if dispute_record.agree_with_cases(before) {
+        dispute_record.agree_with_cases(after)
+      }
+
+      proved require if dispute_record.agree_with_cases(before) { refilings_return(before, after) }
       proved require if recusal_record.agree_with_cases(before) {
         recusal_record.agree_with_cases(after)
       }

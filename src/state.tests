@@ -1,6 +1,6 @@
 // These tests break each rule in `State.rules` on purpose. The routes never do, so nothing else
 // would notice if a rule were weakened or removed.
-import ./disputes
+import ./dispute_record
 
 const signed = Stamp { by: "reg", at: Moment.epoch() }
 const today = Date { year: 1970, month: 1, day: 1 }
@@ -93,7 +93,7 @@ test "a filing is never changed or removed" {
 fn assign(edit state: State, number: Int, judge: Str) {
   edit_case(edit state, number, case => case.outcome = drawn_to(judge))
   state.lists.put((today, number), Entry { outcome: drawn_to(judge), conflicted: ["b"] })
-  disputes.record(edit state, number, sample_case(), judge)
+  dispute_record.remember(edit state, number, sample_case(), judge)
   state.edit_dealer("civil", it => it.charge(judge))
 }
 
@@ -116,7 +116,7 @@ fn recuse(edit state: State, judge: Str, numbers: [Int]) {
   case = Case { ..sample_case(), day: tomorrow, former_judges: [former] }
   state.cases.put(3, case)
   recusal_record.remember(edit state, case)
-  disputes.forget(edit state, 3)
+  dispute_record.forget(edit state, 3)
   state.edit_dealer("civil", it => it.refund("a"))
   state.recusals.insert(state.recusals.size() + 1, Recusal {
     judge,
@@ -206,7 +206,7 @@ test "the judge of a case's parties is never forgotten" {
   rule = "the judge of a case's parties is never forgotten"
   expect broken_by(state => state.disputes.clear()) == rule
   expect broken_by(state => state.dispute_keys.clear()) == rule
-  expect broken_by(state => disputes.forget(edit state, 3)) == rule
+  expect broken_by(state => dispute_record.forget(edit state, 3)) == rule
   expect broken_by(state => edit_case(edit state, 3, case => case.withdrawn = signed)) == rule
 }
 
@@ -218,7 +218,7 @@ fn draw_first_case(edit state: State) {
 
 fn withdraw(edit state: State, number: Int, judge: Str) {
   edit_case(edit state, number, case => case.withdrawn = signed)
-  disputes.record(edit state, number, Case { ..sample_case(), withdrawn: signed }, judge)
+  dispute_record.remember(edit state, number, Case { ..sample_case(), withdrawn: signed }, judge)
 }
 
 test "a judge loses a turn for each case, and only for that" {

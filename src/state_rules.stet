@@ -1,6 +1,8 @@
 // The tests behind `State.rules`. Each compares the data before a change with the data after it.
 part of state
 
+import ./dispute_record
+
 fn types_stay(before: State, after: State) -> Bool {
   after.case_types.all_changes(before.case_types, (id, _, _) => after.case_types.has(id))
 }
@@ -41,13 +43,15 @@ fn judges_are_remembered(before: State, after: State) -> Bool {
       and (now?.is_withdrawn == true or was?.is_withdrawn != true)
   })
     and after.dispute_keys.all_changes(before.dispute_keys, (number, _, key) => {
-      after.cases.read(number, case => case.judge() == key.map(it => copy disputes.judge_in(it)))
-        == true
+      after.cases.read(
+        number,
+        case => case.judge() == key.map(it => copy dispute_record.judge_in(it)),
+      ) == true
     })
     and after.cases.all_changes(before.cases, (number, _, now) => {
       case = now else return true
       judge = case.judge() else return true
-      key = disputes.key_for(Parties(case.filing), judge)
+      key = dispute_record.key_for(Parties(case.filing), judge)
       after.dispute_keys.get(number) == key
         and after.disputes.get(key) is some(dispute)
         and (dispute.is_withdrawn or case.withdrawn is none)
@@ -217,7 +221,7 @@ pub spec fn recusals_hold(before: State, after: State) -> Bool {
 pub spec fn State.has_no_recusal(self, judge: Text, filing: Filing) -> Bool {
   every number: Int {
     if @cases.row(number) is some(case)
-        and disputes.parties_id(case.filing) == disputes.parties_id(filing) {
+        and dispute_record.parties_id(case.filing) == dispute_record.parties_id(filing) {
       every former in case.former_judges { former.judge != judge }
     }
   }
@@ -240,11 +244,11 @@ pub spec fn State.has_sent_back(self, case: Case) -> Bool {
   every original: Int {
     every judge: Text {
       if case.withdrawn is none
-          and disputes.is_original(self, original, judge, case.filing)
+          and dispute_record.is_original(self, original, judge, case.filing)
           and @may_hear(judge, case.filing) {
         case.outcome is some(:refiled(followed))
           and followed.earlier_case <= original
-          and disputes.is_original(self, followed.earlier_case, followed.judge, case.filing)
+          and dispute_record.is_original(self, followed.earlier_case, followed.judge, case.filing)
       }
     }
   }

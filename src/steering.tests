@@ -3,6 +3,8 @@
 import time { Date }
 import ./captions { Caption }
 import ./cases { Case, Drawn, Filing }
+import ./dispute_record
+import ./dispute_search
 import ./disputes
 import ./formal_parties { FormalParties }
 import ./names { Name }
@@ -60,7 +62,7 @@ fn court_with(docket: [Dealt], listed: [Party] = []) -> State {
     var case = dealt.suit.case()
     case.outcome = :drawn(Drawn { judge: dealt.judge.name, deck: 1, skipped: [] })
     if dealt.is_withdrawn { case.withdrawn = signed }
-    disputes.record(edit state, at + 1, case, dealt.judge.name)
+    dispute_record.remember(edit state, at + 1, case, dealt.judge.name)
     state.cases.insert(at + 1, case)
   }
 
@@ -111,7 +113,7 @@ test "each of a judge's cases is found by its own names, whatever came before or
   is_known = earlier.any(((name, _)) => name.matches(party))
   expect (route_of(state, against_eve(party).case(), none) is :follow(_)) == is_known
   if party is not :eve {
-    expect (disputes.only_judge(state, names.keys([party.typed])) == "a") == is_known
+    expect (dispute_search.only_judge(state, names.keys([party.typed])) == "a") == is_known
   }
 }
 
@@ -126,13 +128,13 @@ test "forgetting a judge's live cases leaves the disputes as if they'd never had
   for choice in choices {
     number = Int(choice) % (earlier.size + 1)
     if state.cases.get(number)?.charged_to() is none { continue }
-    disputes.forget(edit state, number)
+    dispute_record.forget(edit state, number)
     state.cases.remove(number)
   }
 
   var rest = State {}
   for (number, case) in state.cases.all().to_list() {
-    disputes.record(edit rest, number, case, case.judge() else panic("each has a judge"))
+    dispute_record.remember(edit rest, number, case, case.judge() else panic("each has a judge"))
   }
 
   expect state.disputes.all().to_list() == rest.disputes.all().to_list()
