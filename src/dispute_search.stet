@@ -1,7 +1,7 @@
 // Searches the record of disputes for the earlier cases that bear on a new one.
 import ./captions { Caption }
-import ./cases { Filing }
-import ./dispute_record { judge_in, parties_id_in }
+import ./cases { Case, Filing }
+import ./dispute_record { agree_with_cases, is_original, judge_in, key_for, parties_id_in }
 import ./parties { Parties }
 import ./party_search
 import ./precedents { Precedent }
@@ -17,9 +17,52 @@ pub spec fn is_new_to(state: State, filing: Filing, judges: Set<Text>) -> Bool {
   }
 }
 
-// Returns the earlier cases that share a dispute with these parties.
-pub fn precedents_for(state: State, caption: Caption) -> List<Precedent> {
-  // The search misses none of them.
+// Returns the earlier cases that have the same parties or the same dispute. Of a judge's cases that
+// share a row of the record, it has just the one that the row names.
+pub fn earlier_cases(state: State, case: Case, caption: Caption) -> List<Precedent> {
+  proved require caption.is_of(case.filing, state.formal_parties)
+  claim every original: Int {
+    every judge: Text {
+      if agree_with_cases(state) and is_original(state, original, judge, case.filing) {
+        any each in result {
+          each.is_exact and each.is_withdrawn and each.judge == judge and each.case <= original
+        }
+      }
+    }
+  }
+
+  claim every each in result {
+    if agree_with_cases(state) and each.is_exact and each.is_withdrawn {
+      is_original(state, each.case, each.judge, case.filing)
+    }
+  }
+
+  claim every key: DisputeKey {
+    if state.disputes.row(key) is some(dispute)
+        and bears_on(key, dispute, Caption(case.filing, state.formal_parties)) {
+      any each in result { each.judge == judge_in(key) }
+    }
+  }
+
+  found = precedents_for(state, caption)
+
+  prove every original: Int {
+    every judge: Text {
+      if agree_with_cases(state) and is_original(state, original, judge, case.filing) {
+        state.cases.row(original) is some(withdrawn)
+          and state.disputes.row(key_for(Parties(withdrawn.filing), judge)) is some(dispute)
+          and dispute.is_withdrawn
+          and dispute.case <= original
+          and found.has(precedent_from(key_for(Parties(withdrawn.filing), judge), dispute, caption))
+      }
+    }
+  }
+
+  found
+}
+
+fn precedents_for(state: State, caption: Caption) -> List<Precedent> {
+  // The search misses no row that bears on the case.
   claim every key: DisputeKey {
     if state.disputes.row(key) is some(dispute) and bears_on(key, dispute, caption) {
       result.has(precedent_from(key, dispute, caption))
@@ -53,25 +96,14 @@ pub fn precedents_for(state: State, caption: Caption) -> List<Precedent> {
   found
 }
 
-pub fn bears_on(key: DisputeKey, dispute: Dispute, caption: Caption) -> Bool {
+fn bears_on(key: DisputeKey, dispute: Dispute, caption: Caption) -> Bool {
   parties_id_in(key) == caption.id
     or caption.shares_a_dispute(dispute.parties, dispute.is_withdrawn)
 }
 
-pub fn precedent_from(key: DisputeKey, dispute: Dispute, caption: Caption) -> Precedent {
+fn precedent_from(key: DisputeKey, dispute: Dispute, caption: Caption) -> Precedent {
   Dispute { case, is_withdrawn, .. } = dispute
   Precedent { case, judge: judge_in(key), is_withdrawn, is_exact: parties_id_in(key) == caption.id }
-}
-
-// Returns one earlier case, if it has a judge and shares a dispute with these parties.
-pub fn precedent_numbered(state: State, number: Int, caption: Caption) -> Precedent? {
-  case = try state.cases.get(number)
-  judge = try case.judge()
-  its_sides = Parties(case.filing)
-  is_withdrawn = case.withdrawn is not none
-  if not caption.shares_a_dispute(its_sides, is_withdrawn) { return none }
-
-  Precedent { case: number, judge, is_withdrawn, is_exact: its_sides.id == caption.id }
 }
 
 // Returns the judge of all of a party's cases, under any of its name's keys. It's none if the party

@@ -2,11 +2,11 @@
 // dispute.
 import ./captions { Caption }
 import ./cases { Case }
-import ./dispute_record
+import ./dispute_record { agree_with_cases, is_original }
 import ./dispute_search
 import ./parties { Parties }
 import ./precedents { Precedent, Route }
-import ./state { DisputeKey, State }
+import ./state { State }
 
 // Says which earlier case this one follows, going by its parties.
 pub fn route(state: State, case: Case, caption: Caption, eligible: Set<Text>) -> Route {
@@ -15,79 +15,31 @@ pub fn route(state: State, case: Case, caption: Caption, eligible: Set<Text>) ->
 
   claim every original: Int {
     every judge in eligible {
-      if dispute_record.agree_with_cases(state)
-          and dispute_record.is_original(state, original, judge, case.filing) {
+      if agree_with_cases(state) and is_original(state, original, judge, case.filing) {
         result is :follow(followed)
           and followed.is_withdrawn
           and followed.case <= original
-          and dispute_record.is_original(state, followed.case, followed.judge, case.filing)
+          and is_original(state, followed.case, followed.judge, case.filing)
       }
     }
   }
 
   claim if result is :draw { dispute_search.is_new_to(state, case.filing, eligible) }
 
-  precedents.route(
-    earlier_cases(state, case, caption),
-    eligible,
-    chosen: case.rulings.last()?.follows,
-  )
+  earlier = dispute_search.earlier_cases(state, case, caption)
+  precedents.route(earlier, eligible, chosen: chosen_by_ruling(state, case, caption))
 }
 
-fn earlier_cases(state: State, case: Case, caption: Caption) -> List<Precedent> {
-  proved require caption.is_of(case.filing, state.formal_parties)
-  claim every original: Int {
-    every judge: Text {
-      if dispute_record.agree_with_cases(state)
-          and dispute_record.is_original(state, original, judge, case.filing) {
-        any each in result {
-          each.is_exact and each.is_withdrawn and each.judge == judge and each.case <= original
-        }
-      }
-    }
-  }
+// Returns the case that the registrar last chose for this one to follow, if it still has a judge
+// and shares the dispute. It's read from the cases, since the record names just one of a judge's
+// cases for the same parties, and a withdrawal may have changed which.
+fn chosen_by_ruling(state: State, case: Case, caption: Caption) -> Precedent? {
+  number = try case.rulings.last()?.follows
+  chosen = try state.cases.get(number)
+  judge = try chosen.judge()
+  its_sides = Parties(chosen.filing)
+  is_withdrawn = chosen.withdrawn is not none
+  if not caption.shares_a_dispute(its_sides, is_withdrawn) { return none }
 
-  claim every each in result {
-    if dispute_record.agree_with_cases(state) and each.is_exact and each.is_withdrawn {
-      dispute_record.is_original(state, each.case, each.judge, case.filing)
-    }
-  }
-
-  claim every key: DisputeKey {
-    if state.disputes.row(key) is some(dispute)
-        and dispute_search.bears_on(key, dispute, Caption(case.filing, state.formal_parties)) {
-      any each in result { each.judge == dispute_record.judge_in(key) }
-    }
-  }
-
-  var found = dispute_search.precedents_for(state, caption)
-
-  // That has only one of a judge's cases with the same parties, and since the ruling, a withdrawal
-  // may have changed which.
-  if case.rulings.last()?.follows is some(chosen)
-      and dispute_search.precedent_numbered(state, chosen, caption) is some(earlier) {
-    found.push(earlier)
-  }
-
-  prove every original: Int {
-    every judge: Text {
-      if dispute_record.agree_with_cases(state)
-          and dispute_record.is_original(state, original, judge, case.filing) {
-        state.cases.row(original) is some(withdrawn)
-          and state.disputes.row(dispute_record.key_for(Parties(withdrawn.filing), judge))
-            is some(dispute)
-          and dispute.is_withdrawn
-          and dispute.case <= original
-          and found.has(
-            dispute_search.precedent_from(
-              dispute_record.key_for(Parties(withdrawn.filing), judge),
-              dispute,
-              caption,
-            )
-          )
-      }
-    }
-  }
-
-  found
+  Precedent { case: number, judge, is_withdrawn, is_exact: its_sides.id == caption.id }
 }

@@ -105,6 +105,21 @@ test "a ruling doesn't join two cases that the list has parted since" {
   })
 }
 
+test "a case whose ruling has lapsed is referred again, if two other judges have its dispute" {
+  with_server(() => {
+    court = open_court_with_counsel()
+    _ = court.file_for("a", "Bank v Ann & MERS")
+    _ = court.file_for("b", "Bank v Bo")
+    _ = court.file_for("c", "Bank v Cy")
+    joined = court.file("Bank v Bo & Cy & MERS")
+    pass_a_day()
+    expect court.rule_on(joined, 1).status() == 200
+    court.list_formal(["MERS"])
+    pass_a_day()
+    expect court.outcome_of(joined) == "referred [2,3]"
+  })
+}
+
 test "a ruling that has lapsed doesn't count against a related_to, and still counts for one" {
   (plaintiffs, chosen, outcome) =
     each(("Bank & Flo", 2, "related 1"), ("Bank", 2, "referred [1]"), ("Bank", 1, "related 1"))

@@ -7,14 +7,18 @@ pub data Precedent { case: Int, judge: Text, is_withdrawn: Bool, is_exact: Bool 
 // `ask` has an earlier case for each of the judges that the registrar has to choose between.
 pub type Route = follow(Precedent) | ask(List<Int>) | draw
 
-// `chosen` is the earlier case that the registrar picked, if they've been asked.
-pub fn route(earlier: [Precedent], eligible: Set<Text>, chosen: Int? = none) -> Route {
-  claim if result is :follow(followed) { earlier.has(followed) and eligible.has(followed.judge) }
+// `chosen` is the earlier case that the registrar picked, if they've been asked. It only settles a
+// choice between judges, and needn't be among `earlier`.
+pub fn route(earlier: [Precedent], eligible: Set<Text>, chosen: Precedent? = none) -> Route {
+  claim if result is :follow(followed) {
+    (earlier.has(followed) or chosen == followed) and eligible.has(followed.judge)
+  }
 
   // A refiled case goes to the first of its judges who isn't disqualified.
   claim every original in earlier {
     if original.is_exact and original.is_withdrawn and eligible.has(original.judge) {
       result is :follow(followed)
+        and earlier.has(followed)
         and followed.is_exact
         and followed.is_withdrawn
         and followed.case <= original.case
@@ -25,7 +29,7 @@ pub fn route(earlier: [Precedent], eligible: Set<Text>, chosen: Int? = none) -> 
   claim (result is :draw) == every each in earlier { not eligible.has(each.judge) }
 
   // Adding or dropping parties never takes a case from one earlier judge to another by itself.
-  claim if result is :follow(followed) and not followed.is_exact and chosen != followed.case {
+  claim if result is :follow(followed) and not followed.is_exact and chosen != followed {
     every each in earlier { each.judge == followed.judge or not eligible.has(each.judge) }
   }
 
@@ -41,7 +45,7 @@ pub fn route(earlier: [Precedent], eligible: Set<Text>, chosen: Int? = none) -> 
   open = earlier.filter(each => eligible.has(each.judge))
   closest = open.min_by(each => each.distance()) else return :draw
   if closest.is_exact or open.all(each => each.judge == closest.judge) { return :follow(closest) }
-  if open.first_where(each => chosen == each.case) is some(picked) { return :follow(picked) }
+  if chosen is some(picked) and eligible.has(picked.judge) { return :follow(picked) }
 
   :ask(closest_of_each_judge(open))
 }

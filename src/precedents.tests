@@ -24,8 +24,11 @@ test "a refiled case goes to the first of its judges who is eligible" {
 test "a case that joins two judges' disputes is put to the registrar" {
   earlier = [overlapping(4, "a"), overlapping(2, "b"), overlapping(1, "a")]
   expect route(earlier, only(["a", "b"])) == :ask([1, 2])
-  expect route(earlier, only(["a", "b"]), chosen: 2) == :follow(overlapping(2, "b"))
-  expect route(earlier, only(["a", "b"]), chosen: 3) == :ask([1, 2])
+  expect route(earlier, only(["a", "b"]), chosen: overlapping(2, "b"))
+    == :follow(overlapping(2, "b"))
+  expect route(earlier, only(["a", "b"]), chosen: overlapping(5, "b"))
+    == :follow(overlapping(5, "b"))
+  expect route(earlier, only(["a", "b"]), chosen: overlapping(3, "c")) == :ask([1, 2])
   expect route(earlier, only(["a"])) == :follow(overlapping(1, "a"))
 }
 
