@@ -5,11 +5,11 @@ import ./cases { Case }
 import ./dispute_record { agree_with_cases, is_original }
 import ./dispute_search
 import ./parties { Parties }
-import ./precedents { Precedent, Route }
+import ./precedents { Finding, Precedent }
 import ./state { State }
 
 // Says which earlier case this one follows, going by its parties.
-pub fn route(state: State, case: Case, caption: Caption, eligible: Set<Text>) -> Route {
+pub fn find_by_parties(state: State, case: Case, caption: Caption, eligible: Set<Text>) -> Finding {
   proved require caption.is_of(case.filing, state.formal_parties)
   claim if result is :follow(followed) { eligible.has(followed.judge) }
 
@@ -24,10 +24,10 @@ pub fn route(state: State, case: Case, caption: Caption, eligible: Set<Text>) ->
     }
   }
 
-  claim if result is :draw { dispute_search.is_new_to(state, case.filing, eligible) }
+  claim if result is :next_step { dispute_search.is_new_to(state, case.filing, eligible) }
 
   earlier = dispute_search.earlier_cases(state, case, caption)
-  precedents.route(earlier, eligible, chosen: chosen_by_ruling(state, case, caption))
+  precedents.choose(earlier, eligible, chosen: chosen_by_ruling(state, case, caption))
 }
 
 // Returns the case that the registrar last chose for this one to follow, if it still has a judge

@@ -4,12 +4,18 @@
 // An earlier case that shares a dispute with the new one. `is_exact` if it has just the same sides.
 pub data Precedent { case: Int, judge: Text, is_withdrawn: Bool, is_exact: Bool }
 
-// `ask` has an earlier case for each of the judges that the registrar has to choose between.
-pub type Route = follow(Precedent) | ask(List<Int>) | draw
+// What one of README.md's first three steps finds for a case.
+pub type Finding =
+  | follow(Precedent)
+  | refer(List<Int>)  // the earlier cases that the registrar is asked about
+  | next_step         // It found no eligible judge.
 
+// Takes step 1 if an earlier case has the same parties, and otherwise step 2. A referral has an
+// earlier case for each of the judges that the registrar has to choose between.
+//
 // `chosen` is the earlier case that the registrar picked, if they've been asked. It only settles a
 // choice between judges, and needn't be among `earlier`.
-pub fn route(earlier: [Precedent], eligible: Set<Text>, chosen: Precedent? = none) -> Route {
+pub fn choose(earlier: [Precedent], eligible: Set<Text>, chosen: Precedent? = none) -> Finding {
   claim if result is :follow(followed) {
     (earlier.has(followed) or chosen == followed) and eligible.has(followed.judge)
   }
@@ -26,7 +32,7 @@ pub fn route(earlier: [Precedent], eligible: Set<Text>, chosen: Precedent? = non
   }
 
   // Filing again never wins a fresh draw while an earlier judge could take the case.
-  claim (result is :draw) == every each in earlier { not eligible.has(each.judge) }
+  claim (result is :next_step) == every each in earlier { not eligible.has(each.judge) }
 
   // Adding or dropping parties never takes a case from one earlier judge to another by itself.
   claim if result is :follow(followed) and not followed.is_exact and chosen != followed {
@@ -34,7 +40,7 @@ pub fn route(earlier: [Precedent], eligible: Set<Text>, chosen: Precedent? = non
   }
 
   // The registrar is only asked if there's a choice.
-  claim if result is :ask(_) {
+  claim if result is :refer(_) {
     any one in earlier {
       any other in earlier {
         one.judge != other.judge and eligible.has(one.judge) and eligible.has(other.judge)
@@ -43,11 +49,11 @@ pub fn route(earlier: [Precedent], eligible: Set<Text>, chosen: Precedent? = non
   }
 
   open = earlier.filter(each => eligible.has(each.judge))
-  closest = open.min_by(each => each.distance()) else return :draw
+  closest = open.min_by(each => each.distance()) else return :next_step
   if closest.is_exact or open.all(each => each.judge == closest.judge) { return :follow(closest) }
   if chosen is some(picked) and eligible.has(picked.judge) { return :follow(picked) }
 
-  :ask(closest_of_each_judge(open))
+  :refer(closest_of_each_judge(open))
 }
 
 fn Precedent.distance(self) -> (Int, Int, Int) {

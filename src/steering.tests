@@ -8,7 +8,7 @@ import ./dispute_search
 import ./disputes
 import ./formal_parties { FormalParties }
 import ./names { Name }
-import ./precedents { Precedent, Route }
+import ./precedents { Finding, Precedent }
 import ./relations
 import ./stamp { Stamp }
 import ./state { State }
@@ -70,10 +70,15 @@ fn court_with(docket: [Dealt], listed: [Party] = []) -> State {
 }
 
 // Steps 1 to 3, as a closing takes them.
-fn route_of(state: State, case: Case, barred: Seat?) -> Route {
+fn finding_for(state: State, case: Case, barred: Seat?) -> Finding {
   eligible: Set<Text> = Set.of(Seat.all.filter(seat => barred != seat).map(seat => "{seat.name}"))
-  by_parties = disputes.route(state, case, Caption(case.filing, state.formal_parties), eligible)
-  if by_parties is :draw { relations.route(state, case, eligible) } else { by_parties }
+  by_parties =
+    disputes.find_by_parties(state, case, Caption(case.filing, state.formal_parties), eligible)
+  if by_parties is :next_step {
+    relations.find_by_relation(state, case, eligible)
+  } else {
+    by_parties
+  }
 }
 
 test "no two choices of related_to follow different judges" (
@@ -86,7 +91,7 @@ test "no two choices of related_to follow different judges" (
   var case = suit.case(), followed = Set<Text>()
   for number in 1..=docket.size {
     case.filing.related_to = number
-    if route_of(state, case, barred) is :follow(earlier) { followed.add(earlier.judge) }
+    if finding_for(state, case, barred) is :follow(earlier) { followed.add(earlier.judge) }
   }
 
   expect followed.size <= 1
@@ -111,7 +116,7 @@ test "each of a judge's cases is found by its own names, whatever came before or
 
   state = court_with(docket)
   is_known = earlier.any(((name, _)) => name.matches(party))
-  expect (route_of(state, against_eve(party).case(), none) is :follow(_)) == is_known
+  expect (finding_for(state, against_eve(party).case(), none) is :follow(_)) == is_known
   if party is not :eve {
     expect (dispute_search.only_judge(state, names.keys([party.typed])) == "a") == is_known
   }
@@ -163,8 +168,9 @@ test "whatever is listed, a withdrawn case that's respelled, cut or added to ret
   suit = Suit { plaintiffs: plaintiffs.0, defendants: defendants.0 }
   original = Dealt { suit, judge: :a, is_withdrawn: true }
   again = new_case(plaintiffs.0.refiled(plaintiffs.1), defendants.0.refiled(defendants.1))
-  expect route_of(court_with([original], listed), again, none) is :follow(Precedent { case: 1, .. })
+  expect finding_for(court_with([original], listed), again, none)
+    is :follow(Precedent { case: 1, .. })
 
   // Other judges may have had the dispute too, but that never wins a fresh draw.
-  expect route_of(court_with(others + [original], listed), again, none) is not :draw
+  expect finding_for(court_with(others + [original], listed), again, none) is not :next_step
 }
