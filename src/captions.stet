@@ -3,7 +3,8 @@
 // that the side has no unlisted name.
 import ./cases { Filing }
 import ./formal_parties { FormalParties }
-import ./parties { Parties, Party }
+import ./names { Keys }
+import ./parties { Parties }
 
 // The keys of all of a side's names, and those of just its principals.
 pub data Side { keys: Set<Text>, principals: Set<Text> }
@@ -20,24 +21,24 @@ pub spec fn Caption.is_of(self, filing: Filing, formal: Frozen<FormalParties>) -
   Caption(filing, formal) returns _ and identical(self, Caption(filing, formal))
 }
 
-fn Side.new(names: [Party], formal: FormalParties) -> Side {
-  claim every key: Text { result.keys.has(key) == is_on(names, key) }
+fn Side.new(side: [Keys], formal: FormalParties) -> Side {
+  claim every key: Text { result.keys.has(key) == is_on(side, key) }
   claim every key: Text {
-    result.principals.has(key) == is_principal(names, key, formal)
+    result.principals.has(key) == is_principal(side, key, formal)
   }
 
-  unlisted = names.filter(party => not formal.has(party))
+  unlisted = side.filter(party => not formal.has(party))
   Side {
-    keys: parties.keys_of(names),
-    principals: parties.keys_of(if unlisted.is_empty() { names } else { unlisted[..] }),
+    keys: parties.keys_on(side),
+    principals: parties.keys_on(if unlisted.is_empty() { side } else { unlisted[..] }),
   }
 }
 
-spec fn is_on(side: [Party], key: Text) -> Bool {
+spec fn is_on(side: [Keys], key: Text) -> Bool {
   any party in side { party.has(key) }
 }
 
-spec fn is_principal(side: [Party], key: Text, formal: FormalParties) -> Bool {
+spec fn is_principal(side: [Keys], key: Text, formal: FormalParties) -> Bool {
   any party in side {
     party.has(key) and (not formal.has(party) or every each in side { formal.has(each) })
   }
@@ -73,14 +74,14 @@ spec fn Caption.is_shared(
   self,
   key: Text,
   side: Side,
-  earlier: [Party],
+  earlier: [Keys],
   is_withdrawn: Bool,
 ) -> Bool {
   (is_ours, is_theirs) = (side.principals.has(key), is_principal(earlier, key, @formal))
   is_on(earlier, key) and ((is_ours and is_theirs) or (is_withdrawn and (is_ours or is_theirs)))
 }
 
-spec fn Side.has_all_of(self, earlier: [Party]) -> Bool {
+spec fn Side.has_all_of(self, earlier: [Keys]) -> Bool {
   not earlier.is_empty() and every party in earlier {
     any key in party { @keys.has(key) }
   }
@@ -88,7 +89,7 @@ spec fn Side.has_all_of(self, earlier: [Party]) -> Bool {
 
 // The party has to be a principal in both cases. In one is enough if the earlier case is withdrawn,
 // or adding a party beside a listed name, or dropping one, would win a fresh draw.
-fn Caption.shares_a_party(self, side: Side, earlier: [Party], is_withdrawn: Bool) -> Bool {
+fn Caption.shares_a_party(self, side: Side, earlier: [Keys], is_withdrawn: Bool) -> Bool {
   claim result == any key in side.keys { @is_shared(key, side, earlier, is_withdrawn) }
 
   are_all_listed = earlier.all(party => @formal.has(party))

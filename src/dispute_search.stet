@@ -2,6 +2,7 @@
 import ./captions { Caption }
 import ./cases { Case, Filing }
 import ./dispute_record { agree_with_cases, is_original, judge_in, key_for, parties_id_in }
+import ./names { Keys }
 import ./parties { Parties }
 import ./party_search
 import ./precedents { Precedent }
@@ -108,7 +109,7 @@ fn precedent_from(key: DisputeKey, dispute: Dispute, caption: Caption) -> Preced
 
 // Returns the judge of all of a party's cases, under any of its name's keys. It's none if the party
 // has had no judge, or several.
-pub fn only_judge(state: State, keys: [Text]) -> Text? {
+pub fn only_judge(state: State, keys: Keys) -> Text? {
   var only: Text? = none
   for key in keys {
     for row in state.disputes.all_with_key(it => it.party, key) {

@@ -1,7 +1,7 @@
 // The names that captions carry as a formality, such as "United States" in a foreclosure. A name
 // can't show that it's one, so the registrar lists them.
 import server/store
-import ./names { Name }
+import ./names { Keys, Name }
 
 // `names` is as they were typed.
 pub data FormalParties { names: Set<Text> = Set(), keys: Set<Text> = Set() }
@@ -22,5 +22,5 @@ pub fn FormalParties.new(listed: [Name]) -> FormalParties {
   FormalParties { names: Set.of(names.without_repeats(listed)), keys: Set.of(names.keys(listed)) }
 }
 
-// `name_keys` is the keys of one name, which is listed if it matches any name on the list.
-pub fn FormalParties.has(self, name_keys: [Text]) -> Bool { name_keys.any(key => @keys.has(key)) }
+// A name is listed if it matches any name on the list.
+pub fn FormalParties.has(self, name_keys: Keys) -> Bool { name_keys.any(key => @keys.has(key)) }

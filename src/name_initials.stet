@@ -17,8 +17,9 @@ fn Gap.before(words: [Str], at: Int) -> Gap? {
 // Each guess is another copy of the name, and the largest filing has to be dealt in one change.
 const bytes_for_guesses = 400
 
-// Returns what `plain` did, and then the same with its initials closed up. A word of one letter
-// looks like an initial, as in "Plan B L L C", so this also guesses that any one gap ends a word.
+// Returns the spacings of what `plain` returned, best first: as typed, and then with its initials
+// closed up. A word of one letter looks like an initial, as in "Plan B L L C", so this also guesses
+// that any one gap ends a word.
 fn spacings(take text: Text) -> List<Text> {
   words = text.words().list()
   var gaps = List<Gap>()

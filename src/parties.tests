@@ -32,10 +32,10 @@ fn Side.typed(self) -> List<Text> { @placeholders.map(it => it.typed()) + @real(
 test "placeholders beside a real name don't change a case's parties" (one: Side, other: Side) {
   expect sides(one.typed(), other.typed()) == sides(one.real(), other.real())
   expect sides(one.typed(), []) == sides(one.real(), [])
-  expect keys_of(sides(one.typed(), other.typed()).one_side) == Set.of(names.keys(one.real()))
+  expect keys_on(sides(one.typed(), other.typed()).one_side) == Set.of(names.keys(one.real()))
 }
 
 test "a side that has only placeholders keeps them all" (unnamed: List<Placeholder>) {
   typed = unnamed.map(it => it.typed())
-  expect keys_of(sides(typed, ["Acme"]).one_side) == Set.of(names.keys(typed))
+  expect keys_on(sides(typed, ["Acme"]).one_side) == Set.of(names.keys(typed))
 }

@@ -2,7 +2,7 @@
 // trust, a typist could pick any judge by naming one of their cases.
 import ./cases { Case, Filing }
 import ./dispute_search
-import ./names
+import ./names { Keys }
 import ./parties { Parties }
 import ./precedents { Finding, Precedent }
 import ./state { State }
@@ -59,15 +59,15 @@ pub fn find_by_relation(state: State, case: Case, eligible: Set<Text>) -> Findin
 }
 
 // A party who points to a judge, by its name's keys.
-data Lead { keys: List<Text>, judge: Text }
+data Lead { keys: Keys, judge: Text }
 
 // A party points to a judge if it has only ever had that one, unless it's a placeholder or is
 // listed as a formal party.
 fn leads(state: State, parties: [Text]) -> List<Lead> {
   parties.filter_map(party => {
-    keys = names.Keys(party)
-    if keys.is_placeholder() or state.formal_parties.has(keys.all) { return none }
-    Lead { judge: try dispute_search.only_judge(state, keys.all), keys: keys.all }
+    keys = names.keys_of(party)
+    if names.is_placeholder(keys) or state.formal_parties.has(keys) { return none }
+    Lead { judge: try dispute_search.only_judge(state, keys), keys }
   })
 }
 

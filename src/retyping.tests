@@ -110,7 +110,7 @@ test "with spaces between any of its initials, a name matches all that it did" (
   name: Lettered,
   spaces: u8,
 ) {
-  expect Set.of(names.keys([name.typed(spaces)])).has_all(Set.of(names.keys([name.typed(0)])))
+  expect Set.of(names.keys_of(name.typed(spaces))).has_all(Set.of(names.keys_of(name.typed(0))))
   expect_one_party(name.typed(0), name.typed(spaces))
 }
 

@@ -118,7 +118,7 @@ test "each of a judge's cases is found by its own names, whatever came before or
   is_known = earlier.any(((name, _)) => name.matches(party))
   expect (finding_for(state, against_eve(party).case(), none) is :follow(_)) == is_known
   if party is not :eve {
-    expect (dispute_search.only_judge(state, names.keys([party.typed])) == "a") == is_known
+    expect (dispute_search.only_judge(state, names.keys_of(party.typed)) == "a") == is_known
   }
 }
 
