@@ -1,8 +1,8 @@
 import time
 import server/scenarios
-import ./cases { Case, Filing }
+import ./cases { Case }
+import ./samples { today, waiting_case }
 import ./scenes { open_court, pass_a_day, with_server }
-import ./stamp { Stamp }
 import ./state { Entry }
 
 test "an auditor replays a finished deck, and sees only the commitment of an open one"
@@ -34,17 +34,8 @@ test "an auditor replays a finished deck, and sees only the commitment of an ope
   })
 }
 
-const today = time.date(Moment.epoch())
-
 fn add_drawn(edit state: State, number: Int, drawn: Drawn, conflicted: [Text], case_type: Str) {
-  state.cases.put(number, Case {
-    filing: Filing { case_type, plaintiffs: ["Ann"], defendants: [], lawyers: [] },
-    typist_id: "tia",
-    entered: Stamp { by: "tia", at: Moment.epoch() },
-    day: today,
-    outcome: :drawn(drawn),
-  })
-
+  state.cases.put(number, Case { ..waiting_case(["Ann"], [], case_type), outcome: :drawn(drawn) })
   state.lists.put((today, number), Entry { outcome: :drawn(drawn), conflicted })
 }
 

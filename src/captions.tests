@@ -1,6 +1,4 @@
-fn filing(plaintiffs: [Text], defendants: [Text]) -> Filing {
-  Filing { case_type: "civil", plaintiffs, defendants, lawyers: [] }
-}
+import ./samples { filing }
 
 fn is_one_dispute(new: Filing, earlier: Filing) -> Bool {
   Caption(new, Frozen.of(FormalParties {})).shares_a_dispute(Parties(earlier), is_withdrawn: false)

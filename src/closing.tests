@@ -109,7 +109,7 @@ test "spelling out a company's name doesn't hide a conflict" {
     court.set_judge("b", "full", ["Acme Incorporated"])
     number = court.file("Ann Lee v Acme Corporation")
     pass_a_day()
-    expect court.registrar.get("/lists/2027-03-01").json_at("items.0.conflicted") == `["a","b"]`
+    expect court.conflicted_in(number) == ["a", "b"]
     expect court.outcome_of(number) == "drawn" and court.judge_of(number) == "c"
   })
 }
@@ -130,12 +130,21 @@ test "a case that's withdrawn twice at once gives back just the turn that it too
 
     expect statuses.sorted() == [200, 409]
     pass_a_day()
-    for (duty, caption) in [("half", "Bo v Cy"), ("on_leave", "Di v Ed")] {
-      court.set_judge("c", duty)
-      _ = court.file(caption)
-      pass_a_day()
-    }
+    expect court.second_deck_with("c", "half") == `{"a":14,"b":16,"c":4}`
+  })
+}
 
-    expect court.auditor.get("/decks/civil/2").json_at("counts") == `{"a":14,"b":16,"c":4}`
+// The first deck gives a and b 8 turns each, and adding c starts a second one with another round.
+test "a related case takes one of its judge's turns, and withdrawing it gives that back" {
+  with_server(() => {
+    court = open_court(["a"])
+    court.set_judge("b", "full", ["Ann"])
+    for _ in 0..7 { _ = court.file("Ann v Acme") }
+
+    pass_a_day()
+    for number in 5..=7 { court.withdraw(number) }
+
+    // Judge a has four live cases, and b has none, however many of their cards were skipped.
+    expect court.second_deck_with("c", "half") == `{"a":12,"b":16,"c":4}`
   })
 }

@@ -68,8 +68,7 @@ test "a closing uses the list as it then stands, and a listed name still bars a 
     court.list_formal(["UNITED STATES"])
     pass_a_day()
     expect court.outcomes_of([1, 2, 3]) == ["drawn", "drawn", "drawn"]
-    list = court.registrar.get("/lists/2027-03-01")
-    for at in 0..3 { expect list.json_at("items.{at}.conflicted") == `["a"]` }
+    for number in 1..=3 { expect court.conflicted_in(number) == ["a"] }
 
     court.list_formal([])
     _ = court.file("County v Cy Fox & United States")

@@ -393,24 +393,3 @@ test "any history of a few parties, some of them listed, keeps them too" (
       + cases.first_items(12).flat_map(case => case.steps())
   )
 }
-
-// The first deck gives a and b 8 turns each, and adding c starts a second one with another round.
-test "a related case takes one of its judge's turns, and withdrawing it gives that back" {
-  with_server(() => {
-    court = open_court(["a"])
-    court.set_judge("b", "full", ["Ann"])
-    for _ in 0..7 { _ = court.file("Ann v Acme") }
-
-    pass_a_day()
-    for number in 5..=7 { court.withdraw(number) }
-
-    for (duty, caption) in [("half", "Bo v Cy"), ("on_leave", "Di v Ed")] {
-      court.set_judge("c", duty)
-      _ = court.file(caption)
-      pass_a_day()
-    }
-
-    // Judge a has four live cases, and b has none, however many of their cards were skipped.
-    expect court.auditor.get("/decks/civil/2").json_at("counts") == `{"a":12,"b":16,"c":4}`
-  })
-}

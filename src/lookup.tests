@@ -106,12 +106,10 @@ test "a name finds just the cases that it bars a judge from as a conflict" {
     }
 
     pass_a_day()
-    list = json.parse(court.auditor.get("/lists/2027-03-01").body)
+    numbers = List.filled_by(spellings.size, at => at + 1)
+    conflicted = numbers.map(number => court.conflicted_in(number))
     for at, name in spellings {
-      barred_from = list.at("items")
-        .items()
-        .filter(line => line.at("conflicted").decode<List<Text>>().has("j{at}"))
-        .map(line => line.at("number").int())
+      barred_from = numbers.filter(number => conflicted[number - 1].has("j{at}"))
       expect barred_from.has(at + 1) and court.look_up(name) == barred_from
     }
   })

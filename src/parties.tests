@@ -1,5 +1,7 @@
+import ./samples
+
 fn sides(plaintiffs: [Text], defendants: [Text]) -> Parties {
-  Parties(Filing { case_type: "civil", plaintiffs, defendants, lawyers: [] })
+  Parties(samples.filing(plaintiffs, defendants))
 }
 
 test "the same sides have the same id, however they're typed" {

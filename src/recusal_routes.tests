@@ -39,11 +39,8 @@ fn close_first_day(court: Court) {
 // Returns who is `recused` and `conflicted` on the case's last line, such as `["a"] ["a","b"]`.
 // It has "-" for a `recused` that's left out.
 fn kept_from(court: Court, number: Int) -> Text {
-  day = court.auditor.get("/cases/{number}").text_at("day")
-  list = json.parse(court.auditor.get("/lists/{day}").body)
-  line = list.at("items").items().first_where(it => it.at("number").int() == number)
-    else panic("the case is on its day's list")
-  "{line.get("recused")?.json() else "-"} {line.at("conflicted").json()}"
+  line = court.line_of(number)
+  "{line.root().get("recused")?.json() else "-"} {line.at("conflicted").json()}"
 }
 
 test "a recused case waits for the next closing, which deals it to another judge" {
@@ -147,13 +144,7 @@ test "two recusals and a withdrawal at the same time give back just the turn tha
     expect statuses.sorted() is [200, 200, 409] | [200, 409, 409] and statuses[0] == 200
     expect court.auditor.get("/recusals").int_at("items.size")
       == statuses.count(it => it == 200) - 1
-    for (duty, caption) in [("half", "Bo v Cy"), ("on_leave", "Di v Ed")] {
-      court.set_judge("c", duty)
-      _ = court.file(caption)
-      pass_a_day()
-    }
-
-    expect court.auditor.get("/decks/civil/2").json_at("counts") == `{"a":14,"b":16,"c":4}`
+    expect court.second_deck_with("c", "half") == `{"a":14,"b":16,"c":4}`
   })
 }
 
@@ -244,17 +235,10 @@ test "withdrawing a recused case doesn't lift the recusal, or give its turn back
     _ = court.file("Ann v Bo & Cy")
     pass_a_day()
     expect court.outcome_of(1) == "withdrawn" and kept_from(court, 1) == `["a"] ["a"]`
-    expect court.registrar.get("/lists/2027-03-02").text_at("items.1.outcome.reason")
-      == "no_eligible_judge"
+    expect court.reason_for(2) == "no_eligible_judge"
 
     // Judge a is owed the first deck's 8 turns again, so the second has just that many cards.
-    for (duty, caption) in [("on_leave", "Di v Ed"), ("full", "Flo v Gus")] {
-      court.set_judge("b", duty)
-      _ = court.file(caption)
-      pass_a_day()
-    }
-
-    expect court.auditor.get("/decks/civil/2").json_at("counts") == `{"a":8}`
+    expect court.second_deck_with("b", "on_leave") == `{"a":8}`
   })
 }
 

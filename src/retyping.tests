@@ -7,6 +7,7 @@ import ./formal_parties { FormalParties }
 import ./judges { Judge }
 import ./names
 import ./parties { Parties }
+import ./samples
 import ./scenes { open_court, open_court_with_counsel, pass_a_day, with_server }
 
 with scenarios
@@ -42,9 +43,7 @@ fn Piece.typed(self, how: Typing, unmarked: Str) -> Text {
 
 type Pieces = List<Piece> where 1 <= it.size <= 8
 
-fn against(defendant: Text) -> Filing {
-  Filing { case_type: "civil", plaintiffs: ["Ann"], defendants: [defendant], lawyers: [] }
-}
+fn against(defendant: Text) -> Filing { samples.filing(["Ann"], [defendant]) }
 
 fn expect_one_party(first: Text, second: Text) {
   expect not Judge("A", :full, [first]).is_eligible(against(second).involved())
@@ -136,10 +135,9 @@ fn expect_matched(pairs: [(Str, Str)]) {
     }
 
     pass_a_day()
-    list = court.registrar.get("/lists/2027-03-02")
-    for at in 0..pairs.size {
-      expect list.json_at("items.{at}.conflicted") == `["b"]`
-      expect court.outcome_of(pairs.size + at + 1) == "refiled {at + 1}"
+    for original in 1..=pairs.size {
+      expect court.conflicted_in(pairs.size + original) == ["b"]
+      expect court.outcome_of(pairs.size + original) == "refiled {original}"
     }
   })
 }
@@ -250,10 +248,9 @@ test "a trademark sign doesn't hide a conflict or a lookup's cases, but the lett
     for caption in ["Ann v Acme™", "Bo v Acme TM"] { _ = court.file(caption) }
 
     pass_a_day()
-    list = court.registrar.get("/lists/2027-03-01")
-    expect list.json_at("items.0.conflicted") == `["a","b"]`
+    expect court.conflicted_in(1) == ["a", "b"]
     expect court.outcome_of(1) == "drawn" and court.judge_of(1) == "c"
-    expect list.json_at("items.1.conflicted") == "[]"
+    expect court.conflicted_in(2) == []
     expect court.look_up("Acme®") == [1]
   })
 }

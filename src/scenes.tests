@@ -180,6 +180,19 @@ pub fn Court.file_before(self, judge: Str, others: [Str], caption: Str) -> Int {
   number
 }
 
+// Returns each judge's number of cards in the second civil deck, which shows the turns that they
+// were owed. The judge's duty has to differ from the first deck's, so that the next case starts
+// another. A deck is only shown once it's finished, so this then changes the roster again.
+pub fn Court.second_deck_with(self, judge: Str, duty: Str) -> Text {
+  @set_judge(judge, duty)
+  _ = @file("Uma v Val")
+  pass_a_day()
+  @set_judge("newcomer", "full")
+  _ = @file("Wes v Xia")
+  pass_a_day()
+  @auditor.get("/decks/civil/2").json_at("counts")
+}
+
 // Sets up judges a, b and c. Each has a conflict with the other two's lawyers, so a case that has
 // "Counsel a" can only go to a.
 pub fn open_court_with_counsel() -> Court {

@@ -1,9 +1,7 @@
 // These tests break each rule in `State.rules` on purpose. The routes never do, so nothing else
 // would notice if a rule were weakened or removed.
 import ./dispute_record
-
-const signed = Stamp { by: "reg", at: Moment.epoch() }
-const today = Date { year: 1970, month: 1, day: 1 }
+import ./samples { signed, today, waiting_case }
 
 fn put_judge(edit state: State, id: Str, judge: Judge) {
   state.judges.put(id, judge)
@@ -34,10 +32,7 @@ fn deal(edit state: State, shares: Map<Text, dealer.Share>) {
   state.edit_dealer("civil", it => it.refund("a"))
 }
 
-fn sample_case() -> Case {
-  filing = cases.Filing { case_type: "civil", plaintiffs: ["Ann"], defendants: ["Bo"], lawyers: [] }
-  Case { filing, typist_id: "tia", entered: signed, day: today }
-}
+fn sample_case() -> Case { waiting_case(["Ann"], ["Bo"]) }
 
 fn drawn_to(judge: Str) -> Outcome { :drawn(cases.Drawn { judge, deck: 1, skipped: [] }) }
 

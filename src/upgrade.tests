@@ -99,7 +99,7 @@ test "cases and conflicts that were saved earlier are compared by today's rules"
     pass_a_day()
     expect [3, 4, 5, 6, 7].map(number => court.outcome_of(number))
       == ["refiled 1", "drawn", "related 2", "drawn", "drawn"]
-    expect court.registrar.get("/lists/2027-03-01").json_at("items.3.conflicted") == `["a"]`
+    expect court.conflicted_in(6) == ["a"]
     expect court.registrar.get("/lists/2027-01-07").body == first_list
   })
 }
@@ -115,8 +115,7 @@ test "names that were saved earlier match without their marks and accents" {
 
     pass_a_day()
     expect court.outcome_of(3) == "refiled 1" and court.outcome_of(4) == "refiled 2"
-    list = court.registrar.get("/lists/2027-03-01")
-    for at in [2, 3] { expect list.json_at("items.{at}.conflicted") == `["a"]` }
+    for number in [5, 6] { expect court.conflicted_in(number) == ["a"] }
   })
 }
 
@@ -136,14 +135,14 @@ test "names that were saved earlier match whatever their initials' spaces and tr
 
     pass_a_day()
     expect court.outcome_of(4) == "refiled 1" and court.outcome_of(5) == "refiled 2"
-    expect court.registrar.get("/lists/2027-03-01").json_at("items.2.conflicted") == `["a"]`
+    expect court.conflicted_in(6) == ["a"]
     replay = court.auditor.get("/decks/civil/1")
     expect replay.json_at("matches") == "true" and replay.text_at("commitment") == open_commitment
     expect court.recuse("a", [3]).status() == 200
   })
 }
 
-test "so do those in earlier recusals, conflicts and formal parties, even if they're only a sign" {
+test "saved recusals, conflicts and formal parties go by today's rules for initials and signs" {
   with_old_data(recused_and_listed, () => {
     start([])
     court = hire_new_staff()
@@ -154,9 +153,9 @@ test "so do those in earlier recusals, conflicts and formal parties, even if the
 
     foreclosure = court.file("Bank v Flo & MERS & Macy's")
     pass_a_day()
-    expect court.registrar.get("/lists/2027-01-08").json_at("items.2.conflicted") == `["a","b"]`
-    list = court.registrar.get("/lists/2027-03-01")
-    expect [0, 1, 2].map(at => list.json_at("items.{at}.conflicted")) == [`["a"]`, `["a"]`, `["b"]`]
+    expect court.conflicted_in(3) == ["a", "b"] and court.conflicted_in(7) == ["b"]
+    for number in [5, 6] { expect court.conflicted_in(number) == ["a"] }
+
     expect court.outcome_of(foreclosure) == "drawn"
   })
 }
