@@ -7,8 +7,9 @@ import server/verbs { Verbs }
 import ./access { Auditor }
 import ./cases { Case, Drawn, Outcome }
 import ./deck { Draw, FinishedDeck }
+import ./labels { Slug }
 import ./paging { PageQuery }
-import ./state { database, Slug, State }
+import ./state { database, State }
 
 pub fn add_routes(edit router: http.Router<Text>) {
   router.read("GET /decks/:case_type", list)

@@ -4,7 +4,8 @@ import json { Json }
 import server/http { Request, Response, SignedIn }
 import server/verbs { Verbs }
 import ./access { Registrar }
-import ./state { database, CaseType, Slug, State, Title }
+import ./labels { Slug, Title }
+import ./state { database, CaseType, State }
 
 const max_case_types = 200
 

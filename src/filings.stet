@@ -8,11 +8,13 @@ import server/verbs { Verbs }
 import ./access { Typist }
 import ./cases { Case, Filing }
 import ./dispute_record
+import ./labels { Slug }
 import ./names { Name }
+import ./next_closing
 import ./recusal_record
 import ./schedule { Schedule }
 import ./stamp { Stamp }
-import ./state { database, Slug, State }
+import ./state { database, State }
 
 const max_daily_filings_per_typist = 5_000
 
@@ -66,7 +68,7 @@ fn enter(typist: Typist, request: Request, form: FilingForm) -> Response {
       fail error.bad_request(code: "unknown_related_case")
     }
 
-    day = state.book_next_closing(settings.Given<Schedule>.get(), tx.now)
+    day = next_closing.book(edit state, settings.Given<Schedule>.get(), tx.now)
     if state.cases.count_by(it => it.entered_by, (tx.user_id, day))
         >= max_daily_filings_per_typist {
       fail error.conflict(code: "too_many_filings")

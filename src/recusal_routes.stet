@@ -10,11 +10,13 @@ import ./access { Overseer, Registrar }
 import ./captions { Caption }
 import ./cases { Case, Filing }
 import ./dispute_record
+import ./labels { Slug }
+import ./next_closing
 import ./paging { Page, PageQuery }
 import ./recusal_record
 import ./schedule { Schedule }
 import ./stamp { Stamp }
-import ./state { database, Recusal, Slug, State, no_turn_is_lost }
+import ./state { database, Recusal, State, no_turn_is_lost }
 
 pub fn add_routes(edit router: http.Router<Text>) {
   router.read("GET /judges/:id/cases", list_cases)
@@ -78,7 +80,7 @@ pub fn accept(edit state: State, recusal: Recusal, hours: Schedule) -> Date {
 
   if not are_theirs { fail error.conflict(code: "not_their_case") }
 
-  state.book_next_closing(hours, recusal.made.at)
+  next_closing.book(edit state, hours, recusal.made.at)
 }
 
 fn carry_out(edit state: State, recusal: Recusal, day: Date) {

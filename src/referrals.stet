@@ -8,6 +8,7 @@ import server/http { Request, Response }
 import server/verbs { Verbs }
 import ./access { Overseer, Registrar }
 import ./cases { Filing, Referral, Ruling }
+import ./next_closing
 import ./paging { Page, PageQuery }
 import ./schedule { Schedule }
 import ./stamp { Stamp }
@@ -49,7 +50,7 @@ fn rule_on(registrar: Registrar, request: Request, number: Int, form: RulingForm
     }
 
     case.rulings.push(Ruling { referral, follows, made: Stamp(tx) })
-    case.day = state.book_next_closing(settings.Given<Schedule>.get(), tx.now)
+    case.day = next_closing.book(edit state, settings.Given<Schedule>.get(), tx.now)
     case.outcome = none
     state.cases.put(number, case)
     http.json_of(200, Resubmitted { number, day: case.day })

@@ -7,10 +7,11 @@ import server/verbs { Verbs }
 import ./access { Overseer, Registrar }
 import ./formal_parties { FormalParties }
 import ./judges { Duty, Judge }
+import ./labels { Slug }
 import ./names { Name }
 import ./paging { Page, PageQuery }
 import ./stamp { Stamp }
-import ./state { database, Slug, State }
+import ./state { database, State }
 
 const max_judges = 300
 

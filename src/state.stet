@@ -12,20 +12,11 @@ import ./deck { FinishedDeck }
 import ./dispute_record
 import ./formal_parties { FormalParties }
 import ./judges { Judge }
+import ./labels { Title }
 import ./parties { Parties }
 import ./party_search { PartyRow, PartyTable }
 import ./recusal_record
-import ./schedule { Schedule }
 import ./stamp { Stamp }
-
-// A name that fits in a path, such as "small-claims".
-pub type Slug = Text where is_slug(it), "must be 1 to 40 lower-case letters, digits or hyphens"
-
-fn is_slug(text: Str) -> Bool {
-  1 <= text.size <= 40 and text.bytes.all(byte => byte is 'a'..='z' | '0'..='9' | '-')
-}
-
-pub type Title = Text where 1 <= it.size <= 200
 
 pub data CaseType { title: Title }
 
@@ -194,33 +185,6 @@ pub const database = saved_state.Database<State>.new()
 
 pub fn State.record_edit(edit self, take edited: Edited, made: Stamp) {
   @roster_edits.insert(@roster_edits.size() + 1, RosterEdit { edited, made })
-}
-
-// Returns the first day that hasn't closed, and adds it if this is its first case.
-pub fn State.book_next_closing(edit self, hours: Schedule, now: Moment) -> Date {
-  claim @lists.count_under(result) == 0
-
-  date = first_open_day(@days, @lists, hours, now)
-  if not @days.has(date) { @days.insert(date, Day(hours.closing_on(date))) }
-  date
-}
-
-// This is given just two tables, so that secrecy.stet can tell that it reads no dealer.
-fn first_open_day(
-  days: store.Table<Date, Day, store.InMemory, DayIndexes>,
-  lists: store.Table<(Date, Int), Entry>,
-  hours: Schedule,
-  now: Moment,
-) -> Date {
-  var date = hours.date_at(now)
-  loop {
-    day = days.get(date) else Day(hours.closing_on(date))
-
-    // Once its first case is dealt, a day stays closed, even if the clock is set back.
-    if now < day.closes_at and lists.count_under(date) == 0 { return date }
-
-    date = date.plus_days(1) else panic("it's before the year 10000")
-  }
 }
 
 pub fn State.edit_dealer<T: Owned>(edit self, case_type: Str, change: fn(edit Dealer) -> T) -> T {
