@@ -203,7 +203,7 @@ fn deal_case(edit state: State, edit dealer: Dealer, roster: Map<Text, Judge>, n
     and is_paid_for(old dealer, dealer, outcome)
   claim if dispute_record.agree_with_cases(old state) { dispute_record.agree_with_cases(state) }
   claim if dispute_record.agree_with_cases(old state) {
-    state.cases.row(number) is some(case) and (old state).has_sent_back(case)
+    state.cases.row(number) is some(case) and (old state).returns_if_refiled(case)
   }
 
   var case = state.cases.get(number) else panic("a case that's waiting is there")

@@ -249,7 +249,7 @@ test "each role is refused the routes that aren't its job" {
   access_test.run(with_server, set_up_staff, [:shared("/*")])
 }
 
-// This fails if a request breaks a rule in state.stet, causes a panic or gets a 500.
+// This fails if a request breaks a rule in state_rules.stet, causes a panic or gets a 500.
 test "no sequence of requests breaks a rule" (seed: request_search.Seed) {
   set_time_limit(5m)
   request_search.run(with_server, seed, set_up_staff)

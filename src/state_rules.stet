@@ -1,298 +1,126 @@
-// The tests behind `State.rules`. Each compares the data before a change with the data after it.
+// The rules that every change to the stored data follows. Each is assured in one of three ways:
+// - A `keeps_rule` is checked on every save, and also proved of every route and job.
+// - A `guard_rule` is only checked. The checks for both kinds are in state_checks.stet.
+// - Those at the end are only proved, and are stated in state_proofs.stet and the two records.
 part of state
 
-import ./dispute_record
+pub State is saved_state.Stored {
+  keeps_members = true
 
-fn types_stay(before: State, after: State) -> Bool {
-  after.case_types.all_changes(before.case_types, (id, _, _) => after.case_types.has(id))
-}
+  // This runs after every change. If a rule is broken, nothing is saved.
+  fn rules(before: State, after: State, edit tx: Tx) {
+    // A new table won't compile until it's listed here. Give it a rule too.
+    State {
+      case_types: _,
+      judges: _,
+      formal_parties: _,
+      roster_edits: _,
+      cases: _,
+      recusals: _,
+      days: _,
+      lists: _,
+      disputes: _,
+      dispute_keys: _,
+      recused: _,
+      are_records_complete: _,
+      dealers: _,
+      finished_decks: _,
+    } = after
 
-fn edits_are_recorded(before: State, after: State) -> Bool {
-  after.judges.all_changes(before.judges, (id, _, judge) => {
-    after.roster_edits.get(before.roster_edits.size() + 1) is some(record)
-      and record.edited is :judge(recorded_id, recorded)
-      and recorded_id == id
-      and judge == some(recorded)
-  })
-}
+    kept_types = tx.keeps_rule("a case type is never removed", types_stay(before, after))
+    proved require kept_types
 
-fn formal_parties_are_recorded(before: State, after: State) -> Bool {
-  after.formal_parties == before.formal_parties
-    or (after.roster_edits.get(before.roster_edits.size() + 1) is some(record)
-      and record.edited is :formal_parties(recorded)
-      and recorded == after.formal_parties.names)
-}
+    kept_roster =
+      tx.keeps_rule("each edit of the roster is recorded", edits_are_recorded(before, after))
+    proved require kept_roster
 
-fn edits_stay(before: State, after: State) -> Bool {
-  after.roster_edits.all_old_rows(before.roster_edits, _ => false)
-}
+    kept_formal = tx.keeps_rule(
+      "each change of the formal parties is recorded",
+      formal_parties_are_recorded(before, after),
+    )
+    proved require kept_formal
 
-fn filings_stay(before: State, after: State) -> Bool {
-  after.cases.all_changes(before.cases, (_, earlier, later) => {
-    was = earlier else return true
-    later is some(case)
-      and (case.filing, case.typist_id, case.entered) == (was.filing, was.typist_id, was.entered)
-      and (was.withdrawn is none or case.withdrawn == was.withdrawn)
-  })
-}
+    kept_edits =
+      tx.keeps_rule("the record of the roster's edits never changes", edits_stay(before, after))
+    proved require kept_edits
 
-// Otherwise a refiling wouldn't be recognized.
-fn judges_are_remembered(before: State, after: State) -> Bool {
-  after.disputes.all_changes(before.disputes, (key, was, now) => {
-    (now is not none or after.dispute_keys.count_by(it => it.row, key) == 0)
-      and (now?.is_withdrawn == true or was?.is_withdrawn != true)
-  })
-    and after.dispute_keys.all_changes(before.dispute_keys, (number, _, key) => {
-      after.cases.read(
-        number,
-        case => case.judge() == key.map(it => copy dispute_record.judge_in(it)),
-      ) == true
-    })
-    and after.cases.all_changes(before.cases, (number, _, now) => {
-      case = now else return true
-      judge = case.judge() else return true
-      key = dispute_record.key_for(Parties(case.filing), judge)
-      after.dispute_keys.get(number) == key
-        and after.disputes.get(key) is some(dispute)
-        and (dispute.is_withdrawn or case.withdrawn is none)
-    })
-}
+    kept_filings = tx.keeps_rule(
+      "a filing or a withdrawal is never changed or removed",
+      filings_stay(before, after),
+    )
+    proved require kept_filings
 
-fn judges_stay(before: State, after: State) -> Bool {
-  recusal = after.recusals.get(before.recusals.size() + 1)
-  after.cases.all_changes(before.cases, (number, earlier, later) => {
-    was = earlier else return true
-    case = later else return false
-    if case.former_judges == was.former_judges {
-      return was.judge() is none or case.outcome == was.outcome
-    }
+    tx.guard_rule(
+      "the judge of a case's parties is never forgotten",
+      judges_are_remembered(before, after),
+    )
 
-    recusal is some(record)
-      and record.cases.has(number)
-      and was.charged_to() == record.judge
-      and was.assignment() is some(lost)
-      and case.former_judges == was.former_judges + [lost]
-      and case.outcome is none
-  })
-}
+    kept_judges =
+      tx.keeps_rule("a case loses its judge only by a recorded recusal", judges_stay(before, after))
+    proved require kept_judges
 
-fn recusals_stay(before: State, after: State) -> Bool {
-  after.recusals.all_old_rows(before.recusals, _ => false)
-}
+    kept_recusals = tx.keeps_rule("a recusal never changes", recusals_stay(before, after))
+    proved require kept_recusals
 
-// Otherwise a refiling could go back to the judge.
-fn recusals_are_remembered(before: State, after: State) -> Bool {
-  after.recused.all_changes(before.recused, (_, earlier, later) => {
-    was = earlier else return true
-    later is some(row)
-      and row.judges.has_all(was.judges)
-      and row.from_withdrawn.has_all(was.from_withdrawn)
-  })
-    and after.cases.all_changes(before.cases, (_, _, now) => {
-      case = now else return true
-      if case.former_judges.is_empty() { return true }
-      row = after.recused.get(recusal_record.key_for(Parties(case.filing))) else return false
-      case.recused()
-        .all(id => row.judges.has(id) and (case.withdrawn is none or row.from_withdrawn.has(id)))
-    })
-}
+    tx.guard_rule(
+      "a recusal from a case's parties is never forgotten",
+      recusals_are_remembered(before, after),
+    )
 
-fn recused_judges_stay_off(before: State, after: State) -> Bool {
-  after.cases.all_changes(before.cases, (_, _, now) => {
-    case = now else return true
-    not case.recused().has(case.judge() else return true)
-  })
-}
+    kept_eligible = tx.keeps_rule(
+      "only a closing assigns a case, and only to an eligible judge",
+      assignments_are_proper(before, after, tx.user_id),
+    )
+    proved require kept_eligible
 
-fn assignments_are_proper(before: State, after: State, user_id: Str) -> Bool {
-  after.cases.all_changes(before.cases, (_, was, now) => {
-    case = now else return true
-    id = case.judge() else return true
-    was?.judge() is not none
-      or (user_id == ""
-        and after.judges.get(id) is some(judge)
-        and judge.is_eligible(case.filing.involved()))
-  })
-}
+    tx.guard_rule(
+      "no case goes back to a judge who was recused from it",
+      recused_judges_stay_off(before, after),
+    )
 
-fn days_are_whole(before: State, after: State) -> Bool {
-  after.days.all_changes(before.days, (date, _, _) => after.will_deal_all_of(date))
-    and after.cases.all_changes(before.cases, (_, _, now) => {
-      case = now else return true
-      after.will_deal_all_of(case.day)
-    })
-}
+    tx.guard_rule(
+      "a day isn't over until each of its cases has an outcome",
+      days_are_whole(before, after),
+    )
 
-fn State.will_deal_all_of(self, date: Date) -> Bool {
-  @days.get(date) is some(day)
-    and (not day.is_dealt() or @cases.count_by(it => it.waiting, date) == 0)
-}
+    kept_closed = tx.keeps_rule(
+      "no case joins a day whose closing has begun",
+      closed_days_stay_closed(before, after),
+    )
+    proved require kept_closed
 
-// A list has one line for a case, so a closing could never finish if one came back to it.
-fn closed_days_stay_closed(before: State, after: State) -> Bool {
-  after.cases.all_changes(before.cases, (_, was, now) => {
-    case = now else return true
-    case.outcome is not none
-      or (was is some(earlier) and earlier.outcome is none and earlier.day == case.day)
-      or before.lists.count_under(case.day) == 0
-  })
-}
+    kept_records =
+      tx.keeps_rule("a list or a finished deck never changes", records_stay(before, after))
+    proved require kept_records
 
-fn records_stay(before: State, after: State) -> Bool {
-  after.lists.all_old_rows(before.lists, _ => false)
-    and after.finished_decks.all_old_rows(before.finished_decks, _ => false)
-}
+    kept_lists =
+      tx.keeps_rule("each outcome is on its day's list", outcomes_are_listed(before, after))
+    proved require kept_lists
 
-fn outcomes_are_listed(before: State, after: State) -> Bool {
-  after.cases.all_changes(before.cases, (number, was, now) => {
-    case = now else return true
-    case.outcome is none
-      or case.outcome == was?.outcome
-      or after.lists.get((case.day, number))?.outcome == case.outcome
-  })
-}
+    tx.guard_rule(
+      "a judge loses one turn for each case, and none in any other way",
+      turns_add_up(before, after),
+    )
+    tx.guard_rule(
+      "a deck is finished just when another takes its place",
+      decks_are_in_step(before, after),
+    )
 
-fn turns_add_up(before: State, after: State) -> Bool {
-  gained = cases_gained(before, after)
-  gained.all((case_type, cases) => turns_follow(before, after, case_type, cases))
-    and after.dealers.all_changes(before.dealers, (case_type, _, _) => {
-      gained.has(case_type) or turns_follow(before, after, case_type, Map())
-    })
-}
-
-// Returns how many more live cases each judge has, for each type of case.
-fn cases_gained(before: State, after: State) -> Map<Text, Map<Text, Int>> {
-  var gained = Map<Text, Map<Text, Int>>()
-  _ = after.cases.all_changes(before.cases, (_, was, now) => {
-    if was is some(case) { tally(edit gained, case, -1) }
-    if now is some(case) { tally(edit gained, case, 1) }
-    true
-  })
-
-  gained
-}
-
-fn tally(edit gained: Map<Text, Map<Text, Int>>, case: Case, change: Int) {
-  judge = case.charged_to() else return
-  gained.get_or_insert(case.filing.case_type, Map()).get_or_insert(judge, 0) += change
-}
-
-fn turns_follow(before: State, after: State, case_type: Str, gained: Map<Text, Int>) -> Bool {
-  after.dealers.read(case_type, dealer => {
-    before.dealers.read(case_type, earlier => dealer.accounts_for(earlier, gained))
-      else dealer.accounts_for(Dealer(), gained)
-  }) else false
-}
-
-// A finished deck is shown with its seed, so the open one mustn't be among them.
-fn decks_are_in_step(before: State, after: State) -> Bool {
-  after.dealers.all_changes(before.dealers, (case_type, _, _) => {
-    after.finished_decks.count_under(case_type) == max(after.decks_started(case_type) - 1, 0)
-  })
-    and after.finished_decks.all_changes(before.finished_decks, ((case_type, number), _, _) => {
-      1 <= number < after.decks_started(case_type)
-    })
-}
-
-fn State.decks_started(self, case_type: Str) -> Int {
-  @dealers.read(case_type, dealer => dealer.decks_started()) else 0
-}
-
-pub spec fn State.may_hear(self, id: Text, filing: Filing) -> Bool {
-  @judges.row(id) is some(judge)
-    and filing.involved() returns _
-    and judge.is_eligible(filing.involved())
-    and Caption(filing, @formal_parties) returns _
-    and not recusal_record.is_barred(@recused, Caption(filing, @formal_parties), id)
-}
-
-// No case that gets a judge has the same parties as one that they were recused from, or is that
-// very case.
-pub spec fn recusals_hold(before: State, after: State) -> Bool {
-  every number: Int {
-    if after.cases.row(number) is some(case)
-        and case.judge() is some(judge)
-        and before.cases.row(number)?.judge() != judge {
-      before.has_no_recusal(judge, case.filing)
-    }
-  }
-}
-
-pub spec fn State.has_no_recusal(self, judge: Text, filing: Filing) -> Bool {
-  every number: Int {
-    if @cases.row(number) is some(case)
-        and dispute_record.parties_id(case.filing) == dispute_record.parties_id(filing) {
-      every former in case.former_judges { former.judge != judge }
-    }
-  }
-}
-
-// Each case that's decided goes back to its judge, if it's a refiling.
-pub spec fn refilings_return(before: State, after: State) -> Bool {
-  every number: Int {
-    if after.cases.row(number) is some(case)
-        and case.outcome is not none
-        and case.outcome != before.cases.row(number)?.outcome {
-      before.has_sent_back(case)
-    }
-  }
-}
-
-// If a withdrawn case had the same parties, and its judge may hear this one, then this one is a
-// refiling of that case, or of one like it that came earlier.
-pub spec fn State.has_sent_back(self, case: Case) -> Bool {
-  every original: Int {
-    every judge: Text {
-      if case.withdrawn is none
-          and dispute_record.is_original(self, original, judge, case.filing)
-          and @may_hear(judge, case.filing) {
-        case.outcome is some(:refiled(followed))
-          and followed.earlier_case <= original
-          and dispute_record.is_original(self, followed.earlier_case, followed.judge, case.filing)
+    // These are only proved, and never run. Both records agree with the cases in a new court, and
+    // in an older build's data once `rebuild.complete_records` has run.
+    if not tx.skips_proof {
+      proved require if dispute_record.agree_with_cases(before) {
+        dispute_record.agree_with_cases(after)
       }
+
+      proved require if dispute_record.agree_with_cases(before) { refilings_return(before, after) }
+      proved require if recusal_record.agree_with_cases(before) {
+        recusal_record.agree_with_cases(after)
+      }
+
+      proved require if recusal_record.agree_with_cases(before) { recusals_hold(before, after) }
+      proved require no_turn_is_lost(before, after)
+      proved require conflicts_are_real(before, after)
     }
-  }
-}
-
-pub spec fn no_turn_is_lost(before: State, after: State) -> Bool {
-  every case_type: Text {
-    keeps_turns(before, after, case_type, after.dealer_for(case_type))
-  }
-}
-
-// Each turn that a judge was ever given is either still owed, or was used on a live case. So their
-// total never falls, and it can only rise with a new deck. `dealer` is the one for `after`.
-pub spec fn keeps_turns(before: State, after: State, case_type: Text, dealer: Dealer) -> Bool {
-  earlier = before.dealer_for(case_type)
-  dealer.decks_started() >= earlier.decks_started() and every judge: Text {
-    gained = after.live_cases(case_type, judge) - before.live_cases(case_type, judge)
-    given = dealer.turns_owed(judge) - earlier.turns_owed(judge) + gained
-    given == 0 or (given > 0 and dealer.decks_started() > earlier.decks_started())
-  }
-}
-
-pub spec fn State.dealer_for(self, case_type: Text) -> Dealer {
-  @dealers.row(case_type) else Dealer()
-}
-
-pub spec fn State.live_cases(self, case_type: Text, judge: Text) -> Int {
-  @cases.sum(case => Int(case.filing.case_type == case_type and case.charged_to() == judge))
-}
-
-// A new line of a list has just the judges who have a conflict. A replay takes its word for that.
-pub spec fn conflicts_are_real(before: State, after: State) -> Bool {
-  every key: (Date, Int) {
-    if after.lists.row(key) is some(entry) and before.lists.row(key) is none {
-      before.cases.row(key.1) is some(case) and names_conflicts(entry, before, case.filing)
-    }
-  }
-}
-
-pub spec fn names_conflicts(entry: Entry, state: State, filing: Filing) -> Bool {
-  filing.involved() returns _ and every id: Text {
-    entry.conflicted.has(id)
-      == (state.judges.row(id) is some(judge)
-        and judge.duty is not :retired
-        and not state.may_hear(id, filing))
   }
 }
