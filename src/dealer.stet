@@ -1,6 +1,8 @@
 // Deals one type of case, from deck after deck, and keeps count of the turns that each judge is
 // owed. A judge's count only goes down when they get a case. So a card that's skipped, or left in
 // a finished deck, is still owed, and goes into the next deck.
+part deck_size
+
 import server/store
 import ./deck { Deck, Draw, FinishedDeck }
 
@@ -183,7 +185,7 @@ fn Dealer.replace_deck(
   }
 
   if @needs_round(shares) { @add_round(shares) }
-  counts = @card_counts(shares, barred, @rounds_to_lend(shares, barred))
+  counts = @card_counts(shares, barred, @rounds_ahead(shares, barred))
   next = Deck(@decks_started() + 1, seed, counts)
   previous = replace(edit @deck, next)
   @shares = shares
@@ -196,52 +198,4 @@ fn Dealer.add_round(edit self, shares: Map<Text, Share>) {
   }
 
   for judge, share in shares { @turns.get_or_insert(judge, 0) += share }
-}
-
-// Decks are often finished early. If each brought a new round, the turns that are owed would pile
-// up, until every judge had their most cards and none could catch up with another. So they would if
-// a few judges who are always short of turns could call for one. Each judge only counts up to a
-// share and a half, so that a few who can't use their turns don't hold a round back.
-fn Dealer.needs_round(self, shares: Map<Text, Share>) -> Bool {
-  left = shares.map((judge, share) => @owed(judge).clamp(0, share + share / 2)).sum()
-  4 * left <= 3 * shares.map((_, share) => Int(share)).sum()
-}
-
-// A large debt is settled over several decks, so that a flood of sham filings can't stack one.
-fn Dealer.card_counts(
-  self,
-  shares: Map<Text, Share>,
-  barred: Set<Text>,
-  lent_rounds: Int,
-) -> Map<Text, Size> {
-  claim every judge, _ in result { shares.has(judge) }
-  claim every judge, share in shares {
-    lent = if barred.has(judge) { 0 } else { lent_rounds * share }
-    result.get(judge) is some(count)
-      and count == max(share / 2, min(@owed(judge) + lent, 2 * share))
-  }
-
-  var counts = Map<Text, Size>()
-  for judge, share in shares {
-    lent = if barred.has(judge) { 0 } else { lent_rounds * share }
-    counts[judge] = (@owed(judge) + lent).clamp(share / 2, 2 * share)
-  }
-
-  counts
-}
-
-// Judges who take the cases that nobody else can may all get ahead of their turns. Each would then
-// have their fewest cards, and none could catch up with another. So a deck that's made for such a
-// case counts them as if they'd had enough rounds to leave none of them ahead.
-fn Dealer.rounds_to_lend(self, shares: Map<Text, Share>, barred: Set<Text>) -> Int {
-  claim result >= 0
-
-  var rounds = 0
-  for judge, share in shares {
-    if barred.has(judge) { continue }
-    if @owed(judge) >= share { return 0 }
-    rounds = max(rounds, -@owed(judge).floor_div(share))
-  }
-
-  rounds
 }

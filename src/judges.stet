@@ -3,8 +3,8 @@ import server/store
 import ./dealer { Share }
 import ./names { Name }
 
-// `share` is how many cards the judge adds to a deck. A judge on leave is dealt nothing new, but
-// is still eligible, so that nobody escapes them by refiling while they're away.
+// `share` is how many turns the judge is given in each round. A judge on leave is dealt nothing
+// new, but is still eligible, so that nobody escapes them by refiling while they're away.
 pub table Duty   | share: Size {
   full           | 8
   three_quarters | 6
