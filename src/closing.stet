@@ -148,9 +148,11 @@ fn deal_some(edit state: State, edit _tx: Tx, date: Date) {
   day.due = if is_done { none } else { day.due.map(due => due + 1ms) }
   state.days.put(date, day)
   proof turns_are_put_back(old state, dealt, held, state)
+  proof proper_deals_keep_recusals(old state, state)
+  proof refilings_stay_returned(old state, dealt, state)
 }
 
-// Inside `deal_some`, this takes a long search that doesn't always succeed.
+// Inside `deal_some`, each of the next three takes a long search that doesn't always succeed.
 proof fn turns_are_put_back(before: State, dealt: State, held: Map<Text, Dealer>, after: State) {
   require identical(after.cases, dealt.cases)
   require every case_type: Text {
@@ -162,6 +164,16 @@ proof fn turns_are_put_back(before: State, dealt: State, held: Map<Text, Dealer>
   }
 
   claim no_turn_is_lost(before, after)
+}
+
+proof fn proper_deals_keep_recusals(before: State, after: State) {
+  require are_dealt_properly(before, after)
+  claim if recusal_record.agree_with_cases(before) { recusals_hold(before, after) }
+}
+
+proof fn refilings_stay_returned(before: State, dealt: State, after: State) {
+  require identical(after.cases, dealt.cases)
+  claim if refilings_return(before, dealt) { refilings_return(before, after) }
 }
 
 fn put_back(edit state: State, take in_hand: Map<Text, Dealer>) {
