@@ -2,7 +2,8 @@
 //
 // What must never happen (NOTES.md has the rules), and what stops it:
 // - A case is left out, gets an ineligible judge or loses its judge without a recorded recusal.
-//   `deal_some` in closing.stet has claims about that, and `State.rules` refuses to save it.
+//   closing.stet and steps.stet have claims about that, and `State.rules` in state_rules.stet
+//   refuses to save it.
 // - A recused judge gets the same parties again. `State.rules` proves `recusals_hold`, by the
 //   claims in recusal_record.stet.
 // - A refiling wins a new judge. `State.rules` proves `refilings_return`, by the claims in
